@@ -1,0 +1,24 @@
+# Notes
+
+## Open questions about the spec
+- **Least energy in which water, and at what age?** The spec doesn't say. We take the plain mean of
+  four conditions: new and aged membranes, each in the coldest and the warmest water.
+- **What is the drinking water target?** We take it to be a ceiling on total dissolved salt, met in
+  one pass. Boron, which often decides a real plant, isn't modeled.
+- **What stops the plant from growing?** More membranes nearly always save energy, and the spec has
+  no cost. So the answer grows until salt or a flow limit stops it, unless the engineer sets
+  `search.max_membranes`.
+- **Which settings may follow the seasons?** Only the feed pressure. Output, recovery and the boosts
+  between stages stay the same in all four conditions.
+
+## Rules that must always hold
+1. No arrangement is accepted if even one membrane breaks a flow or pressure limit, in the coldest
+   or the warmest water, new or aged.
+2. An accepted arrangement makes all the water that I asked for, no saltier than my target, in each
+   of those four conditions.
+3. I can build what's reported: whole vessels in every stage, each with the same whole number of
+   membranes, and settings that work exactly as they're printed.
+4. No other arrangement within my bounds that passes uses noticeably less energy.
+5. No water or salt appears or vanishes, and the plant never beats the least energy that physics
+   allows.
+6. A mistake in my input is refused by name, and never turned into a design.
