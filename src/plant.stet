@@ -1,0 +1,102 @@
+// What the engineer enters. Each number's range is checked here, as the file is read.
+import json { Json }
+
+// These ranges are far wider than any real plant needs. They keep the arithmetic finite.
+pub type Amount = F64 where 0.001 <= it <= 10_000_000.0, "must be 0.001 to 10000000"
+pub type Gain = F64 where 0.0 <= it <= 1000.0, "must be 0 to 1000"
+pub type Loss = F64 where 0.0 <= it <= 99.0, "must be 0 to 99"
+pub type Percent = F64 where 1.0 <= it <= 100.0, "must be a percentage from 1 to 100"
+pub type PerDegree = F64 where 0.0 <= it <= 20.0, "must be 0 to 20"
+
+// These are the ranges in which the formulas for seawater hold.
+pub type Salinity = F64 where 100.0 <= it <= 120_000.0, "must be 100 to 120000 mg/L"
+pub type Celsius = F64 where -2.0 <= it <= 50.0, "must be -2 to 50 degrees Celsius"
+pub type Pressure = F64 where 0.0 <= it <= 120.0, "must be 0 to 120 bar"
+pub type PressureLimit = F64 where 0.001 <= it <= 120.0, "must be 0.001 to 120 bar"
+
+// Recovery and boost go in tenths, so that a report can print them exactly.
+pub type Tenths = Decimal(1)
+pub type Recovery = Tenths where 1.0 <= it <= 99.0, "must be a percentage from 1 to 99"
+pub type Boost = Tenths where 0.0 <= it <= 120.0, "must be 0 to 120 bar"
+
+// The search's time grows steeply with these. Real plants stop at 4 stages and 8 to a vessel.
+pub type StageCount = Int where 1 <= it <= 5
+pub type PerVessel = Int where 1 <= it <= 12
+pub type Count = Int where it >= 1
+
+pub data Feed { salinity_mg_l: Salinity, coldest_c: Celsius, warmest_c: Celsius }
+  where coldest_c <= warmest_c, "has coldest_c above warmest_c"
+
+pub data Product { flow_m3_day: Amount, max_salinity_mg_l: Amount }
+
+// One new membrane at 25 °C. "lmh" is liters per square meter per hour.
+pub data Membrane {
+  area_m2: Amount,
+  water_permeability_lmh_bar: Amount,
+  salt_permeability_lmh: Amount,
+  water_percent_per_c: PerDegree = 3.0,
+  salt_percent_per_c: PerDegree = 4.0,
+  mass_transfer_lmh: Amount,    // with `reference_flow_m3_h` along the membrane
+  pressure_drop_bar: Pressure,  // the same
+}
+
+pub const reference_flow_m3_h = 10.0
+
+// What every single membrane has to keep to.
+pub data Limits {
+  max_feed_m3_h: Amount,
+  min_brine_m3_h: Amount,
+  max_permeate_m3_h: Amount,
+  max_recovery_percent: Percent,
+  max_pressure_bar: PressureLimit,
+  max_pressure_drop_bar: PressureLimit,
+} where min_brine_m3_h < max_feed_m3_h, "needs min_brine_m3_h below max_feed_m3_h"
+
+// How an aged membrane differs from a new one.
+pub data Aging {
+  water_loss_percent: Loss,
+  salt_gain_percent: Gain,
+  pressure_drop_gain_percent: Gain,
+}
+
+// Efficiencies, from the wire to the water.
+pub data Pumps {
+  intake_percent: Percent,
+  high_pressure_percent: Percent,
+  booster_percent: Percent,
+  pressure_exchanger_percent: Percent?,  // none if the brine's pressure is thrown away
+}
+
+pub data Site {
+  intake_bar: Pressure,    // spent on bringing in and filtering the feed
+  permeate_bar: Pressure,  // on the fresh side of every membrane
+}
+
+pub data Bounds {
+  max_stages: StageCount = 3,
+  max_per_vessel: PerVessel = 8,
+  min_recovery_percent: Recovery = 10.0,
+  max_recovery_percent: Recovery = 90.0,
+  max_boost_bar: Boost = 30.0,
+  max_membranes: Count? = none,
+}
+  where min_recovery_percent <= max_recovery_percent,
+    "has min_recovery_percent above max_recovery_percent"
+
+pub data Plant {
+  feed: Feed,
+  product: Product,
+  membrane: Membrane,
+  limits: Limits,
+  aging: Aging,
+  pumps: Pumps,
+  site: Site,
+  search: Bounds = Bounds {},
+}
+
+Plant is Json
+
+// An unknown name is refused, since a misspelled bound would otherwise be silently dropped.
+pub fn parse(source: [u8]) -> Plant { json.decode_strict<Plant>(source) }
+
+pub fn Product.flow_m3_h(self) -> F64 { @flow_m3_day / 24.0 }
