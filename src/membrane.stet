@@ -6,7 +6,7 @@
 // The salty layer against the surface follows film theory:
 //
 //   surface − permeate = (bulk − permeate) × exp(water flux / mass transfer coefficient)
-import ./plant { Plant }
+import ./input { Plant }
 import ./roots
 import ./seawater
 
@@ -38,9 +38,9 @@ pub data Element {
 
 fn raised_by(percent: F64) -> F64 { 1.0 + percent / 100.0 }
 
-pub fn Element.new(site: Plant, condition: Condition) -> Element {
-  rated = site.membrane
-  celsius = if condition.is_warm { site.feed.warmest_c } else { site.feed.coldest_c }
+pub fn Element.new(plant: Plant, condition: Condition) -> Element {
+  rated = plant.membrane
+  celsius = if condition.is_warm { plant.feed.warmest_c } else { plant.feed.coldest_c }
   warming = celsius - seawater.standard_c
   viscosity = seawater.relative_viscosity(celsius)
   diffusivity = seawater.relative_diffusivity(celsius)
@@ -55,13 +55,13 @@ pub fn Element.new(site: Plant, condition: Condition) -> Element {
     mass_transfer_lmh: rated.mass_transfer_lmh * diffusivity.pow(2.0 / 3.0)
       / viscosity.pow(1.0 / 6.0),
     pressure_drop_bar: rated.pressure_drop_bar * viscosity.pow(0.25),
-    permeate_bar: site.site.permeate_bar,
+    permeate_bar: plant.site.permeate_bar,
   }
 
   if condition.is_aged {
-    element.water_lmh_bar *= raised_by(-site.aging.water_loss_percent)
-    element.salt_lmh *= raised_by(site.aging.salt_gain_percent)
-    element.pressure_drop_bar *= raised_by(site.aging.pressure_drop_gain_percent)
+    element.water_lmh_bar *= raised_by(-plant.aging.water_loss_percent)
+    element.salt_lmh *= raised_by(plant.aging.salt_gain_percent)
+    element.pressure_drop_bar *= raised_by(plant.aging.pressure_drop_gain_percent)
   }
 
   element
@@ -71,7 +71,7 @@ pub fn Element.flux_lmh(self, permeate_m3_h: F64) -> F64 { permeate_m3_h * 1000.
 
 // The mass transfer coefficient and the pressure drop, with this flow along the membrane.
 fn Element.crossflow(self, m3_h: F64) -> (F64, F64) {
-  ratio = m3_h / plant.reference_flow_m3_h
+  ratio = m3_h / input.reference_flow_m3_h
   root = ratio.sqrt()
   (@mass_transfer_lmh * root, @pressure_drop_bar * ratio * root * root.sqrt())
 }

@@ -1,10 +1,10 @@
 import ./samples { is_close, town }
 
 fn at_25_c() -> Element {
-  var site = town()
-  site.feed.warmest_c = 25.0
-  site.site.permeate_bar = 0.0
-  Element(site, :new_warm)
+  var plant = town()
+  plant.feed.warmest_c = 25.0
+  plant.site.permeate_bar = 0.0
+  Element(plant, :new_warm)
 }
 
 // A slow model, straight from the three equations. It walks along the membrane in thin slices, and

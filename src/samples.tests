@@ -1,10 +1,10 @@
 // Plants and helpers that the tests share.
-import ./plant { Plant }
+import ./input { Plant }
 
 pub const town_file: Str = embed "../examples/town.json"
 
 pub fn town() -> Plant {
-  plant.parse(town_file) catch e { panic("{e}") }
+  input.parse(town_file) catch e { panic("{e}") }
 }
 
 // Whether `value` is within `fraction` of `expected`.
