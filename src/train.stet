@@ -1,0 +1,117 @@
+// Solves a whole train of stages. Each stage's vessels share its feed equally, each membrane in a
+// vessel is fed the brine of the one before, and each stage is fed the brine of the one before.
+import ./input { Boost, Count, PerVessel, Plant, Recovery }
+import ./membrane { Condition, Element, Passage, Stream }
+import ./roots
+import ./seawater
+
+// `boost_bar` is the pressure that a pump adds just before this stage.
+pub data Stage { vessels: Count, boost_bar: Boost }
+
+// Something that can be built. The first stage has no boost, since it has the feed pump.
+pub data Arrangement { stages: List<Stage>, per_vessel: PerVessel, recovery_percent: Recovery }
+
+pub fn Arrangement.membranes(self) -> Int { @stages.sum(stage => stage.vessels) * @per_vessel }
+
+// An arrangement in floats. The search also solves sketches that have fractions of a vessel.
+pub data Sketch { stages: List<SketchStage>, per_vessel: PerVessel, recovery: F64 }
+pub data SketchStage { vessels: F64, boost_bar: F64 }
+
+pub fn Arrangement.sketch(self) -> Sketch {
+  Sketch {
+    stages: @stages.map(stage => SketchStage {
+      vessels: F64(stage.vessels),
+      boost_bar: F64(stage.boost_bar.units) / 10.0,
+    }),
+    per_vessel: @per_vessel,
+    recovery: F64(@recovery_percent.units) / 1000.0,
+  }
+}
+
+// `feed` is the whole stage's, after its boost. `membranes` are those of one vessel, in order.
+pub data StageRun { feed: Stream, boost_bar: F64, membranes: List<Passage> }
+
+// The whole plant in one condition.
+pub data Run {
+  condition: Condition,
+  feed: Stream,
+  product: Stream,
+  brine: Stream,
+  stages: List<StageRun>,
+}
+
+fn solve_vessel(element: Element, feed: Stream, per_vessel: PerVessel) -> List<Passage> {
+  claim result.size == per_vessel
+
+  var membranes = List<Passage>(), stream = feed
+  membranes.reserve(per_vessel)
+  for _ in 0..per_vessel {
+    passage = element.solve(stream)
+    stream = passage.brine
+    membranes.push(passage)
+  }
+
+  membranes
+}
+
+// Whether the run has a result for every position in every stage.
+pub spec fn covers(run: Run, stage_count: Int, per_vessel: Int) -> Bool {
+  run.stages.size == stage_count
+    and every stage in run.stages { stage.membranes.size == per_vessel }
+}
+
+fn run_with_feed(sketch: Sketch, condition: Condition, element: Element, feed: Stream) -> Run {
+  claim result.condition == condition and covers(result, sketch.stages.size, sketch.per_vessel)
+
+  var stages = List<StageRun>(), stream = feed, product_m3_h = 0.0, salt_g_h = 0.0
+  for stage in sketch.stages {
+    stream.bar += stage.boost_bar
+    vessel_feed = Stream { ..stream, m3_h: stream.m3_h / stage.vessels }
+    membranes = solve_vessel(element, vessel_feed, sketch.per_vessel)
+    for passage in membranes {
+      product_m3_h += passage.permeate.m3_h * stage.vessels
+      salt_g_h += passage.permeate.salt_g_h() * stage.vessels
+    }
+
+    vessel_brine = membranes[membranes.size - 1].brine
+    stages.push(StageRun { feed: stream, boost_bar: stage.boost_bar, membranes })
+    stream = Stream { ..vessel_brine, m3_h: vessel_brine.m3_h * stage.vessels }
+  }
+
+  mg_l = if product_m3_h > 0.0 { salt_g_h / product_m3_h } else { feed.mg_l }
+  product = Stream { m3_h: product_m3_h, mg_l, bar: element.permeate_bar }
+  Run { condition, feed, product, brine: stream, stages }
+}
+
+// Runs the plant at the feed pressure that makes the water required. That pressure may be absurd,
+// or even negative if the boosts alone make too much. It's for the limits to reject it.
+pub fn operate(plant: Plant, sketch: Sketch, condition: Condition) -> Run {
+  claim result.condition == condition and covers(result, sketch.stages.size, sketch.per_vessel)
+
+  element = Element(plant, condition)
+  required_m3_h = plant.product.flow_m3_h()
+  feed = Stream { m3_h: required_m3_h / sketch.recovery, mg_l: plant.feed.salinity_mg_l, bar: 0.0 }
+
+  vessels = sketch.stages.sum(stage => stage.vessels)
+  boosts_bar = sketch.stages.sum(stage => stage.boost_bar)
+  pure_water_bar =
+    element.flux_lmh(required_m3_h / vessels / F64(sketch.per_vessel)) / element.water_lmh_bar
+  osmotic = seawater.osmotic_bar(feed.mg_l / (1.0 - sketch.recovery * 0.7), element.celsius)
+  guess = osmotic + pure_water_bar + element.permeate_bar
+
+  // This aims just over the requirement, so that the tolerance can't leave the town short.
+  surplus = 1e-10
+  bar = roots.find(
+    -boosts_bar - 1.0,
+    F64.infinity(),
+    guess - boosts_bar / 3.0,
+    slope: 1.0 / (pure_water_bar + osmotic / 2.0),
+    tolerance: surplus / 2.0,
+    f: bar => {
+      run = run_with_feed(sketch, condition, element, Stream { ..feed, bar })
+      run.product.m3_h / required_m3_h - (1.0 + surplus)
+    },
+  )
+
+  run_with_feed(sketch, condition, element, Stream { ..feed, bar })
+}

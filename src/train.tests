@@ -1,0 +1,41 @@
+import ./samples { AnyArrangement, arrange, is_close, one_stage, town, two_stages }
+
+test "any arrangement makes the water required, and conserves water and salt" (
+  sample: AnyArrangement,
+  condition: Condition,
+) {
+  Run { feed, product, brine, .. } = operate(town(), sample.get().sketch(), condition)
+  expect 5000.0 <= product.m3_h * 24.0 <= 5000.001
+  expect is_close(product.m3_h / feed.m3_h * 1000.0, F64(sample.recovery.units), 1e-9)
+  expect is_close(product.m3_h + brine.m3_h, feed.m3_h, 1e-9)
+  expect is_close(product.salt_g_h() + brine.salt_g_h(), feed.m3_h * 36_000.0, 1e-9)
+}
+
+test "each membrane is fed the brine of the one before" {
+  run = operate(town(), two_stages().sketch(), :aged_warm)
+  first = run.stages[0].membranes
+  second = run.stages[1].membranes
+  expect first[0].feed == Stream { ..run.feed, m3_h: run.feed.m3_h / 50.0 }
+  for i in 1..6 {
+    expect first[i].feed == first[i - 1].brine and second[i].feed == second[i - 1].brine
+  }
+
+  expect is_close(second[0].feed.m3_h * 35.0, first[5].brine.m3_h * 50.0, 1e-12)
+  expect second[0].feed.mg_l == first[5].brine.mg_l
+  expect second[0].feed.bar == first[5].brine.bar + 12.0
+}
+
+test "two equal stages with no boost act as one long vessel" {
+  long = operate(town(), arrange(60, [], 8, 45.0).sketch(), :new_cold)
+  halves = operate(town(), arrange(60, [(60, 0.0)], 4, 45.0).sketch(), :new_cold)
+  expect is_close(halves.feed.bar, long.feed.bar, 1e-8)
+  expect is_close(halves.product.mg_l, long.product.mg_l, 1e-8)
+}
+
+test "cold and age take more pressure, and warmth and age pass more salt" {
+  runs = Condition.all.map(condition => operate(town(), one_stage().sketch(), condition))
+  [new_cold, new_warm, aged_cold, aged_warm] = runs else panic("there are four conditions")
+  expect 65.0 > aged_cold.feed.bar > new_cold.feed.bar > new_warm.feed.bar > 50.0
+  expect 500.0 > aged_warm.product.mg_l > new_warm.product.mg_l > new_cold.product.mg_l > 100.0
+  expect aged_warm.feed.bar > new_warm.feed.bar and aged_cold.product.mg_l > new_cold.product.mg_l
+}
