@@ -115,3 +115,8 @@ pub fn operate(plant: Plant, sketch: Sketch, condition: Condition) -> Run {
 
   run_with_feed(sketch, condition, element, Stream { ..feed, bar })
 }
+
+// One run for each condition.
+pub fn operate_all(plant: Plant, sketch: Sketch) -> List<Run> {
+  Condition.all.map(condition => operate(plant, sketch, condition))
+}
