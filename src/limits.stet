@@ -1,0 +1,123 @@
+// Decides whether an arrangement passes, and measures how near it comes to each limit.
+import ./input { Plant }
+import ./membrane { Condition, Passage }
+import ./train { Arrangement, Run }
+
+// The rules in the engineer's terms. The code below is proved to accept exactly what these allow.
+pub spec fn membrane_is_safe(plant: Plant, passage: Passage) -> Bool {
+  passage.feed.m3_h <= plant.limits.max_feed_m3_h
+    and passage.brine.m3_h >= plant.limits.min_brine_m3_h
+    and passage.permeate.m3_h <= plant.limits.max_permeate_m3_h
+    and passage.permeate.m3_h / passage.feed.m3_h * 100.0 <= plant.limits.max_recovery_percent
+    and passage.feed.bar <= plant.limits.max_pressure_bar
+    and passage.feed.bar - passage.brine.bar <= plant.limits.max_pressure_drop_bar
+    and passage.brine.bar >= plant.site.permeate_bar
+}
+
+pub spec fn run_is_sound(plant: Plant, run: Run) -> Bool {
+  run.product.m3_h >= plant.product.flow_m3_day / 24.0
+    and run.product.mg_l <= plant.product.max_salinity_mg_l
+    and every stage in run.stages {
+      every passage in stage.membranes { membrane_is_safe(plant, passage) }
+    }
+}
+
+// What each single membrane is held to. The last keeps the fresh side from pushing backward.
+pub table Limit   | is_minimum: Bool | title: Str        | unit: Str {
+  feed_flow       | false            | "feed flow"       | "m³/h"
+  brine_flow      | true             | "brine flow"      | "m³/h"
+  permeate_flow   | false            | "permeate flow"   | "m³/h"
+  recovery        | false            | "recovery"        | "%"
+  feed_pressure   | false            | "feed pressure"   | "bar"
+  pressure_drop   | false            | "pressure drop"   | "bar"
+  outlet_pressure | true             | "outlet pressure" | "bar"
+}
+
+pub fn Limit.bound(self, plant: Plant) -> F64 {
+  match self {
+    :feed_flow => plant.limits.max_feed_m3_h
+    :brine_flow => plant.limits.min_brine_m3_h
+    :permeate_flow => plant.limits.max_permeate_m3_h
+    :recovery => plant.limits.max_recovery_percent
+    :feed_pressure => plant.limits.max_pressure_bar
+    :pressure_drop => plant.limits.max_pressure_drop_bar
+    :outlet_pressure => plant.site.permeate_bar
+  }
+}
+
+pub fn Limit.reading(self, passage: Passage) -> F64 {
+  match self {
+    :feed_flow => passage.feed.m3_h
+    :brine_flow => passage.brine.m3_h
+    :permeate_flow => passage.permeate.m3_h
+    :recovery => passage.permeate.m3_h / passage.feed.m3_h * 100.0
+    :feed_pressure => passage.feed.bar
+    :pressure_drop => passage.feed.bar - passage.brine.bar
+    :outlet_pressure => passage.brine.bar
+  }
+}
+
+// A reading that isn't a number isn't allowed.
+pub fn Limit.allows(self, plant: Plant, reading: F64) -> Bool {
+  if @is_minimum { reading >= @bound(plant) } else { reading <= @bound(plant) }
+}
+
+fn accepts_membrane(plant: Plant, passage: Passage) -> Bool {
+  claim result == membrane_is_safe(plant, passage)
+
+  Limit.all.all(limit => limit.allows(plant, limit.reading(passage)))
+}
+
+pub fn makes_enough(plant: Plant, run: Run) -> Bool {
+  run.product.m3_h >= plant.product.flow_m3_h()
+}
+
+pub fn is_drinkable(plant: Plant, run: Run) -> Bool {
+  run.product.mg_l <= plant.product.max_salinity_mg_l
+}
+
+fn accepts_run(plant: Plant, run: Run) -> Bool {
+  claim result == run_is_sound(plant, run)
+
+  makes_enough(plant, run)
+    and is_drinkable(plant, run)
+    and run.stages.all(stage => stage.membranes.all(passage => accepts_membrane(plant, passage)))
+}
+
+pub fn is_within_budget(plant: Plant, arrangement: Arrangement) -> Bool {
+  if plant.search.max_membranes is some(most) { arrangement.membranes() <= most } else { true }
+}
+
+// The one gate that every verdict goes through.
+pub fn accepts(plant: Plant, arrangement: Arrangement) -> Bool {
+  claim result
+    == (is_within_budget(plant, arrangement) and every condition: Condition {
+      run_is_sound(plant, train.operate(plant, arrangement.sketch(), condition))
+    })
+
+  is_within_budget(plant, arrangement) and Condition.all.all(condition => {
+    accepts_run(plant, train.operate(plant, arrangement.sketch(), condition))
+  })
+}
+
+// The membrane that comes nearest to a limit, or goes furthest past it. Both places count from 1.
+pub data Worst { reading: F64, condition: Condition, stage: Int, position: Int }
+
+pub fn Limit.worst(self, runs: [Run]) -> Worst {
+  var found: Worst? = none
+  for run in runs {
+    for s, stage in run.stages {
+      for p, passage in stage.membranes {
+        reading = @reading(passage)
+        if found is some(so_far) and not @is_worse(reading, so_far.reading) { continue }
+        found = Worst { reading, condition: run.condition, stage: s + 1, position: p + 1 }
+      }
+    }
+  }
+
+  found else panic("a plant has at least one membrane")
+}
+
+fn Limit.is_worse(self, reading: F64, than: F64) -> Bool {
+  if @is_minimum { reading < than } else { reading > than }
+}

@@ -1,0 +1,74 @@
+import ./samples { arrange, one_stage, town, two_stages }
+
+fn with_bound(limit: Limit, bound: F64) -> Plant {
+  var plant = town()
+  match limit {
+    :feed_flow => plant.limits.max_feed_m3_h = bound
+    :brine_flow => plant.limits.min_brine_m3_h = bound
+    :permeate_flow => plant.limits.max_permeate_m3_h = bound
+    :recovery => plant.limits.max_recovery_percent = bound
+    :feed_pressure => plant.limits.max_pressure_bar = bound
+    :pressure_drop => plant.limits.max_pressure_drop_bar = bound
+    :outlet_pressure => panic("this bound changes the flows too")
+  }
+
+  plant
+}
+
+test "the worst membrane alone decides each limit" {
+  limit = each(Limit.all.filter(limit => limit is not :outlet_pressure))
+  arrangement = each(one_stage(), two_stages())
+  reading = limit.worst(train.operate_all(town(), arrangement.sketch())).reading
+  expect accepts(with_bound(limit, reading), arrangement)
+
+  a_hair_tighter = reading * if limit.is_minimum { 1.000001 } else { 0.999999 }
+  expect not accepts(with_bound(limit, a_hair_tighter), arrangement)
+}
+
+test "a good average doesn't excuse the first membrane in warm water" {
+  runs = train.operate_all(town(), one_stage().sketch())
+  worst = Limit.permeate_flow.worst(runs)
+  expect worst is Worst { condition: :new_warm, stage: 1, position: 1, .. }
+
+  // The average membrane makes 0.5 m³/h.
+  plant = with_bound(:permeate_flow, 0.9)
+  expect runs.filter(run => not accepts_run(plant, run)).map(run => run.condition) == [:new_warm]
+  expect not accepts(plant, one_stage())
+}
+
+test "pressure that only aged membranes in cold water need is still too much" {
+  runs = train.operate_all(town(), two_stages().sketch())
+  worst = Limit.feed_pressure.worst(runs)
+  expect worst is Worst { condition: :aged_cold, stage: 2, position: 1, .. }
+
+  plant = with_bound(:feed_pressure, worst.reading - 0.1)
+  expect runs.filter(run => not accepts_run(plant, run)).map(run => run.condition) == [:aged_cold]
+  expect not accepts(plant, two_stages())
+}
+
+test "a boost that leaves the first stage under suction is rejected" {
+  var plant = town()
+  plant.limits.max_permeate_m3_h = 100.0
+  plant.limits.max_recovery_percent = 100.0
+  runs = train.operate_all(plant, arrange(60, [(60, 70.0)], 7, 42.0).sketch())
+  expect Limit.all.filter(limit => not limit.allows(plant, limit.worst(runs).reading))
+    == [:outlet_pressure]
+  expect not accepts(plant, arrange(60, [(60, 70.0)], 7, 42.0))
+}
+
+test "the water has to meet the target when the membranes are aged and warm" {
+  var plant = town()
+  plant.product.max_salinity_mg_l =
+    train.operate(plant, one_stage().sketch(), :aged_warm).product.mg_l
+  expect accepts(plant, one_stage())
+  plant.product.max_salinity_mg_l -= 0.01
+  expect not accepts(plant, one_stage())
+}
+
+test "the budget counts the membranes of every stage" {
+  var plant = town()
+  plant.search.max_membranes = 510
+  expect accepts(plant, two_stages())
+  plant.search.max_membranes = 509
+  expect not accepts(plant, two_stages())
+}
