@@ -22,7 +22,9 @@ pub type Boost = Tenths where 0.0 <= it <= 120.0, "must be 0 to 120 bar"
 // The search's time grows steeply with these. Real plants stop at 4 stages and 8 to a vessel.
 pub type StageCount = Int where 1 <= it <= 5
 pub type PerVessel = Int where 1 <= it <= 12
-pub type Count = Int where it >= 1
+
+// A count of vessels or membranes. The largest flow over the smallest limit needs fewer than this.
+pub type Count = Int where 1 <= it <= 1_000_000_000_000
 
 pub data Feed { salinity_mg_l: Salinity, coldest_c: Celsius, warmest_c: Celsius }
   where coldest_c <= warmest_c, "has coldest_c above warmest_c"

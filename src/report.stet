@@ -1,0 +1,150 @@
+// Writes an arrangement's results for a person to read.
+import unicode
+import ./energy
+import ./input { Plant }
+import ./limits { Limit }
+import ./membrane { Condition, Element }
+import ./train { Arrangement, Run }
+
+// With `each_membrane`, it ends with a table for each condition.
+pub fn describe(plant: Plant, arrangement: Arrangement, each_membrane: Bool) -> Text {
+  runs = train.operate_all(plant, arrangement.sketch())
+  var sections: List<Text> = [
+    layout(arrangement, runs[0]),
+    summary(plant, runs),
+    performance(plant, runs),
+    margins(plant, arrangement, runs),
+  ]
+
+  if each_membrane { sections.append(runs.map(run => membranes(plant, run))) }
+  sections.join("\n")
+}
+
+// The flows are the same in every condition, so any run will do.
+fn layout(arrangement: Arrangement, run: Run) -> Text {
+  var text = ""
+  for s, stage in arrangement.stages {
+    vessels = stage.vessels.with_noun("vessel", "vessels")
+    text.add(
+      "Stage {s + 1}: {vessels} of {arrangement.per_vessel.with_noun("membrane", "membranes")}"
+    )
+    if s > 0 { text.add(", after a boost of {stage.boost_bar} bar") }
+    text.add("\n")
+  }
+
+  product = (run.product.m3_h * 24.0).to_fixed(1)
+  feed = (run.feed.m3_h * 24.0).to_fixed(1)
+  text.add("Makes {product} m³/day from {feed} m³/day of feed, ")
+  text.add("at {arrangement.recovery_percent}% recovery\n")
+  text
+}
+
+fn summary(plant: Plant, runs: [Run]) -> Text {
+  var text = ""
+  for (label, is_aged) in [("New membranes: ", false), ("Aged membranes:", true)] {
+    of_age = runs.filter(run => run.condition.is_aged == is_aged)
+    kwh_m3 = energy.mean_kwh_m3(plant, of_age).to_fixed(3)
+    text.add(
+      "{label} {kwh_m3} kWh/m³, product up to {saltiest(of_age).product.mg_l.to_fixed(1)} mg/L\n"
+    )
+  }
+
+  text.add("Mean energy:    {energy.mean_kwh_m3(plant, runs).to_fixed(3)} kWh/m³\n")
+  text
+}
+
+fn saltiest(runs: [Run]) -> Run {
+  runs.max_by(run => run.product.mg_l) else panic("there's a run for each condition")
+}
+
+fn row(label: Str, runs: [Run], places: u8, value: fn(Run) -> F64) -> List<Text> {
+  var cells: List<Text> = [label]
+  for run in runs { cells.push(value(run).to_fixed(places)) }
+  cells
+}
+
+fn performance(plant: Plant, runs: [Run]) -> Text {
+  var heading: List<Text> = [""]
+  for run in runs { heading.push(run.condition.title) }
+
+  var rows: List<List<Text>> = [
+    heading,
+    row("water, °C", runs, 1, run => Element(plant, run.condition).celsius),
+  ]
+
+  for s in 0..runs[0].stages.size {
+    rows.push(row("stage {s + 1} pressure, bar", runs, 2, run => run.stages[s].feed.bar))
+  }
+
+  rows.append([
+    row("product salinity, mg/L", runs, 1, run => run.product.mg_l),
+    row("brine salinity, mg/L", runs, 0, run => run.brine.mg_l),
+    row("intake pump, kW", runs, 1, run => energy.power(plant, run).intake_kw),
+    row("high-pressure pump, kW", runs, 1, run => energy.power(plant, run).high_pressure_kw),
+    row("booster pumps, kW", runs, 1, run => energy.power(plant, run).boosters_kw),
+    row("energy, kWh/m³", runs, 3, run => energy.kwh_m3(plant, run)),
+  ])
+  unicode.format_table(rows, [:left, :right, :right, :right, :right])
+}
+
+fn mark(is_met: Bool) -> Text {
+  if is_met { "ok" } else { "BROKEN" }
+}
+
+// Each limit, beside the worst that any one membrane does in any condition.
+fn margins(plant: Plant, arrangement: Arrangement, runs: [Run]) -> Text {
+  var rows: List<List<Text>> = [["", "limit", "worst", "", "where"]]
+  for limit in Limit.all {
+    worst = limit.worst(runs)
+    rows.push([
+      "{limit.title}, {limit.unit}",
+      "{if limit.is_minimum { "at least" } else { "at most" }} {limit.bound(plant)}",
+      worst.reading.to_fixed(3),
+      mark(limit.allows(plant, worst.reading)),
+      "stage {worst.stage}, membrane {worst.position}, {worst.condition.title}",
+    ])
+  }
+
+  salty = saltiest(runs)
+  rows.push([
+    "product salinity, mg/L",
+    "at most {plant.product.max_salinity_mg_l}",
+    salty.product.mg_l.to_fixed(3),
+    mark(limits.is_drinkable(plant, salty)),
+    salty.condition.title,
+  ])
+  rows.push([
+    "membranes in all",
+    if plant.search.max_membranes is some(most) { "at most {most}" } else { "none" },
+    "{arrangement.membranes()}",
+    mark(limits.is_within_budget(plant, arrangement)),
+  ])
+  unicode.format_table(rows, [:left, :left, :right])
+}
+
+fn membranes(plant: Plant, run: Run) -> Text {
+  element = Element(plant, run.condition)
+  var rows: List<List<Text>> = [
+    ["stage", "membrane", "feed", "feed", "feed", "surface", "permeate", "permeate", "flux"],
+    ["", "", "bar", "m³/h", "mg/L", "mg/L", "m³/h", "mg/L", "L/m²/h"],
+  ]
+
+  for s, stage in run.stages {
+    for p, passage in stage.membranes {
+      rows.push([
+        "{s + 1}",
+        "{p + 1}",
+        passage.feed.bar.to_fixed(2),
+        passage.feed.m3_h.to_fixed(3),
+        passage.feed.mg_l.to_fixed(0),
+        passage.surface_mg_l.to_fixed(0),
+        passage.permeate.m3_h.to_fixed(3),
+        passage.permeate.mg_l.to_fixed(1),
+        element.flux_lmh(passage.permeate.m3_h).to_fixed(2),
+      ])
+    }
+  }
+
+  grid = unicode.format_table(rows, List.filled(rows[0].size, unicode.Align.right))
+  "One vessel of each stage ({run.condition.title})\n{grid}"
+}
