@@ -1,0 +1,45 @@
+type Weight = Int where 1 <= it <= 9
+
+// Make a × b × c at least `need`, at the least weighted sum. Rounding the best fractions often
+// gives the wrong answer.
+test "it agrees with trying every point" (weights: [Weight; 3], need: u8, is_pinned: Bool) {
+  c_high = if is_pinned { 1 } else { 4 }
+  var least: Int? = none
+  for a in 1..=8 {
+    for b in 1..=6 {
+      for c in 1..=c_high {
+        cost = a * weights[0] + b * weights[1] + c * weights[2]
+        if a * b * c > need and cost < (least else 1000) { least = cost }
+      }
+    }
+  }
+
+  axes = [Axis { low: 1, high: 8 }, Axis { low: 1, high: 6 }, Axis { low: 1, high: c_high }]
+  best = minimize(axes, F64.infinity(), at => Probe {
+    cost: at[0] * F64(weights[0]) + at[1] * F64(weights[1]) + at[2] * F64(weights[2]),
+    excess: (F64(need) + 0.5) / (at[0] * at[1] * at[2]) - 1.0,
+  })
+
+  expect best?.cost == least.map(cost => F64(cost))
+  if best is some(found) {
+    expect found.values[0] * found.values[1] * found.values[2] > need
+  }
+}
+
+test "it finds nothing if only fractions are allowed" {
+  between = minimize([Axis { low: 1, high: 9 }], F64.infinity(), at => Probe {
+    cost: at[0],
+    excess: (at[0] - 4.5).abs() - 0.4,
+  })
+
+  expect between is none
+}
+
+test "an axis with an offset reaches zero" {
+  best = minimize([Axis { low: 0, high: 300, offset: 500.0 }], F64.infinity(), at => Probe {
+    cost: 5.0 + at[0],
+    excess: 0.0,
+  })
+
+  expect best == Best { values: [0], cost: 5.0 }
+}
