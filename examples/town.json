@@ -38,6 +38,7 @@
   },
   "site": {
     "intake_bar": 4,
+    "piping_bar": 0.3,
     "permeate_bar": 0.5
   },
   "search": {

@@ -1,6 +1,6 @@
 // The electricity that the pumps draw.
 import ./input { Plant }
-import ./train { Run }
+import ./train { Arrangement, Run }
 
 pub data Power { intake_kw: F64, high_pressure_kw: F64, boosters_kw: F64 }
 
@@ -32,7 +32,11 @@ pub fn power(plant: Plant, run: Run) -> Power {
 
 pub fn kwh_m3(plant: Plant, run: Run) -> F64 { power(plant, run).total_kw() / run.product.m3_h }
 
-// Over all four conditions, this is what the search makes least.
 pub fn mean_kwh_m3(plant: Plant, runs: [Run]) -> F64 {
   runs.sum(run => kwh_m3(plant, run)) / F64(runs.size)
+}
+
+// The mean kWh/m³ over all four conditions, which is what the search makes least.
+pub fn rate(plant: Plant, arrangement: Arrangement) -> F64 {
+  mean_kwh_m3(plant, train.operate_all(plant, arrangement.sketch()))
 }

@@ -52,7 +52,7 @@ test "even perfect pumps and membranes don't beat the least work of separation" 
     pressure_exchanger_percent: 100.0,
   }
 
-  plant.site = input.Site { intake_bar: 0.0, permeate_bar: 0.0 }
+  plant.site = input.Site { intake_bar: 0.0, piping_bar: 0.0, permeate_bar: 0.0 }
   plant.membrane.pressure_drop_bar = 0.0
   if is_permeable { plant.membrane.water_permeability_lmh_bar = 100.0 }
 

@@ -71,6 +71,7 @@ pub data Pumps {
 
 pub data Site {
   intake_bar: Pressure,    // spent on bringing in and filtering the feed
+  piping_bar: Pressure,    // lost in the pipes after each stage
   permeate_bar: Pressure,  // on the fresh side of every membrane
 }
 

@@ -28,7 +28,7 @@ test "each kind of mistake is refused by name" {
   expect refusal(`"max_stages": 3`, `"max_stages": 2.5`)
     == `"search.max_stages": must be a whole number`
   expect refusal(`"max_stages": 3`, `"max_stage": 3`)
-    == `"search": line 44: max_stage isn't allowed here. Did you mean max_stages?`
+    == `"search": line 45: max_stage isn't allowed here. Did you mean max_stages?`
   expect refusal(`"area_m2": 37,`, "") == `"membrane.area_m2": is needed`
   expect refusal(": 70", ": 19.9")
     == `"search": has min_recovery_percent above max_recovery_percent`

@@ -3,7 +3,7 @@
 // No whole point can beat the best fractional one. So we find that, pin one axis to the whole
 // number nearest to it, and search the other axes in the same way. Then we move the pin outward on
 // each side, until even fractions can't beat the best whole point so far.
-import ./ellipsoid { Probe, Range }
+import ./ellipsoid { Found, Probe, Range }
 
 // Axes are searched by the logarithm of `value + offset`, because it's ratios that matter to a
 // plant. The offset has to keep that sum positive.
@@ -12,7 +12,7 @@ pub data Axis { low: Int, high: Int, offset: F64 = 0.0 }
 pub data Best { values: List<Int>, cost: F64 }
 
 // A saving of less than this fraction isn't worth searching for.
-pub const tolerance = 1e-4
+pub const tolerance = 1e-3
 
 fn Axis.is_free(self) -> Bool { @low < @high }
 
@@ -35,24 +35,72 @@ fn values_at(axes: [Axis], point: [F64]) -> List<F64> {
   values
 }
 
-type Search { ceiling: F64, best: Best? = none }
+// The cheapest allowed point under `ceiling`, if the free axes may take fractions.
+pub fn relax(axes: [Axis], ceiling: F64, probe: fn([F64]) -> Probe) -> Found? {
+  box = axes.filter(axis => axis.is_free()).map(axis => axis.range())
+  found = try ellipsoid.minimize(box, ceiling, tolerance / 10.0, at => probe(values_at(axes, at)))
+  Found { point: values_at(axes, found.point), cost: found.cost }
+}
+
+// The free axis on which a step is the largest share of the value. Rounding costs most there, so
+// it's pinned first.
+fn coarsest(axes: [Axis], values: [F64]) -> Int? {
+  free = List.filled_by(axes.size, i => i).filter(i => axes[i].is_free())
+  free.min_by(i => values[i] + axes[i].offset)
+}
+
+// The points that are one step away on one axis, or on each of two.
+fn neighbors(axes: [Axis], values: [Int]) -> List<List<Int>> {
+  var found = List<List<Int>>()
+  for i in 0..axes.size {
+    for step in [-1, 1] {
+      var moved = copy values
+      moved[i] += step
+      found.push(moved)
+      for j in 0..i {
+        for other_step in [-1, 1] {
+          moved[j] = values[j] + other_step
+          found.push(moved)
+        }
+
+        moved[j] = values[j]
+      }
+    }
+  }
+
+  found.filter(point => is_inside(axes, point))
+}
+
+fn is_inside(axes: [Axis], values: [Int]) -> Bool {
+  every i in 0..axes.size { axes[i].low <= values[i] <= axes[i].high }
+}
+
+// Moves to cheaper neighbors until there's none. This picks up savings that are under the
+// tolerance, which a user would otherwise find by trying one more vessel.
+fn polish(axes: [Axis], take start: Best, probe: fn([F64]) -> Probe) -> Best {
+  var best = start
+  loop {
+    before = best.cost
+    for values in take neighbors(axes, best.values) {
+      Probe { cost, excess } = probe(values.map(value => F64(value)))
+      if excess <= 0.0 and cost < best.cost { best = Best { values, cost } }
+    }
+
+    if best.cost == before { return best }
+  }
+}
+
+type Search { all_axes: List<Axis>, ceiling: F64, best: Best? = none }
 
 // Searches these axes. Returns false if even fractions can't get under the ceiling.
 fn Search.explore(edit self, axes: [Axis], probe: fn([F64]) -> Probe) -> Bool {
-  box = axes.filter(axis => axis.is_free()).map(axis => axis.range())
-  relaxed = ellipsoid.minimize(
-    box,
-    @ceiling,
-    tolerance / 5.0,
-    point => probe(values_at(axes, point)),
-  ) else return false
+  relaxed = relax(axes, @ceiling, probe) else return false
 
-  // Rounding costs most where a step is the largest share of the value, so that axis goes first.
-  values = values_at(axes, relaxed.point)
-  free = List.filled_by(axes.size, i => i).filter(i => axes[i].is_free())
-  at = free.min_by(i => values[i] + axes[i].offset) else {
-    @best = Best { values: axes.map(axis => axis.low), cost: relaxed.cost }
-    @ceiling = relaxed.cost * (1.0 - tolerance)
+  values = relaxed.point
+  at = coarsest(axes, values) else {
+    best = polish(@all_axes, Best { values: axes.map(axis => axis.low), cost: relaxed.cost }, probe)
+    @ceiling = best.cost * (1.0 - tolerance)
+    @best = best
     return true
   }
 
@@ -77,7 +125,29 @@ fn Search.explore(edit self, axes: [Axis], probe: fn([F64]) -> Probe) -> Bool {
 
 // Returns the cheapest allowed whole point that costs less than `ceiling`, if it finds one.
 pub fn minimize(axes: [Axis], ceiling: F64, probe: fn([F64]) -> Probe) -> Best? {
-  var search = Search { ceiling }
+  var search = Search { all_axes: axes, ceiling }
   _ = search.explore(axes, probe)
   search.best
+}
+
+// A good whole point, in a time that doesn't depend on luck. It rounds one axis after another to
+// the cheaper side, and never goes back.
+pub fn round_off(axes: [Axis], probe: fn([F64]) -> Probe) -> Best? {
+  var pinned = copy axes, relaxed = try relax(axes, F64.infinity(), probe)
+  loop {
+    at = coarsest(pinned, relaxed.point) else break
+    Axis { low, high, offset } = pinned[at]
+    down = relaxed.point[at].floor().to_int_clamped(low, high - 1)
+    var sides = List<(Axis, Found)>()
+    for pin in [down, down + 1] {
+      pinned[at] = Axis { low: pin, high: pin, offset }
+      if relax(pinned, F64.infinity(), probe) is some(found) { sides.push((pinned[at], found)) }
+    }
+
+    (axis, found) = try sides.min_by(side => side.1.cost)
+    pinned[at] = axis
+    relaxed = found
+  }
+
+  Best { values: pinned.map(axis => axis.low), cost: relaxed.cost }
 }

@@ -43,3 +43,23 @@ test "an axis with an offset reaches zero" {
 
   expect best == Best { values: [0], cost: 5.0 }
 }
+
+test "a saving under the tolerance is still taken if it's a step away" {
+  // The best fractions are near (5.4, 5.4), but (5, 5) is on the steep side of both.
+  slight = minimize(
+    [Axis { low: 1, high: 9 }, Axis { low: 1, high: 9 }],
+    F64.infinity(),
+    at => Probe { cost: 1.0 + at.sum(x => max(5.4 - x, (x - 5.4) / 10.0)) * 1e-4, excess: 0.0 },
+  )
+  expect slight?.values == [6, 6]
+}
+
+test "rounding off takes the cheaper side, and not the nearer" {
+  axes = [Axis { low: 1, high: 9 }, Axis { low: 1, high: 5 }, Axis { low: 2, high: 2 }]
+  rounded = round_off(axes, at => Probe {
+    cost: 1.0 + at.sum(x => max(5.4 - x, (x - 5.4) / 10.0)),
+    excess: 0.0,
+  })
+
+  expect rounded?.values == [6, 5, 2]
+}

@@ -5,14 +5,20 @@ import system
 import ./input { Boost, Count, PerVessel, Plant, Recovery }
 import ./limits
 import ./report
+import ./search
 import ./train { Arrangement, Stage }
 
 const example_file: Str = embed "../examples/town.json"
 
 // Sizes a reverse osmosis plant for drinking water.
 type Command =
-  | example                             // print a plant file to start from
-  | check(file: cli.FileOrDash, Check)  // solve one arrangement, and check its limits
+  | example                               // print a plant file to start from
+  | design(file: cli.FileOrDash, Design)  // find the arrangement with the least energy
+  | check(file: cli.FileOrDash, Check)    // solve one arrangement, and check its limits
+
+data Design {
+  detail: Bool,  // list every membrane
+}
 
 data Check {
   vessels: List<Count>,   // vessels in a stage: give it once for each stage
@@ -54,6 +60,26 @@ fn check_one(plant: Plant, arrangement: Arrangement, detail: Bool) -> Answer {
   Answer { text: "{verdict}\n\n{report.describe(plant, arrangement, detail)}", is_accepted }
 }
 
+fn explain_failure(plant: Plant, detail: Bool) -> Answer {
+  heading = "No arrangement was found that passes."
+  miss = search.nearest_miss(plant) else return Answer { text: "{heading}\n", is_accepted: false }
+  nearest = check_one(plant, miss, detail)
+  if nearest.is_accepted { return nearest }  // The first search overlooked it.
+
+  Answer { ..nearest, text: "{heading} Here is one of the nearest misses.\n{nearest.text}" }
+}
+
+fn design(plant: Plant, detail: Bool) -> Answer {
+  ranked = search.best_by_stages(plant)
+  best = ranked.first() else return explain_failure(plant, detail)
+  description = report.describe(plant, best, detail)
+  comparison = report.compare(plant, ranked)
+  Answer {
+    text: "This arrangement passes with the least energy.\n\n{description}\n{comparison}",
+    is_accepted: true,
+  }
+}
+
 fn read_plant(file: cli.FileOrDash) -> Plant {
   input.parse(io.reader_or_stdin(file.path()).read_all())
 }
@@ -61,6 +87,7 @@ fn read_plant(file: cli.FileOrDash) -> Plant {
 fn answer(command: Command) -> Answer {
   match command {
     :example => Answer { text: example_file, is_accepted: true }
+    :design(file, options) => design(read_plant(file), options.detail)
     :check(file, options) => check_one(read_plant(file), options.arrangement(), options.detail)
   }
 }

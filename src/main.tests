@@ -58,3 +58,41 @@ test "a mistake in the input exits with 2" with scenarios {
     expect is_refused("check town.json --vessels 60 --per-vessel 7 --recovery 0.42", "--recovery")
   })
 }
+
+// The town's file for a plant of this size, searched over one stage of any length.
+fn small_file(m3_day: Int) -> Text {
+  town_file.replace("5000", "{m3_day}").replace(`"max_stages": 3`, `"max_stages": 1`)
+}
+
+test "design prints an arrangement that check passes with the same numbers" with scenarios {
+  with_town(() => {
+    designed = run_command("design - --detail", input: small_file(400))
+    (description, comparison) = designed.stdout.cut_text("\nThe best that passes")
+    [vessels, per_vessel, "none", recovery, ..] =
+      (comparison else "").lines()[2].words().list() else panic("expected a row for one stage")
+
+    settings = "--vessels {vessels} --per-vessel {per_vessel} --recovery {recovery}"
+    checked = run_command("check - --detail {settings}", input: small_file(400))
+    expect designed.exit_code == 0 and checked.exit_code == 0
+    expect description.replace(" with the least energy", "") == checked.stdout
+  })
+}
+
+test "if nothing passes, design shows what is in the way, and exits with 1" with scenarios {
+  with_town(() => {
+    reply = run_command("design -", input: small_file(400).replace(": 83", ": 25"))
+    expect reply.exit_code == 1
+      and reply.stdout.starts_with("No arrangement was found that passes.")
+    expect reply.stdout.lines()
+      .any(line => line.starts_with("feed pressure") and line.contains("BROKEN"))
+  })
+}
+
+test "a membrane so vast and leaky that it always runs dry gives no design" with scenarios {
+  with_town(() => {
+    sieve = small_file(400).replace(": 37,", ": 1e7,").replace("0.055", "1e7")
+    reply = run_command("design -", input: sieve)
+    expect reply.exit_code == 1
+      and reply.stdout.starts_with("No arrangement was found that passes.")
+  })
+}

@@ -20,6 +20,27 @@ pub fn describe(plant: Plant, arrangement: Arrangement, each_membrane: Bool) -> 
   sections.join("\n")
 }
 
+// A line for each arrangement, to show what another stage would gain or lose.
+pub fn compare(plant: Plant, arrangements: [Arrangement]) -> Text {
+  var rows: List<List<Text>> = [
+    ["vessels", "per vessel", "boosts, bar", "recovery, %", "membranes", "kWh/m³"],
+  ]
+  for arrangement in arrangements {
+    boosts = arrangement.stages[1..].map(stage => "{stage.boost_bar}")
+    rows.push([
+      arrangement.stages.map(stage => "{stage.vessels}").join(" + "),
+      "{arrangement.per_vessel}",
+      if boosts.is_empty() { "none" } else { boosts.join(", ") },
+      "{arrangement.recovery_percent}",
+      "{arrangement.membranes()}",
+      energy.rate(plant, arrangement).to_fixed(3),
+    ])
+  }
+
+  grid = unicode.format_table(rows, [:left, :right, :right, :right, :right, :right])
+  "The best that passes for each number of stages\n{grid}"
+}
+
 // The flows are the same in every condition, so any run will do.
 fn layout(arrangement: Arrangement, run: Run) -> Text {
   var text = ""

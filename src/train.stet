@@ -60,7 +60,13 @@ pub spec fn covers(run: Run, stage_count: Int, per_vessel: Int) -> Bool {
     and every stage in run.stages { stage.membranes.size == per_vessel }
 }
 
-fn run_with_feed(sketch: Sketch, condition: Condition, element: Element, feed: Stream) -> Run {
+fn run_with_feed(
+  plant: Plant,
+  sketch: Sketch,
+  condition: Condition,
+  element: Element,
+  feed: Stream,
+) -> Run {
   claim result.condition == condition and covers(result, sketch.stages.size, sketch.per_vessel)
 
   var stages = List<StageRun>(), stream = feed, product_m3_h = 0.0, salt_g_h = 0.0
@@ -76,6 +82,7 @@ fn run_with_feed(sketch: Sketch, condition: Condition, element: Element, feed: S
     vessel_brine = membranes[membranes.size - 1].brine
     stages.push(StageRun { feed: stream, boost_bar: stage.boost_bar, membranes })
     stream = Stream { ..vessel_brine, m3_h: vessel_brine.m3_h * stage.vessels }
+    stream.bar -= plant.site.piping_bar
   }
 
   mg_l = if product_m3_h > 0.0 { salt_g_h / product_m3_h } else { feed.mg_l }
@@ -108,12 +115,12 @@ pub fn operate(plant: Plant, sketch: Sketch, condition: Condition) -> Run {
     slope: 1.0 / (pure_water_bar + osmotic / 2.0),
     tolerance: surplus / 2.0,
     f: bar => {
-      run = run_with_feed(sketch, condition, element, Stream { ..feed, bar })
+      run = run_with_feed(plant, sketch, condition, element, Stream { ..feed, bar })
       run.product.m3_h / required_m3_h - (1.0 + surplus)
     },
   )
 
-  run_with_feed(sketch, condition, element, Stream { ..feed, bar })
+  run_with_feed(plant, sketch, condition, element, Stream { ..feed, bar })
 }
 
 // One run for each condition.

@@ -22,12 +22,15 @@ test "each membrane is fed the brine of the one before" {
 
   expect is_close(second[0].feed.m3_h * 35.0, first[5].brine.m3_h * 50.0, 1e-12)
   expect second[0].feed.mg_l == first[5].brine.mg_l
-  expect second[0].feed.bar == first[5].brine.bar + 12.0
+  expect second[0].feed.bar == first[5].brine.bar - 0.3 + 12.0
+  expect run.brine.bar == second[5].brine.bar - 0.3
 }
 
-test "two equal stages with no boost act as one long vessel" {
-  long = operate(town(), arrange(60, [], 8, 45.0).sketch(), :new_cold)
-  halves = operate(town(), arrange(60, [(60, 0.0)], 4, 45.0).sketch(), :new_cold)
+test "two equal stages with no boost or pipes act as one long vessel" {
+  var plant = town()
+  plant.site.piping_bar = 0.0
+  long = operate(plant, arrange(60, [], 8, 45.0).sketch(), :new_cold)
+  halves = operate(plant, arrange(60, [(60, 0.0)], 4, 45.0).sketch(), :new_cold)
   expect is_close(halves.feed.bar, long.feed.bar, 1e-8)
   expect is_close(halves.product.mg_l, long.product.mg_l, 1e-8)
 }

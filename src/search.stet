@@ -1,0 +1,148 @@
+// Searches for the arrangement that passes with the least energy. The search only proposes, and
+// `limits.accepts` decides.
+import parallel
+import ./ellipsoid { Probe }
+import ./energy
+import ./input { Boost, PerVessel, Plant, Recovery, Tenths }
+import ./lattice { Axis }
+import ./limits { Limit }
+import ./train { Arrangement, Run, Sketch, SketchStage, Stage }
+
+// A family of arrangements. Each member is a point, with these coordinates: the recovery in tenths
+// of a percent, each stage's vessels, and each later stage's boost in tenths of a bar.
+data Family { stages: Int, per_vessel: PerVessel }
+
+fn Family.axes(self, plant: Plant) -> List<Axis> {
+  bounds = plant.search
+
+  // No stage is fed less than the final brine, or has more brine than the plant has feed.
+  product = plant.product.flow_m3_h()
+  least_brine = product * 1000.0 / F64(bounds.max_recovery_percent.units) - product
+  most_feed = product * 1000.0 / F64(bounds.min_recovery_percent.units)
+  fewest = least_brine / plant.limits.max_feed_m3_h
+  most = most_feed / plant.limits.min_brine_m3_h
+
+  recovery = Axis {
+    low: bounds.min_recovery_percent.units,
+    high: bounds.max_recovery_percent.units,
+  }
+
+  vessels = Axis { low: at_least_one(fewest), high: at_least_one(most) }
+
+  // A boost matters as a share of the pressure that it's added to, which is around 50 bar.
+  boost = Axis { low: 0, high: bounds.max_boost_bar.units, offset: 500.0 }
+  List.filled(1, recovery) + List.filled(@stages, vessels) + List.filled(@stages - 1, boost)
+}
+
+fn at_least_one(vessels: F64) -> Int {
+  max(vessels.floor().to_int() else panic("the input's ranges keep this small"), 1)
+}
+
+fn Family.sketch(self, point: [F64]) -> Sketch {
+  stages = List.filled_by(@stages, s => SketchStage {
+    vessels: point[1 + s],
+    boost_bar: if s == 0 { 0.0 } else { point[@stages + s] / 10.0 },
+  })
+
+  Sketch { stages, per_vessel: @per_vessel, recovery: point[0] / 1000.0 }
+}
+
+fn Family.arrangement(self, point: [Int]) -> Arrangement {
+  stages = List.filled_by(@stages, s => Stage {
+    vessels: point[1 + s],
+    boost_bar: Tenths.units(if s == 0 { 0 } else { point[@stages + s] }),
+  })
+
+  Arrangement { stages, per_vessel: @per_vessel, recovery_percent: Tenths.units(point[0]) }
+}
+
+// How far a reading is past its limit, as a fraction. It's negative inside the limit.
+fn limit_excess(plant: Plant, limit: Limit, reading: F64) -> F64 {
+  bound = limit.bound(plant)
+
+  // It may be 0.
+  if limit is :outlet_pressure { return (bound - reading) / plant.limits.max_pressure_bar }
+  if limit.is_minimum { (bound - reading) / reading } else { (reading - bound) / bound }
+}
+
+// How far the sketch is past the limit that it does worst on.
+fn excess(plant: Plant, sketch: Sketch, runs: [Run]) -> F64 {
+  target = plant.product.max_salinity_mg_l
+  var worst = -1.0
+  for run in runs { worst = max(worst, (run.product.mg_l - target) / target) }
+  for limit in Limit.all {
+    worst = max(worst, limit_excess(plant, limit, limit.worst(runs).reading))
+  }
+
+  // The search can't find a region with no width, so it's let a tenth of a vessel over the budget.
+  // That admits no more whole arrangements.
+  if plant.search.max_membranes is some(most) {
+    allowed = F64(most / sketch.per_vessel) + 0.1
+    worst = max(worst, (sketch.stages.sum(stage => stage.vessels) - allowed) / allowed)
+  }
+
+  worst
+}
+
+fn probe(plant: Plant, sketch: Sketch) -> Probe {
+  runs = train.operate_all(plant, sketch)
+  Probe { cost: energy.mean_kwh_m3(plant, runs), excess: excess(plant, sketch, runs) }
+}
+
+// The cheapest arrangement of this many stages that passes. The length of vessel that does
+// best in fractions goes first, and usually rules out the others.
+fn cheapest(plant: Plant, stages: Int) -> Arrangement? {
+  floors = parallel.filled_by(plant.search.max_per_vessel, i => {
+    family = Family { stages, per_vessel: i + 1 }
+    relaxed =
+      lattice.relax(family.axes(plant), F64.infinity(), point => probe(plant, family.sketch(point)))
+    relaxed.map(found => (family, found.cost))
+  })
+
+  var best: Arrangement? = none, ceiling = F64.infinity()
+  for (family, floor) in floors.filter_map(entry => entry).sorted_by(entry => entry.1) {
+    if floor >= ceiling { break }
+    found = lattice.minimize(
+      family.axes(plant),
+      ceiling,
+      point => probe(plant, family.sketch(point)),
+    ) else continue
+    best = family.arrangement(found.values)
+    ceiling = found.cost
+  }
+
+  best
+}
+
+// The best arrangement for each number of stages that has one, with the least energy first.
+pub fn best_by_stages(plant: Plant) -> List<Arrangement> {
+  claim every arrangement in result { limits.accepts(plant, arrangement) }
+
+  proposals = parallel.filled_by(plant.search.max_stages, i => cheapest(plant, i + 1))
+  ranked =
+    proposals.filter_map(proposal => proposal).sorted_by(proposal => energy.rate(plant, proposal))
+  if not ranked.all(proposal => limits.accepts(plant, proposal)) {
+    panic("the search proposed an arrangement that breaks a limit")
+  }
+
+  ranked
+}
+
+// For when nothing passes: an arrangement whose worst breach is about as small as it can be. The
+// limits that it breaks are the ones in conflict. It's none if no breach is even finite.
+pub fn nearest_miss(plant: Plant) -> Arrangement? {
+  lengths = plant.search.max_per_vessel
+  misses = parallel.filled_by(plant.search.max_stages * lengths, i => {
+    family = Family { stages: i / lengths + 1, per_vessel: i % lengths + 1 }
+
+    // The 10 keeps the cost positive, and sets the precision to about 0.1% of a limit.
+    found = lattice.round_off(family.axes(plant), point => Probe {
+      cost: 10.0 + probe(plant, family.sketch(point)).excess,
+      excess: 0.0,
+    })
+
+    found.map(best => (family.arrangement(best.values), best.cost))
+  })
+
+  misses.filter_map(miss => miss).min_by(miss => miss.1).map(miss => miss.0)
+}

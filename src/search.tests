@@ -1,0 +1,104 @@
+import random
+import ./samples { arrange, town }
+
+// A village that needs only a few vessels, with the numbers that shape the answer drawn at random.
+fn village(seed: u64) -> Plant {
+  var rng = random.new(seed), plant = town()
+  plant.product.flow_m3_day = 60.0 + 140.0 * rng.float()
+  plant.product.max_salinity_mg_l = 200.0 + 600.0 * rng.float()
+  plant.feed.salinity_mg_l = 15_000.0 + 30_000.0 * rng.float()
+  plant.limits.max_pressure_bar = 55.0 + 30.0 * rng.float()
+  plant.limits.max_permeate_m3_h = 0.7 + rng.float()
+  if rng.below(3) == 0 { plant.pumps.pressure_exchanger_percent = none }
+  if rng.below(3) == 0 { plant.search.max_membranes = 6 + rng.below(15) }
+  plant.search.max_stages = 2
+  plant.search.max_per_vessel = 5
+  plant
+}
+
+// Tries each of these recoveries and boosts on every layout of up to 6 vessels in a stage.
+fn least_by_trying_all(plant: Plant, recoveries: [Recovery], boosts: [Boost]) -> F64? {
+  var least: F64? = none
+  for recovery in recoveries {
+    for per_vessel in 1..=plant.search.max_per_vessel {
+      for first in 1..=6 {
+        var tries: List<Arrangement> = [arrange(first, [], per_vessel, recovery)]
+        for second in 1..=6 {
+          for boost in boosts {
+            tries.push(arrange(first, [(second, boost)], per_vessel, recovery))
+          }
+        }
+
+        for arrangement in tries.filter(each_try => limits.accepts(plant, each_try)) {
+          least = min(least else F64.infinity(), energy.rate(plant, arrangement))
+        }
+      }
+    }
+  }
+
+  least
+}
+
+fn least_by_search(plant: Plant) -> F64? {
+  best_by_stages(plant).first().map(best => energy.rate(plant, best))
+}
+
+test "the search agrees with trying every arrangement" {
+  set_time_limit(120s)
+  var plant = village(u64(each(0..12)))
+  plant.search.min_recovery_percent = 35.0
+  plant.search.max_recovery_percent = 35.1
+  plant.search.max_boost_bar = 0.1
+
+  found = least_by_search(plant)
+  if least_by_trying_all(plant, [35.0, 35.1], [0.0, 0.1]) is some(least) {
+    expect found is some(kwh_m3) and least <= kwh_m3 <= least * 1.001
+  } else {
+    expect found is none
+  }
+}
+
+test "over wide bounds, the search does as well as any point of a grid" {
+  set_time_limit(120s)
+  plant = village(u64(each(20..26)))
+  if least_by_trying_all(plant, [20.0, 28.0, 36.0, 44.0, 52.0], [0.0, 4.0, 12.0]) is some(least) {
+    expect least_by_search(plant) is some(kwh_m3) and kwh_m3 <= least * 1.001
+  }
+}
+
+test "the answers keep to the bounds, one for each number of stages, with the least energy first" {
+  set_time_limit(120s)
+  var plant = town()
+  plant.product.flow_m3_day = 300.0
+  plant.pumps.pressure_exchanger_percent = none  // This makes high recovery and boosts attractive.
+  plant.search = input.Bounds {
+    max_stages: 2,
+    max_per_vessel: 5,
+    max_recovery_percent: 42.5,
+    max_boost_bar: 1.5,
+  }
+
+  [best, other] = best_by_stages(plant) else panic("expected two answers")
+  expect best.stages.size == 2 and other.stages.size == 1
+  expect energy.rate(plant, best) < energy.rate(plant, other)
+  expect best.per_vessel <= 5 and best.recovery_percent == 42.5
+  expect best.stages[0].boost_bar == 0.0 and best.stages[1].boost_bar <= 1.5
+}
+
+test "a budget that leaves room for just one layout is met exactly" {
+  var plant = town()
+  plant.product.flow_m3_day = 15.0
+  plant.search = input.Bounds { max_stages: 2, max_membranes: 1 }
+  expect best_by_stages(plant).map(best => best.membranes()) == [1]
+}
+
+test "the nearest miss shows how far a target is out of reach" {
+  var plant = town()
+  plant.product = input.Product { flow_m3_day: 500.0, max_salinity_mg_l: 120.0 }
+  plant.search.max_stages = 1
+  expect best_by_stages(plant).is_empty()
+
+  miss = nearest_miss(plant) else panic("expected a miss")
+  breach = probe(plant, miss.sketch()).excess
+  expect not limits.accepts(plant, miss) and 0.0 < breach < 0.2
+}
