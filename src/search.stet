@@ -6,6 +6,8 @@ import ./energy
 import ./input { Boost, PerVessel, Plant, Recovery, Tenths }
 import ./lattice { Axis }
 import ./limits { Limit }
+import ./membrane { Element }
+import ./seawater
 import ./train { Arrangement, Run, Sketch, SketchStage, Stage }
 
 // A family of arrangements. Each member is a point, with these coordinates: the recovery in tenths
@@ -84,9 +86,39 @@ fn excess(plant: Plant, sketch: Sketch, runs: [Run]) -> F64 {
   worst
 }
 
+// How many bar too high a boost is, if it leaves the stage before it below osmotic pressure and so
+// idle. It isn't positive otherwise.
+fn overboost_bar(plant: Plant, runs: [Run]) -> F64 {
+  var worst = 0.0
+  for run in runs {
+    celsius = Element(plant, run.condition).celsius
+    for s in 1..run.stages.size {
+      before = run.stages[s - 1].feed
+      needed = plant.site.permeate_bar + seawater.osmotic_bar(before.mg_l, celsius)
+      worst = max(worst, min(needed - before.bar, run.stages[s].boost_bar))
+    }
+  }
+
+  worst
+}
+
+// While a stage is idle, less boost changes no flow, so a broken limit gives no hint that the boost
+// is to blame, and the search would give up. There we steer by the boost instead.
 fn probe(plant: Plant, sketch: Sketch) -> Probe {
   runs = train.operate_all(plant, sketch)
-  Probe { cost: energy.mean_kwh_m3(plant, runs), excess: excess(plant, sketch, runs) }
+  breach = excess(plant, sketch, runs)
+  overboost = overboost_bar(plant, runs)
+  Probe {
+    cost: energy.mean_kwh_m3(plant, runs),
+    excess: if breach > 0.0 and overboost > 0.0 { overboost } else { breach },
+  }
+}
+
+// Here the cost is the breach. The 10 keeps it positive, and sets the precision to about 0.1% of a
+// limit.
+fn probe_miss(plant: Plant, sketch: Sketch) -> Probe {
+  runs = train.operate_all(plant, sketch)
+  Probe { cost: 10.0 + excess(plant, sketch, runs), excess: overboost_bar(plant, runs) }
 }
 
 // The cheapest arrangement of this many stages that passes. The length of vessel that does
@@ -134,13 +166,7 @@ pub fn nearest_miss(plant: Plant) -> Arrangement? {
   lengths = plant.search.max_per_vessel
   misses = parallel.filled_by(plant.search.max_stages * lengths, i => {
     family = Family { stages: i / lengths + 1, per_vessel: i % lengths + 1 }
-
-    // The 10 keeps the cost positive, and sets the precision to about 0.1% of a limit.
-    found = lattice.round_off(family.axes(plant), point => Probe {
-      cost: 10.0 + probe(plant, family.sketch(point)).excess,
-      excess: 0.0,
-    })
-
+    found = lattice.round_off(family.axes(plant), point => probe_miss(plant, family.sketch(point)))
     found.map(best => (family.arrangement(best.values), best.cost))
   })
 

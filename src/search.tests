@@ -102,3 +102,23 @@ test "the nearest miss shows how far a target is out of reach" {
   breach = probe(plant, miss.sketch()).excess
   expect not limits.accepts(plant, miss) and 0.0 < breach < 0.2
 }
+
+// The search once missed this by 1.3%. It began at a boost far above the pressure needed.
+test "brackish water, where most boosts leave a stage idle" {
+  set_time_limit(120s)
+  var plant = town()
+  plant.feed = input.Feed { salinity_mg_l: 1553.0, coldest_c: 11.9, warmest_c: 28.4 }
+  plant.product = input.Product { flow_m3_day: 459.6, max_salinity_mg_l: 805.0 }
+  plant.membrane.water_permeability_lmh_bar = 2.74
+  plant.membrane.salt_permeability_lmh = 0.095
+  plant.membrane.pressure_drop_bar = 0.25
+  plant.limits.min_brine_m3_h = 3.1
+  plant.limits.max_permeate_m3_h = 0.686
+  plant.limits.max_recovery_percent = 20.3
+  plant.site.intake_bar = 2.65
+
+  known = arrange(6, [(4, 1.3), (3, 0.9)], 8, 67.2)
+  expect limits.accepts(plant, known)
+  expect cheapest(plant, 3) is some(best)
+    and energy.rate(plant, best) <= energy.rate(plant, known) * 1.001
+}
