@@ -37,7 +37,32 @@ fn values_at(axes: [Axis], point: [F64]) -> List<F64> {
 
 // The cheapest allowed point under `ceiling`, if the free axes may take fractions.
 pub fn relax(axes: [Axis], ceiling: F64, probe: fn([F64]) -> Probe) -> Found? {
-  box = axes.filter(axis => axis.is_free()).map(axis => axis.range())
+  relax_within(axes, axes.filter(axis => axis.is_free()).map(axis => axis.range()), ceiling, probe)
+}
+
+// The same, after a pin has moved one axis away from the answer `before`. It looks only around that
+// answer, since far from it the limits aren't convex, and can mislead the ellipsoid.
+fn relax_near(axes: [Axis], before: [F64], ceiling: F64, probe: fn([F64]) -> Probe) -> Found? {
+  var moved = 0.0
+  for i, axis in axes {
+    if not axis.is_free() {
+      moved += (axis.range().low - (before[i] + axis.offset).ln()).abs()
+    }
+  }
+
+  reach = 0.25 + 5.0 * moved
+  var box = List<Range>()
+  for i, axis in axes {
+    if not axis.is_free() { continue }
+    center = (before[i] + axis.offset).ln()
+    whole = axis.range()
+    box.push(Range { low: max(whole.low, center - reach), high: min(whole.high, center + reach) })
+  }
+
+  relax_within(axes, box, ceiling, probe)
+}
+
+fn relax_within(axes: [Axis], box: [Range], ceiling: F64, probe: fn([F64]) -> Probe) -> Found? {
   found = try ellipsoid.minimize(box, ceiling, tolerance / 10.0, at => probe(values_at(axes, at)))
   Found { point: values_at(axes, found.point), cost: found.cost }
 }
@@ -92,16 +117,14 @@ fn polish(axes: [Axis], take start: Best, probe: fn([F64]) -> Probe) -> Best {
 
 type Search { all_axes: List<Axis>, ceiling: F64, best: Best? = none }
 
-// Searches these axes. Returns false if even fractions can't get under the ceiling.
-fn Search.explore(edit self, axes: [Axis], probe: fn([F64]) -> Probe) -> Bool {
-  relaxed = relax(axes, @ceiling, probe) else return false
-
+// Searches these axes, whose best fractional point is `relaxed`.
+fn Search.explore(edit self, axes: [Axis], relaxed: Found, probe: fn([F64]) -> Probe) {
   values = relaxed.point
   at = coarsest(axes, values) else {
     best = polish(@all_axes, Best { values: axes.map(axis => axis.low), cost: relaxed.cost }, probe)
     @ceiling = best.cost * (1.0 - tolerance)
     @best = best
-    return true
+    return
   }
 
   // The pins from `low` to `down`, and from `up` to `high`, are left to try.
@@ -112,21 +135,21 @@ fn Search.explore(edit self, axes: [Axis], probe: fn([F64]) -> Probe) -> Bool {
     goes_down = up > high or (down >= low and values[at] - F64(down) <= F64(up) - values[at])
     pin = if goes_down { down } else { up }
     pinned[at] = Axis { low: pin, high: pin, offset }
-    is_promising = @explore(pinned, probe)
+    branch = relax_near(pinned, values, @ceiling, probe)
+    if branch is some(found) { @explore(pinned, found, probe) }
+    is_promising = branch is not none
     if goes_down {
       down = if is_promising { down - 1 } else { low - 1 }
     } else {
       up = if is_promising { up + 1 } else { high + 1 }
     }
   }
-
-  true
 }
 
 // Returns the cheapest allowed whole point that costs less than `ceiling`, if it finds one.
 pub fn minimize(axes: [Axis], ceiling: F64, probe: fn([F64]) -> Probe) -> Best? {
   var search = Search { all_axes: axes, ceiling }
-  _ = search.explore(axes, probe)
+  search.explore(axes, try relax(axes, ceiling, probe), probe)
   search.best
 }
 
@@ -141,7 +164,9 @@ pub fn round_off(axes: [Axis], probe: fn([F64]) -> Probe) -> Best? {
     var sides = List<(Axis, Found)>()
     for pin in [down, down + 1] {
       pinned[at] = Axis { low: pin, high: pin, offset }
-      if relax(pinned, F64.infinity(), probe) is some(found) { sides.push((pinned[at], found)) }
+      if relax_near(pinned, relaxed.point, F64.infinity(), probe) is some(found) {
+        sides.push((pinned[at], found))
+      }
     }
 
     (axis, found) = try sides.min_by(side => side.1.cost)

@@ -31,8 +31,9 @@ fn Family.axes(self, plant: Plant) -> List<Axis> {
 
   vessels = Axis { low: at_least_one(fewest), high: at_least_one(most) }
 
-  // A boost matters as a share of the pressure that it's added to, which is around 50 bar.
-  boost = Axis { low: 0, high: bounds.max_boost_bar.units, offset: 500.0 }
+  // A boost matters as a share of the pressure that it's added to, which we guess roughly.
+  usual_bar = 3.0 + 2.0 * seawater.osmotic_bar(plant.feed.salinity_mg_l, seawater.standard_c)
+  boost = Axis { low: 0, high: bounds.max_boost_bar.units, offset: usual_bar * 10.0 }
   List.filled(1, recovery) + List.filled(@stages, vessels) + List.filled(@stages - 1, boost)
 }
 
