@@ -103,9 +103,29 @@ fn overboost_bar(plant: Plant, runs: [Run]) -> F64 {
   worst
 }
 
-// While a stage is idle, less boost changes no flow, so a broken limit gives no hint that the boost
-// is to blame, and the search would give up. There we steer by the boost instead.
+// Positive if some stage has too few vessels for its feed or too many for its brine, however the
+// stages share the work. It needs no solving.
+fn misfit(plant: Plant, sketch: Sketch) -> F64 {
+  feed = plant.product.flow_m3_h() / sketch.recovery
+  brine = feed - plant.product.flow_m3_h()
+  var worst = 0.0
+  for s, stage in sketch.stages {
+    least_feed = if s == 0 { feed } else { brine }
+    most_brine = if s == sketch.stages.size - 1 { brine } else { feed }
+    worst = max(worst, least_feed / stage.vessels / plant.limits.max_feed_m3_h)
+    worst = max(worst, plant.limits.min_brine_m3_h * stage.vessels / most_brine)
+  }
+
+  worst.ln()
+}
+
+// Far from any sensible plant, the worst breach points the wrong way. A stage that's much too small
+// takes absurd pressures, and while a stage is idle, less boost changes no flow. The search would
+// give up in such places, so there we steer by the misfit or the boost instead.
 fn probe(plant: Plant, sketch: Sketch) -> Probe {
+  unfit = misfit(plant, sketch)
+  if unfit > 0.0 { return Probe { cost: F64.infinity(), excess: unfit } }
+
   runs = train.operate_all(plant, sketch)
   breach = excess(plant, sketch, runs)
   overboost = overboost_bar(plant, runs)

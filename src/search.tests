@@ -99,7 +99,7 @@ test "the nearest miss shows how far a target is out of reach" {
   expect best_by_stages(plant).is_empty()
 
   miss = nearest_miss(plant) else panic("expected a miss")
-  breach = probe(plant, miss.sketch()).excess
+  breach = excess(plant, miss.sketch(), train.operate_all(plant, miss.sketch()))
   expect not limits.accepts(plant, miss) and 0.0 < breach < 0.2
 }
 
@@ -121,4 +121,25 @@ test "brackish water, where most boosts leave a stage idle" {
   expect limits.accepts(plant, known)
   expect cheapest(plant, 3) is some(best)
     and energy.rate(plant, best) <= energy.rate(plant, known) * 1.001
+}
+
+// With the widest bounds, the search once found nothing for some lengths of vessel.
+test "the widest bounds don't hide what narrow ones find" {
+  set_time_limit(120s)
+  var plant = town()
+  plant.feed.salinity_mg_l = each(1900.0, 5200.0)
+  plant.product.flow_m3_day = 200_000.0
+  plant.membrane.water_permeability_lmh_bar = 3.0
+  family = Family { stages: 3, per_vessel: each(5, 7, 8) }
+  narrow = lattice.relax(family.axes(plant), F64.infinity(), at => probe(plant, family.sketch(at)))
+    else panic("expected an answer")
+
+  plant.search = input.Bounds {
+    min_recovery_percent: 1.0,
+    max_recovery_percent: 99.0,
+    max_boost_bar: 120.0,
+  }
+
+  wide = lattice.relax(family.axes(plant), F64.infinity(), at => probe(plant, family.sketch(at)))
+  expect wide is some(found) and found.cost <= narrow.cost * 1.001
 }
