@@ -22,3 +22,17 @@
 5. No water or salt appears or vanishes, and the plant never beats the least energy that physics
    allows.
 6. A mistake in my input is refused by name, and never turned into a design.
+
+## Other rules
+- The pressure is searched through the recovery and the boosts. In each condition, the feed pressure
+  is whatever then makes the water required.
+- Recovery goes in steps of 0.1%, and a boost in steps of 0.1 bar.
+- A later stage may have more vessels than an earlier one.
+- Only the coldest and the warmest water are solved, and nothing in between.
+- Brine pressure beyond what the pressure exchanger can give to the feed is thrown away.
+- The search steers away from a boost that leaves the stage before it below osmotic pressure.
+- `check` applies the limits and `max_membranes`, but not the other bounds in `search`.
+- The spec gives no ranges. We refuse what the seawater formulas don't cover (outside 100 to 120,000
+  mg/L, -2 to 50 °C or 120 bar), an efficiency under 1% (probably a fraction), more than 12
+  membranes to a vessel, and a search of more than 5 stages. src/input.stet has the rest.
+- An unknown name in the plant file is an error.

@@ -29,3 +29,21 @@ expect_text out BROKEN
 
 expect_exit 2 "$PROGRAM" check missing --vessels 60 --per-vessel 7 --recovery 42
 expect_text err 'no such file or folder'
+
+# The example in README.md.
+expect_exit 0 "$PROGRAM" design town.json
+expect_text out 'Stage 1: 124 vessels of 3 membranes'
+expect_text out 'Stage 2: 100 vessels of 3 membranes, after a boost of 3.2 bar'
+expect_text out 'Mean energy:    2.077 kWh/m³'
+
+# The most water that may be asked for takes the same energy for each m³.
+sed 's/"flow_m3_day": 5000/"flow_m3_day": 10000000/' town.json > vast.json
+expect_exit 0 "$PROGRAM" design vast.json
+expect_text out 'Makes 10000000.0 m³/day'
+expect_text out 'Mean energy:    2.07'
+
+# A target that's out of reach.
+sed 's/"max_salinity_mg_l": 500/"max_salinity_mg_l": 120/' town.json > pure.json
+expect_exit 1 "$PROGRAM" design pure.json
+expect_text out 'nearest misses'
+expect_text out BROKEN
