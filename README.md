@@ -10,16 +10,16 @@ conditions: new and aged, in the coldest and the warmest water.
     ./desal design plant.json
     ./desal check plant.json --vessels 50 --vessels 35 --boost 12 --per-vessel 6 --recovery 45
 
-`design` usually takes a few seconds, and on an awkward plant a minute or two. It begins:
+`design` usually takes a few seconds, and on an awkward plant a few minutes. It begins:
 
     This arrangement passes with the least energy.
 
-    Stage 1: 124 vessels of 3 membranes
-    Stage 2: 100 vessels of 3 membranes, after a boost of 3.2 bar
-    Makes 5000.0 m³/day from 13661.2 m³/day of feed, at 36.6% recovery
+    Stage 1: 126 vessels of 3 membranes
+    Stage 2: 99 vessels of 3 membranes, after a boost of 3.2 bar
+    Makes 5000.0 m³/day from 13812.2 m³/day of feed, at 36.2% recovery
 
-    New membranes:  2.043 kWh/m³, product up to 374.4 mg/L
-    Aged membranes: 2.111 kWh/m³, product up to 500.0 mg/L
+    New membranes:  2.043 kWh/m³, product up to 374.1 mg/L
+    Aged membranes: 2.111 kWh/m³, product up to 499.7 mg/L
     Mean energy:    2.077 kWh/m³
 
 Then come the pressures, quality and power in each condition, the membrane that's nearest to each
@@ -67,5 +67,5 @@ it's printed. Whole vessels, one length of vessel and the ranges of the input ar
 - The report's text and numbers.
 - That the search finds the least energy, or finds an arrangement whenever there is one. It aims to
   be within about 0.1%, and is tested against trying every arrangement of small plants. It assumes
-  that energy has a single valley, which isn't quite so: on random plants, a much slower search
-  beat it on about one in fifty, by up to 0.6%.
+  that energy has a single valley, which isn't guaranteed. On about 150 random plants, a separate,
+  evolutionary search never beat it by more than 0.1%.

@@ -123,8 +123,9 @@ fn misfit(plant: Plant, sketch: Sketch) -> F64 {
 // takes absurd pressures, and while a stage is idle, less boost changes no flow. The search would
 // give up in such places, so there we steer by the misfit or the boost instead.
 fn probe(plant: Plant, sketch: Sketch) -> Probe {
+  // The best plants often just fit. The margin keeps this jump away from the slopes taken there.
   unfit = misfit(plant, sketch)
-  if unfit > 0.0 { return Probe { cost: F64.infinity(), excess: unfit } }
+  if unfit > 0.02 { return Probe { cost: F64.infinity(), excess: unfit } }
 
   runs = train.operate_all(plant, sketch)
   breach = excess(plant, sketch, runs)

@@ -143,3 +143,31 @@ test "the widest bounds don't hide what narrow ones find" {
   wide = lattice.relax(family.axes(plant), F64.infinity(), at => probe(plant, family.sketch(at)))
   expect wide is some(found) and found.cost <= narrow.cost * 1.001
 }
+
+// The best fractions here have just the least brine, and the search once stalled on that edge.
+test "an answer at the edge of the brine limit is still refined" {
+  set_time_limit(120s)
+  var plant = town()
+  plant.feed.salinity_mg_l = 5533.0
+  plant.feed.coldest_c = 5.987
+  plant.feed.warmest_c = 21.73
+  plant.product.flow_m3_day = 95310.0
+  plant.product.max_salinity_mg_l = 304.3
+  plant.membrane.water_permeability_lmh_bar = 0.8052
+  plant.membrane.salt_permeability_lmh = 0.06183
+  plant.membrane.pressure_drop_bar = 0.1136
+  plant.limits.min_brine_m3_h = 6.635
+  plant.limits.max_permeate_m3_h = 0.9076
+  plant.limits.max_recovery_percent = 22.77
+  plant.limits.max_pressure_bar = 62.2
+  plant.site.intake_bar = 2.762
+
+  family = Family { stages: 3, per_vessel: 8 }
+  axes = family.axes(plant)
+  floor = lattice.relax(axes, F64.infinity(), at => probe(plant, family.sketch(at)))
+    else panic("expected an answer")
+
+  // In so large a plant, whole numbers should cost next to nothing.
+  whole = lattice.minimize(axes, F64.infinity(), at => probe(plant, family.sketch(at)))
+  expect whole is some(best) and best.cost <= floor.cost * 1.002
+}

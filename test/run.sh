@@ -32,8 +32,8 @@ expect_text err 'no such file or folder'
 
 # The example in README.md.
 expect_exit 0 "$PROGRAM" design town.json
-expect_text out 'Stage 1: 124 vessels of 3 membranes'
-expect_text out 'Stage 2: 100 vessels of 3 membranes, after a boost of 3.2 bar'
+expect_text out 'Stage 1: 126 vessels of 3 membranes'
+expect_text out 'Stage 2: 99 vessels of 3 membranes, after a boost of 3.2 bar'
 expect_text out 'Mean energy:    2.077 kWh/m³'
 
 # The most water that may be asked for takes the same energy for each m³.
