@@ -67,5 +67,5 @@ it's printed. Whole vessels, one length of vessel and the ranges of the input ar
 - The report's text and numbers.
 - That the search finds the least energy, or finds an arrangement whenever there is one. It aims to
   be within about 0.1%, and is tested against trying every arrangement of small plants. It assumes
-  that energy has a single valley, which isn't guaranteed. On about 150 random plants, a separate,
+  that energy has a single valley, which isn't guaranteed. On about 60 random plants, a separate,
   evolutionary search never beat it by more than 0.1%.

@@ -115,12 +115,23 @@ fn polish(axes: [Axis], take start: Best, probe: fn([F64]) -> Probe) -> Best {
   }
 }
 
-type Search { all_axes: List<Axis>, ceiling: F64, best: Best? = none }
+type Search {
+  all_axes: List<Axis>,
+  ceiling: F64,
+  best: Best? = none,
+  dead_ends: List<Int>,  // for each axis, how often no pin on it was any good
+  culprit: Int? = none,  // an axis to pin before the others
+}
+
+// Whether to start again with another order. If rounding one axis is what spoils every branch, it
+// takes very long to find that out below each choice of the others.
+fn Search.is_stuck(self) -> Bool { @culprit is none and @dead_ends.any(count => count >= 30) }
 
 // Searches these axes, whose best fractional point is `relaxed`.
 fn Search.explore(edit self, axes: [Axis], relaxed: Found, probe: fn([F64]) -> Probe) {
   values = relaxed.point
-  at = coarsest(axes, values) else {
+  culprit = if @culprit is some(i) and axes[i].is_free() { @culprit } else { none }
+  at = (culprit else coarsest(axes, values)) else {
     best = polish(@all_axes, Best { values: axes.map(axis => axis.low), cost: relaxed.cost }, probe)
     @ceiling = best.cost * (1.0 - tolerance)
     @best = best
@@ -130,26 +141,35 @@ fn Search.explore(edit self, axes: [Axis], relaxed: Found, probe: fn([F64]) -> P
   // The pins from `low` to `down`, and from `up` to `high`, are left to try.
   Axis { low, high, offset } = axes[at]
   var down = values[at].floor().to_int_clamped(low, high)
-  var up = down + 1, pinned = copy axes
-  while (down >= low or up <= high) and relaxed.cost < @ceiling {
+  var up = down + 1, pinned = copy axes, is_dead_end = true
+  while (down >= low or up <= high) and relaxed.cost < @ceiling and not @is_stuck() {
     goes_down = up > high or (down >= low and values[at] - F64(down) <= F64(up) - values[at])
     pin = if goes_down { down } else { up }
     pinned[at] = Axis { low: pin, high: pin, offset }
     branch = relax_near(pinned, values, @ceiling, probe)
     if branch is some(found) { @explore(pinned, found, probe) }
     is_promising = branch is not none
+    if is_promising { is_dead_end = false }
     if goes_down {
       down = if is_promising { down - 1 } else { low - 1 }
     } else {
       up = if is_promising { up + 1 } else { high + 1 }
     }
   }
+
+  if is_dead_end { @dead_ends[at] += 1 }
 }
 
 // Returns the cheapest allowed whole point that costs less than `ceiling`, if it finds one.
 pub fn minimize(axes: [Axis], ceiling: F64, probe: fn([F64]) -> Probe) -> Best? {
-  var search = Search { all_axes: axes, ceiling }
-  search.explore(axes, try relax(axes, ceiling, probe), probe)
+  relaxed = try relax(axes, ceiling, probe)
+  var search = Search { all_axes: axes, ceiling, dead_ends: List.filled(axes.size, 0) }
+  search.explore(axes, relaxed, probe)
+  if search.is_stuck() {
+    search.culprit = search.dead_ends.find_max_by(count => count)
+    search.explore(axes, relaxed, probe)
+  }
+
   search.best
 }
 

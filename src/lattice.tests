@@ -63,3 +63,12 @@ test "rounding off takes the cheaper side, and not the nearer" {
 
   expect rounded?.values == [6, 5, 2]
 }
+
+test "an axis that spoils every branch is moved to the front" {
+  // Only the last axis matters, and it's the finest. Below each pair of the others, the search
+  // would have 810,000 dead ends to visit.
+  axes = [Axis { low: 1, high: 900 }, Axis { low: 1, high: 900 }, Axis { low: 1000, high: 2000 }]
+  best =
+    minimize(axes, F64.infinity(), at => Probe { cost: 1.0 + (at[2] - 1500.4).abs(), excess: 0.0 })
+  expect best is some(found) and found.values[2] == 1500
+}
