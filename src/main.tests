@@ -1,6 +1,6 @@
 // These tests run the real main on a simulated machine.
 import server/scenarios { CommandResult, run_command }
-import ./samples { town_file }
+import ./samples { AnyArrangement, town_file }
 
 const two_stages_report: Str = embed "../test/golden/two-stages.txt"
 
@@ -64,17 +64,98 @@ fn small_file(m3_day: Int) -> Text {
   town_file.replace("5000", "{m3_day}").replace(`"max_stages": 3`, `"max_stages": 1`)
 }
 
-test "design prints an arrangement that check passes with the same numbers" with scenarios {
-  with_town(() => {
-    designed = run_command("design - --detail", input: small_file(400))
-    (description, comparison) = designed.stdout.cut_text("\nThe best that passes")
-    [vessels, per_vessel, "none", recovery, ..] =
-      (comparison else "").lines()[2].words().list() else panic("expected a row for one stage")
+// The options for `check`, copied word for word from the top of a report.
+fn printed_settings(printed: Str) -> Text {
+  var options = List<Text>(), per_vessel = ""
+  for line in printed.lines() {
+    match line.words().list() {
+      ["Stage", _, vessels, _, "of", length, _] => {
+        options.push("--vessels {vessels}")
+        per_vessel = length
+      }
+      ["Stage", _, vessels, _, "of", length, _, "after", "a", "boost", "of", boost, "bar"] => {
+        options.push("--vessels {vessels} --boost {boost}")
+        expect length == per_vessel
+      }
+      ["Makes", .., "at", recovery, "recovery"] => {
+        options.push("--per-vessel {per_vessel} --recovery {recovery.trim_suffix("%")}")
+      }
+      else => {}
+    }
+  }
 
-    settings = "--vessels {vessels} --per-vessel {per_vessel} --recovery {recovery}"
-    checked = run_command("check - --detail {settings}", input: small_file(400))
-    expect designed.exit_code == 0 and checked.exit_code == 0
-    expect description.replace(" with the least energy", "") == checked.stdout
+  options.join(" ")
+}
+
+// The same from a row of design's comparison, such as "50 + 35  6  12.0  45.0  510  2.516".
+fn compared_settings(row: Str) -> Text {
+  [vessels, per_vessel, boosts, recovery, _, _] = cells(row) else panic("expected six cells: {row}")
+  var options = vessels.split_text(" + ").map(count => "--vessels {count}")
+  if boosts != "none" {
+    options.append(boosts.split_text(", ").map(bar => "--boost {bar}"))
+  }
+
+  "{options.join(" ")} --per-vessel {per_vessel} --recovery {recovery}"
+}
+
+fn cells(row: Str) -> List<Text> {
+  row.split_text("  ").filter(cell => not cell.is_blank()).map(cell => copy cell.trim())
+}
+
+test "a report prints any arrangement in words that check reads back" (
+  sample: AnyArrangement,
+  is_vast: Bool,
+) {
+  var arrangement = sample.get()
+  if is_vast {
+    for edit stage in arrangement.stages { stage.vessels *= 3_333_333_333 }
+  }
+
+  printed = printed_settings(report.describe(samples.town(), arrangement, false))
+  compared = compared_settings(report.compare(samples.town(), [arrangement]).lines()[2])
+  for settings in [printed, compared] {
+    options = cli.parse<Check>("desal", settings.words().list())
+    expect options.arrangement() == arrangement
+  }
+}
+
+// Its best arrangement has three stages, two boosts and thousands of vessels.
+fn city_file() -> Text {
+  town_file.replace("5000", "90000").replace(`"max_per_vessel": 8`, `"max_per_vessel": 2`)
+}
+
+test "design prints an arrangement that check passes with the same numbers" with scenarios {
+  set_time_limit(120s)
+  (file, stages) = each((small_file(400), 1), (city_file(), 3))
+  with_town(() => {
+    designed = run_command("design - --detail", input: file)
+    (description, comparison) = designed.stdout.cut_text("\nThe best that passes")
+    expect description.lines().count(line => line.starts_with("Stage ")) == stages
+
+    rows = (comparison else "").lines()
+    for settings in [printed_settings(description), compared_settings(rows[2])] {
+      checked = run_command("check - --detail {settings}", input: file)
+      expect designed.exit_code == 0 and checked.exit_code == 0
+      expect description.replace(" with the least energy", "") == checked.stdout
+    }
+
+    expect rows.size == 2 + stages
+    for row in rows[2..] {
+      checked = run_command("check - {compared_settings(row)}", input: file)
+      expect checked.exit_code == 0
+      expect checked.stdout.contains("Mean energy:    {cells(row)[5]} kWh/m³")
+    }
+  })
+}
+
+test "check rejects a near miss with the same numbers" with scenarios {
+  file = small_file(90_000).replace(": 500", ": 120")
+  with_town(() => {
+    designed = run_command("design -", input: file)
+    checked = run_command("check - {printed_settings(designed.stdout)}", input: file)
+    expect designed.exit_code == 1 and checked.exit_code == 1
+    expect designed.stdout
+      == "No arrangement was found that passes. Here is one of the nearest misses.\n{checked.stdout}"
   })
 }
 

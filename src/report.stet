@@ -45,7 +45,8 @@ pub fn compare(plant: Plant, arrangements: [Arrangement]) -> Text {
 fn layout(arrangement: Arrangement, run: Run) -> Text {
   var text = ""
   for s, stage in arrangement.stages {
-    vessels = stage.vessels.with_noun("vessel", "vessels")
+    // `with_noun` would put commas in a large count, which `check --vessels` doesn't read.
+    vessels = "{stage.vessels} {if stage.vessels == 1 { "vessel" } else { "vessels" }}"
     text.add(
       "Stage {s + 1}: {vessels} of {arrangement.per_vessel.with_noun("membrane", "membranes")}"
     )

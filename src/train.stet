@@ -10,6 +10,7 @@ pub data Stage { vessels: Count, boost_bar: Boost }
 
 // Something that can be built. The first stage has no boost, since it has the feed pump.
 pub data Arrangement { stages: List<Stage>, per_vessel: PerVessel, recovery_percent: Recovery }
+  where stages.size > 0 and stages[0].boost_bar == 0.0
 
 pub fn Arrangement.membranes(self) -> Int { @stages.sum(stage => stage.vessels) * @per_vessel }
 
