@@ -1,6 +1,6 @@
 // Decides whether an arrangement passes, and measures how near it comes to each limit.
 import ./input { Plant }
-import ./membrane { Condition, Passage }
+import ./membrane { Condition, Element, Passage }
 import ./train { Arrangement, Run }
 
 // The rules in the engineer's terms. The code below is proved to accept exactly what these allow.
@@ -20,6 +20,12 @@ pub spec fn run_is_sound(plant: Plant, run: Run) -> Bool {
     and every stage in run.stages {
       every passage in stage.membranes { membrane_is_safe(plant, passage) }
     }
+}
+
+pub spec fn fits_budget(plant: Plant, arrangement: Arrangement) -> Bool {
+  if plant.search.max_membranes is some(most) {
+    arrangement.stages.sum(stage => stage.vessels * arrangement.per_vessel) <= most
+  }
 }
 
 // What each single membrane is held to. The last keeps the fresh side from pushing backward.
@@ -85,19 +91,47 @@ fn accepts_run(plant: Plant, run: Run) -> Bool {
 }
 
 pub fn is_within_budget(plant: Plant, arrangement: Arrangement) -> Bool {
+  claim result == fits_budget(plant, arrangement)
+
   if plant.search.max_membranes is some(most) { arrangement.membranes() <= most } else { true }
 }
 
 // The one gate that every verdict goes through.
 pub fn accepts(plant: Plant, arrangement: Arrangement) -> Bool {
   claim result
-    == (is_within_budget(plant, arrangement) and every condition: Condition {
+    == (fits_budget(plant, arrangement) and every condition: Condition {
       run_is_sound(plant, train.operate(plant, arrangement.sketch(), condition))
     })
 
   is_within_budget(plant, arrangement) and Condition.all.all(condition => {
     accepts_run(plant, train.operate(plant, arrangement.sketch(), condition))
   })
+}
+
+// Whether this condition stands for membranes of that age in that water, and the arrangement was
+// solved for it, membrane by membrane, and found sound.
+spec fn is_tried_in(
+  plant: Plant,
+  arrangement: Arrangement,
+  condition: Condition,
+  celsius: F64,
+  is_aged: Bool,
+) -> Bool {
+  element = Element(plant, condition)
+  run = train.operate(plant, arrangement.sketch(), condition)
+  membrane.is_membrane_at(element, plant, celsius, is_aged)
+    and train.follows(run, plant, arrangement.sketch(), element)
+    and run_is_sound(plant, run)
+}
+
+// What an accepted arrangement has been through, in terms of the temperatures that were entered.
+pub proof fn no_season_or_age_is_left_out(plant: Plant, arrangement: Arrangement) {
+  require accepts(plant, arrangement)
+
+  claim is_tried_in(plant, arrangement, :new_cold, plant.feed.coldest_c, is_aged: false)
+  claim is_tried_in(plant, arrangement, :new_warm, plant.feed.warmest_c, is_aged: false)
+  claim is_tried_in(plant, arrangement, :aged_cold, plant.feed.coldest_c, is_aged: true)
+  claim is_tried_in(plant, arrangement, :aged_warm, plant.feed.warmest_c, is_aged: true)
 }
 
 // The membrane that comes nearest to a limit, or goes furthest past it. Both places count from 1.

@@ -38,7 +38,39 @@ pub data Element {
 
 fn raised_by(percent: F64) -> F64 { 1.0 + percent / 100.0 }
 
+// Whether `element` is the plant's membrane in water at `celsius`, either new or fully aged.
+pub spec fn is_membrane_at(element: Element, plant: Plant, celsius: F64, is_aged: Bool) -> Bool {
+  rated = plant.membrane
+  aging = plant.aging
+  viscosity = seawater.relative_viscosity(celsius)
+  water =
+    rated.water_permeability_lmh_bar * (1.0 + rated.water_percent_per_c / 100.0).pow(celsius - 25.0)
+  salt = rated.salt_permeability_lmh * (1.0 + rated.salt_percent_per_c / 100.0).pow(celsius - 25.0)
+  drop = rated.pressure_drop_bar * viscosity.pow(0.25)
+  identical(element, Element {
+    celsius,
+    area_m2: rated.area_m2,
+    water_lmh_bar: if is_aged { water * (1.0 + -aging.water_loss_percent / 100.0) } else { water },
+    salt_lmh: if is_aged { salt * (1.0 + aging.salt_gain_percent / 100.0) } else { salt },
+    mass_transfer_lmh: rated.mass_transfer_lmh
+      * seawater.relative_diffusivity(celsius).pow(2.0 / 3.0) / viscosity.pow(1.0 / 6.0),
+    pressure_drop_bar: if is_aged {
+      drop * (1.0 + aging.pressure_drop_gain_percent / 100.0)
+    } else {
+      drop
+    },
+    permeate_bar: plant.site.permeate_bar,
+  })
+}
+
 pub fn Element.new(plant: Plant, condition: Condition) -> Element {
+  claim match condition {
+    :new_cold => is_membrane_at(result, plant, plant.feed.coldest_c, false)
+    :new_warm => is_membrane_at(result, plant, plant.feed.warmest_c, false)
+    :aged_cold => is_membrane_at(result, plant, plant.feed.coldest_c, true)
+    :aged_warm => is_membrane_at(result, plant, plant.feed.warmest_c, true)
+  }
+
   rated = plant.membrane
   celsius = if condition.is_warm { plant.feed.warmest_c } else { plant.feed.coldest_c }
   warming = celsius - seawater.standard_c
@@ -120,6 +152,14 @@ inline fn Element.driven_m3_h(self, passage: Passage) -> F64 {
 // Solves the membrane for a feed. It passes nothing if the pressure is spent, and if the pressure
 // is overwhelming, it passes everything and leaves no brine. The limits reject both.
 pub fn Element.solve(self, feed: Stream) -> Passage {
+  claim identical(result.feed, feed)
+
+  // The water that doesn't pass is the brine.
+  claim if feed.m3_h > 0.0 {
+    0.0 <= result.permeate.m3_h <= feed.m3_h
+      and identical(result.brine.m3_h, feed.m3_h - result.permeate.m3_h)
+  }
+
   (mass_transfer, drop) = @crossflow(feed.m3_h)
   pressure = feed.bar - drop / 2.0 - @permeate_bar
   if pressure <= 0.0 or feed.m3_h <= 0.0 {

@@ -7,10 +7,14 @@
 // It takes secant steps from `guess`, the first of them along `slope`. It bisects when a step would
 // leave the bracket, and always once the secant has had its chance, so it ends for any `f`.
 pub fn find(low: F64, high: F64, guess: F64, slope: F64, tolerance: F64, f: fn(F64) -> F64) -> F64 {
+  claim if low <= high { low <= result <= high }
+
   var below = low, above = high, next = guess
   var last: (F64, F64)? = none
   var steps = 0
   loop {
+    invariant if low <= high { low <= below <= above <= high }
+
     is_trusted = below < next < above and steps < secant_steps
     x = if is_trusted { next } else { split(below, above) }
     if not (below < x < above) { return above }

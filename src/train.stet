@@ -12,13 +12,30 @@ pub data Stage { vessels: Count, boost_bar: Boost }
 pub data Arrangement { stages: List<Stage>, per_vessel: PerVessel, recovery_percent: Recovery }
   where stages.size > 0 and stages[0].boost_bar == 0.0
 
-pub fn Arrangement.membranes(self) -> Int { @stages.sum(stage => stage.vessels) * @per_vessel }
+pub fn Arrangement.membranes(self) -> Int {
+  claim result == @stages.sum(stage => stage.vessels * @per_vessel)
+
+  @stages.sum(stage => stage.vessels) * @per_vessel
+}
 
 // An arrangement in floats. The search also solves sketches that have fractions of a vessel.
 pub data Sketch { stages: List<SketchStage>, per_vessel: PerVessel, recovery: F64 }
 pub data SketchStage { vessels: F64, boost_bar: F64 }
 
+// Whether the sketch has the arrangement's own numbers, with tenths as bar and as a fraction.
+pub spec fn is_sketch_of(sketch: Sketch, arrangement: Arrangement) -> Bool {
+  sketch.per_vessel == arrangement.per_vessel
+    and identical(sketch.recovery, F64(arrangement.recovery_percent.units) / 1000.0)
+    and sketch.stages.size == arrangement.stages.size
+    and every s, stage in arrangement.stages {
+      identical(sketch.stages[s].vessels, F64(stage.vessels))
+        and identical(sketch.stages[s].boost_bar, F64(stage.boost_bar.units) / 10.0)
+    }
+}
+
 pub fn Arrangement.sketch(self) -> Sketch {
+  claim is_sketch_of(result, self)
+
   Sketch {
     stages: @stages.map(stage => SketchStage {
       vessels: F64(stage.vessels),
@@ -41,12 +58,58 @@ pub data Run {
   stages: List<StageRun>,
 }
 
+// Whether each of the membranes was solved for the brine of the one before, and the first for
+// `feed`.
+spec fn is_chain(membranes: [Passage], element: Element, feed: Stream) -> Bool {
+  every p, passage in membranes {
+    identical(passage, element.solve(if p == 0 { feed } else { membranes[p - 1].brine }))
+  }
+}
+
+// What leaves a stage, after its pipes.
+spec fn outflow(plant: Plant, stage: StageRun, vessels: F64) -> Stream {
+  brine = stage.membranes.last()?.brine else stage.feed
+  Stream { m3_h: brine.m3_h * vessels, mg_l: brine.mg_l, bar: brine.bar - plant.site.piping_bar }
+}
+
+// Whether the stage boosts `inflow`, and shares it equally among its vessels.
+spec fn is_stage_fed(
+  stage: StageRun,
+  planned: SketchStage,
+  element: Element,
+  inflow: Stream,
+) -> Bool {
+  identical(stage.boost_bar, planned.boost_bar)
+    and identical(stage.feed, Stream { ..inflow, bar: inflow.bar + planned.boost_bar })
+    and is_chain(stage.membranes, element, Stream {
+      ..stage.feed,
+      m3_h: inflow.m3_h / planned.vessels,
+    })
+}
+
+// Whether the run follows its feed through every position in every stage of the sketch.
+pub spec fn follows(run: Run, plant: Plant, sketch: Sketch, element: Element) -> Bool {
+  covers(run, sketch.stages.size, sketch.per_vessel) and every s, stage in run.stages {
+    inflow = if s == 0 {
+      run.feed
+    } else {
+      outflow(plant, run.stages[s - 1], sketch.stages[s - 1].vessels)
+    }
+
+    is_stage_fed(stage, sketch.stages[s], element, inflow)
+  }
+}
+
 fn solve_vessel(element: Element, feed: Stream, per_vessel: PerVessel) -> List<Passage> {
   claim result.size == per_vessel
+  claim is_chain(result, element, feed)
 
   var membranes = List<Passage>(), stream = feed
   membranes.reserve(per_vessel)
   for _ in 0..per_vessel {
+    invariant is_chain(membranes, element, feed)
+    invariant identical(stream, membranes.last()?.brine else feed)
+
     passage = element.solve(stream)
     stream = passage.brine
     membranes.push(passage)
@@ -69,6 +132,7 @@ fn run_with_feed(
   feed: Stream,
 ) -> Run {
   claim result.condition == condition and covers(result, sketch.stages.size, sketch.per_vessel)
+  claim identical(result.feed, feed) and follows(result, plant, sketch, element)
 
   var stages = List<StageRun>(), stream = feed, product_m3_h = 0.0, salt_g_h = 0.0
   for stage in sketch.stages {
@@ -95,6 +159,11 @@ fn run_with_feed(
 // or even negative if the boosts alone make too much. It's for the limits to reject it.
 pub fn operate(plant: Plant, sketch: Sketch, condition: Condition) -> Run {
   claim result.condition == condition and covers(result, sketch.stages.size, sketch.per_vessel)
+  claim follows(result, plant, sketch, Element(plant, condition))
+
+  // The feed is the plant's seawater, and as much of it as the recovery calls for.
+  claim identical(result.feed.mg_l, plant.feed.salinity_mg_l)
+    and identical(result.feed.m3_h, plant.product.flow_m3_day / 24.0 / sketch.recovery)
 
   element = Element(plant, condition)
   required_m3_h = plant.product.flow_m3_h()
