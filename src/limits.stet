@@ -137,11 +137,34 @@ pub proof fn no_season_or_age_is_left_out(plant: Plant, arrangement: Arrangement
 // The membrane that comes nearest to a limit, or goes furthest past it. Both places count from 1.
 pub data Worst { reading: F64, condition: Condition, stage: Int, position: Int }
 
+// Whether every membrane in these runs keeps the limit.
+pub spec fn Limit.is_kept(self, plant: Plant, runs: [Run]) -> Bool {
+  every run in runs {
+    every stage in run.stages {
+      every passage in stage.membranes { @allows(plant, @reading(passage)) }
+    }
+  }
+}
+
 pub fn Limit.worst(self, runs: [Run]) -> Worst {
+  // It's the reading of the membrane that it names, and no other is worse.
+  claim any run in runs { @is_read_in(run, result) }
+  claim every run in runs {
+    every stage in run.stages { @has_none_worse(stage.membranes, result) }
+  }
+
   var found: Worst? = none
-  for run in runs {
+  for r, run in runs {
+    invariant every done in runs[..r] {
+      every stage in done.stages { @has_none_worse(stage.membranes, found) }
+    }
+
     for s, stage in run.stages {
+      invariant every done in run.stages[..s] { @has_none_worse(done.membranes, found) }
+
       for p, passage in stage.membranes {
+        invariant @has_none_worse(stage.membranes[..p], found)
+
         reading = @reading(passage)
         if found is some(so_far) and not @is_worse(reading, so_far.reading) { continue }
         found = Worst { reading, condition: run.condition, stage: s + 1, position: p + 1 }
@@ -152,6 +175,24 @@ pub fn Limit.worst(self, runs: [Run]) -> Worst {
   found else panic("a plant has at least one membrane")
 }
 
+// A reading that isn't a number, such as the recovery of a membrane with no feed, is worst of all.
 fn Limit.is_worse(self, reading: F64, than: F64) -> Bool {
+  if reading.is_nan() { return not than.is_nan() }
   if @is_minimum { reading < than } else { reading > than }
+}
+
+spec fn Limit.is_read_in(self, run: Run, worst: Worst) -> Bool {
+  run.condition == worst.condition
+    and 1 <= worst.stage <= run.stages.size
+    and 1 <= worst.position <= run.stages[worst.stage - 1].membranes.size
+    and identical(
+      worst.reading,
+      @reading(run.stages[worst.stage - 1].membranes[worst.position - 1]),
+    )
+}
+
+spec fn Limit.has_none_worse(self, membranes: [Passage], found: Worst?) -> Bool {
+  every passage in membranes {
+    found is some(worst) and not @is_worse(@reading(passage), worst.reading)
+  }
 }

@@ -2,7 +2,7 @@
 import unicode
 import ./energy
 import ./input { Plant }
-import ./limits { Limit }
+import ./margins
 import ./membrane { Condition, Element }
 import ./train { Arrangement, Run }
 
@@ -13,7 +13,7 @@ pub fn describe(plant: Plant, arrangement: Arrangement, each_membrane: Bool) -> 
     layout(arrangement, runs[0]),
     summary(plant, runs),
     performance(plant, runs),
-    margins(plant, arrangement, runs),
+    margins.describe(plant, arrangement),
   ]
 
   if each_membrane { sections.append(runs.map(run => membranes(plant, run))) }
@@ -67,16 +67,12 @@ fn summary(plant: Plant, runs: [Run]) -> Text {
     of_age = runs.filter(run => run.condition.is_aged == is_aged)
     kwh_m3 = energy.mean_kwh_m3(plant, of_age).to_fixed(3)
     text.add(
-      "{label} {kwh_m3} kWh/m³, product up to {saltiest(of_age).product.mg_l.to_fixed(1)} mg/L\n"
+      "{label} {kwh_m3} kWh/m³, product up to {margins.saltiest(of_age).product.mg_l.to_fixed(1)} mg/L\n"
     )
   }
 
   text.add("Mean energy:    {energy.mean_kwh_m3(plant, runs).to_fixed(3)} kWh/m³\n")
   text
-}
-
-fn saltiest(runs: [Run]) -> Run {
-  runs.max_by(run => run.product.mg_l) else panic("there's a run for each condition")
 }
 
 fn row(label: Str, runs: [Run], places: u8, value: fn(Run) -> F64) -> List<Text> {
@@ -107,41 +103,6 @@ fn performance(plant: Plant, runs: [Run]) -> Text {
     row("energy, kWh/m³", runs, 3, run => energy.kwh_m3(plant, run)),
   ])
   unicode.format_table(rows, [:left, :right, :right, :right, :right])
-}
-
-fn mark(is_met: Bool) -> Text {
-  if is_met { "ok" } else { "BROKEN" }
-}
-
-// Each limit, beside the worst that any one membrane does in any condition.
-fn margins(plant: Plant, arrangement: Arrangement, runs: [Run]) -> Text {
-  var rows: List<List<Text>> = [["", "limit", "worst", "", "where"]]
-  for limit in Limit.all {
-    worst = limit.worst(runs)
-    rows.push([
-      "{limit.title}, {limit.unit}",
-      "{if limit.is_minimum { "at least" } else { "at most" }} {limit.bound(plant)}",
-      worst.reading.to_fixed(3),
-      mark(limit.allows(plant, worst.reading)),
-      "stage {worst.stage}, membrane {worst.position}, {worst.condition.title}",
-    ])
-  }
-
-  salty = saltiest(runs)
-  rows.push([
-    "product salinity, mg/L",
-    "at most {plant.product.max_salinity_mg_l}",
-    salty.product.mg_l.to_fixed(3),
-    mark(limits.is_drinkable(plant, salty)),
-    salty.condition.title,
-  ])
-  rows.push([
-    "membranes in all",
-    if plant.search.max_membranes is some(most) { "at most {most}" } else { "none" },
-    "{arrangement.membranes()}",
-    mark(limits.is_within_budget(plant, arrangement)),
-  ])
-  unicode.format_table(rows, [:left, :left, :right])
 }
 
 fn membranes(plant: Plant, run: Run) -> Text {

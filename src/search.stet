@@ -61,6 +61,7 @@ fn Family.arrangement(self, point: [Int]) -> Arrangement {
 
 // How far a reading is past its limit, as a fraction. It's negative inside the limit.
 fn limit_excess(plant: Plant, limit: Limit, reading: F64) -> F64 {
+  if reading.is_nan() { return F64.infinity() }
   bound = limit.bound(plant)
 
   // It may be 0.

@@ -195,5 +195,10 @@ pub fn operate(plant: Plant, sketch: Sketch, condition: Condition) -> Run {
 
 // One run for each condition.
 pub fn operate_all(plant: Plant, sketch: Sketch) -> List<Run> {
+  claim result.size == 4
+  claim every condition: Condition {
+    identical(result[Int(condition)], operate(plant, sketch, condition))
+  }
+
   Condition.all.map(condition => operate(plant, sketch, condition))
 }

@@ -1,0 +1,121 @@
+// The report's table of limits, each marked "ok" or "BROKEN". The marks are worked out from the
+// readings that the table shows, and are proved to agree with the verdict.
+import unicode
+import ./input { Plant }
+import ./limits { Limit }
+import ./membrane { Condition }
+import ./train { Arrangement, Run }
+
+pub data Row { title: Text, limit: Text, worst: Text, is_met: Bool, place: Text = "" }
+
+// Each limit, beside the worst that any one membrane does in any condition.
+fn limit_row(plant: Plant, limit: Limit, runs: [Run]) -> Row {
+  claim result.is_met == limit.is_kept(plant, runs)
+
+  worst = limit.worst(runs)
+  Row {
+    title: "{limit.title}, {limit.unit}",
+    limit: "{if limit.is_minimum { "at least" } else { "at most" }} {limit.bound(plant)}",
+    worst: worst.reading.to_fixed(3),
+    is_met: limit.allows(plant, worst.reading),
+    place: "stage {worst.stage}, membrane {worst.position}, {worst.condition.title}",
+  }
+}
+
+// The pressure is chosen to make the same water in each condition, so only a shortfall has a place.
+fn output_row(plant: Plant, runs: [Run]) -> Row {
+  claim result.is_met == every run in runs { limits.makes_enough(plant, run) }
+
+  least = highest(runs, run => -run.product.m3_h)
+  is_met = limits.makes_enough(plant, least)
+  Row {
+    title: "product flow, m³/day",
+    limit: "at least {plant.product.flow_m3_day}",
+    worst: (least.product.m3_h * 24.0).to_fixed(3),
+    is_met,
+    place: if is_met { "" } else { least.condition.title },
+  }
+}
+
+pub fn saltiest(runs: [Run]) -> Run { highest(runs, run => run.product.mg_l) }
+
+// A value that isn't a number comes first, since it meets no target. `max_by` would pass it over.
+fn highest(runs: [Run], value: fn(Run) -> F64) -> Run {
+  runs.first_where(run => value(run).is_nan())
+    else runs.max_by(run => value(run))
+    else panic("there's a run for each condition")
+}
+
+fn salinity_row(plant: Plant, runs: [Run]) -> Row {
+  claim result.is_met == every run in runs { limits.is_drinkable(plant, run) }
+
+  salty = saltiest(runs)
+  Row {
+    title: "product salinity, mg/L",
+    limit: "at most {plant.product.max_salinity_mg_l}",
+    worst: salty.product.mg_l.to_fixed(3),
+    is_met: limits.is_drinkable(plant, salty),
+    place: salty.condition.title,
+  }
+}
+
+fn budget_row(plant: Plant, arrangement: Arrangement) -> Row {
+  claim result.is_met == limits.fits_budget(plant, arrangement)
+
+  Row {
+    title: "membranes in all",
+    limit: if plant.search.max_membranes is some(most) { "at most {most}" } else { "none" },
+    worst: "{arrangement.membranes()}",
+    is_met: limits.is_within_budget(plant, arrangement),
+  }
+}
+
+pub fn rows(plant: Plant, arrangement: Arrangement) -> List<Row> {
+  // A rejected arrangement always shows why, and one that passes shows nothing broken.
+  claim limits.accepts(plant, arrangement) == every row in result { row.is_met }
+
+  runs = train.operate_all(plant, arrangement.sketch())
+  by_limit = Limit.all.map(limit => limit_row(plant, limit, runs))
+  overall = [output_row(plant, runs), salinity_row(plant, runs), budget_row(plant, arrangement)]
+  proof verdict_of_runs(plant, arrangement, runs)
+  proof sound_by_limit(plant, runs)
+  prove every limit: Limit { by_limit[Int(limit)].is_met == limit.is_kept(plant, runs) }
+  prove (every row in by_limit { row.is_met })
+    == every limit in Limit.all { limit.is_kept(plant, runs) }
+  prove (every row in overall { row.is_met })
+    == (overall[0].is_met and overall[1].is_met and overall[2].is_met)
+  prove (every row in by_limit + overall { row.is_met })
+    == ((every row in by_limit { row.is_met }) and every row in overall { row.is_met })
+  by_limit + overall
+}
+
+proof fn verdict_of_runs(plant: Plant, arrangement: Arrangement, runs: [Run]) {
+  require runs.size == 4
+  require every condition: Condition {
+    identical(runs[Int(condition)], train.operate(plant, arrangement.sketch(), condition))
+  }
+
+  claim limits.accepts(plant, arrangement)
+    == (limits.fits_budget(plant, arrangement)
+      and every run in runs { limits.run_is_sound(plant, run) })
+}
+
+// The verdict goes through the runs one by one, and the table through the limits.
+proof fn sound_by_limit(plant: Plant, runs: [Run]) {
+  claim (every run in runs { limits.run_is_sound(plant, run) })
+    == ((every limit in Limit.all { limit.is_kept(plant, runs) })
+      and (every run in runs { limits.makes_enough(plant, run) })
+      and every run in runs { limits.is_drinkable(plant, run) })
+}
+
+fn Row.cells(self) -> List<Text> {
+  claim result.size == 5 and result[3] == if @is_met { "ok" } else { "BROKEN" }
+
+  [@title, @limit, @worst, if @is_met { "ok" } else { "BROKEN" }, @place]
+}
+
+pub fn describe(plant: Plant, arrangement: Arrangement) -> Text {
+  var lines: List<List<Text>> = [["", "limit", "worst", "", "where"]]
+  lines.append(rows(plant, arrangement).map(row => row.cells()))
+  unicode.format_table(lines, [:left, :left, :right])
+}
