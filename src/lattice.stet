@@ -7,7 +7,7 @@ import ./ellipsoid { Found, Probe, Range }
 
 // Axes are searched by the logarithm of `value + offset`, because it's ratios that matter to a
 // plant. The offset has to keep that sum positive.
-pub data Axis { low: Int, high: Int, offset: F64 = 0.0 }
+pub data Axis { low: Int, high: Int, offset: F64 = 0.0 } where low <= high
 
 pub data Best { values: List<Int>, cost: F64 }
 
@@ -70,12 +70,16 @@ fn relax_within(axes: [Axis], box: [Range], ceiling: F64, probe: fn([F64]) -> Pr
 // The free axis on which a step is the largest share of the value. Rounding costs most there, so
 // it's pinned first.
 fn coarsest(axes: [Axis], values: [F64]) -> Int? {
+  claim if result is some(at) { 0 <= at < axes.size and axes[at].is_free() }
+
   free = List.filled_by(axes.size, i => i).filter(i => axes[i].is_free())
   free.min_by(i => values[i] + axes[i].offset)
 }
 
 // The points that are one step away on one axis, or on each of two.
 fn neighbors(axes: [Axis], values: [Int]) -> List<List<Int>> {
+  claim every point in result { is_inside(axes, point) }
+
   var found = List<List<Int>>()
   for i in 0..axes.size {
     for step in [-1, 1] {
@@ -96,13 +100,22 @@ fn neighbors(axes: [Axis], values: [Int]) -> List<List<Int>> {
   found.filter(point => is_inside(axes, point))
 }
 
-fn is_inside(axes: [Axis], values: [Int]) -> Bool {
-  every i in 0..axes.size { axes[i].low <= values[i] <= axes[i].high }
+pub fn is_inside(axes: [Axis], values: [Int]) -> Bool {
+  values.size == axes.size and every i in 0..axes.size { axes[i].low <= values[i] <= axes[i].high }
+}
+
+// Whether each of the `pinned` axes is a part of the whole one.
+spec fn narrows(pinned: [Axis], axes: [Axis]) -> Bool {
+  pinned.size == axes.size and every i in 0..axes.size {
+    axes[i].low <= pinned[i].low and pinned[i].high <= axes[i].high
+  }
 }
 
 // Moves to cheaper neighbors until there's none. This picks up savings that are under the
 // tolerance, which a user would otherwise find by trying one more vessel.
 fn polish(axes: [Axis], take start: Best, probe: fn([F64]) -> Probe) -> Best {
+  claim if is_inside(axes, start.values) { is_inside(axes, result.values) }
+
   var best = start
   loop {
     before = best.cost
@@ -122,6 +135,7 @@ type Search {
   dead_ends: List<Int>,  // for each axis, how often no pin on it was any good
   culprit: Int? = none,  // an axis to pin before the others
 }
+  claim if @best is some(best) { is_inside(@all_axes, best.values) }
 
 // Whether to start again with another order. If rounding one axis is what spoils every branch, it
 // takes very long to find that out below each choice of the others.
@@ -129,6 +143,9 @@ fn Search.is_stuck(self) -> Bool { @culprit is none and @dead_ends.any(count => 
 
 // Searches these axes, whose best fractional point is `relaxed`.
 fn Search.explore(edit self, axes: [Axis], relaxed: Found, probe: fn([F64]) -> Probe) {
+  proved require narrows(axes, @all_axes)
+  claim identical(@all_axes, old @all_axes)
+
   values = relaxed.point
   culprit = if @culprit is some(i) and axes[i].is_free() { @culprit } else { none }
   at = (culprit else coarsest(axes, values)) else {
@@ -143,6 +160,9 @@ fn Search.explore(edit self, axes: [Axis], relaxed: Found, probe: fn([F64]) -> P
   var down = values[at].floor().to_int_clamped(low, high)
   var up = down + 1, pinned = copy axes, is_dead_end = true
   while (down >= low or up <= high) and relaxed.cost < @ceiling and not @is_stuck() {
+    invariant down <= high and up > low
+    invariant narrows(pinned, @all_axes) and identical(@all_axes, old @all_axes)
+
     goes_down = up > high or (down >= low and values[at] - F64(down) <= F64(up) - values[at])
     pin = if goes_down { down } else { up }
     pinned[at] = Axis { low: pin, high: pin, offset }
@@ -162,6 +182,8 @@ fn Search.explore(edit self, axes: [Axis], relaxed: Found, probe: fn([F64]) -> P
 
 // Returns the cheapest allowed whole point that costs less than `ceiling`, if it finds one.
 pub fn minimize(axes: [Axis], ceiling: F64, probe: fn([F64]) -> Probe) -> Best? {
+  claim if result is some(best) { is_inside(axes, best.values) }
+
   relaxed = try relax(axes, ceiling, probe)
   var search = Search { all_axes: axes, ceiling, dead_ends: List.filled(axes.size, 0) }
   search.explore(axes, relaxed, probe)
@@ -176,8 +198,12 @@ pub fn minimize(axes: [Axis], ceiling: F64, probe: fn([F64]) -> Probe) -> Best? 
 // A good whole point, in a time that doesn't depend on luck. It rounds one axis after another to
 // the cheaper side, and never goes back.
 pub fn round_off(axes: [Axis], probe: fn([F64]) -> Probe) -> Best? {
+  claim if result is some(best) { is_inside(axes, best.values) }
+
   var pinned = copy axes, relaxed = try relax(axes, F64.infinity(), probe)
   loop {
+    invariant narrows(pinned, axes)
+
     at = coarsest(pinned, relaxed.point) else break
     Axis { low, high, offset } = pinned[at]
     down = relaxed.point[at].floor().to_int_clamped(low, high - 1)

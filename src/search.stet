@@ -3,18 +3,28 @@
 import parallel
 import ./ellipsoid { Probe }
 import ./energy
-import ./input { Boost, PerVessel, Plant, Recovery, Tenths }
+import ./input { Boost, Bounds, PerVessel, Plant, Recovery, StageCount, Tenths }
 import ./lattice { Axis }
 import ./limits { Limit }
 import ./membrane { Element }
 import ./seawater
 import ./train { Arrangement, Run, Sketch, SketchStage, Stage }
 
+// The engineer's bounds, apart from `max_membranes`, which is a part of every verdict.
+pub spec fn keeps_to(bounds: Bounds, arrangement: Arrangement) -> Bool {
+  arrangement.stages.size <= bounds.max_stages
+    and arrangement.per_vessel <= bounds.max_per_vessel
+    and bounds.min_recovery_percent <= arrangement.recovery_percent <= bounds.max_recovery_percent
+    and every stage in arrangement.stages { stage.boost_bar <= bounds.max_boost_bar }
+}
+
 // A family of arrangements. Each member is a point, with these coordinates: the recovery in tenths
 // of a percent, each stage's vessels, and each later stage's boost in tenths of a bar.
-data Family { stages: Int, per_vessel: PerVessel }
+data Family { stages: StageCount, per_vessel: PerVessel }
 
 fn Family.axes(self, plant: Plant) -> List<Axis> {
+  claim @spans(plant.search, result)
+
   bounds = plant.search
 
   // No stage is fed less than the final brine, or has more brine than the plant has feed.
@@ -35,6 +45,16 @@ fn Family.axes(self, plant: Plant) -> List<Axis> {
   usual_bar = 3.0 + 2.0 * seawater.osmotic_bar(plant.feed.salinity_mg_l, seawater.standard_c)
   boost = Axis { low: 0, high: bounds.max_boost_bar.units, offset: usual_bar * 10.0 }
   List.filled(1, recovery) + List.filled(@stages, vessels) + List.filled(@stages - 1, boost)
+}
+
+// Whether these axes have the engineer's bounds on the recovery and on each boost.
+spec fn Family.spans(self, bounds: Bounds, axes: [Axis]) -> Bool {
+  axes.size == 2 * @stages
+    and axes[0].low == bounds.min_recovery_percent.units
+    and axes[0].high == bounds.max_recovery_percent.units
+    and every i in @stages + 1..axes.size {
+      axes[i].low == 0 and axes[i].high == bounds.max_boost_bar.units
+    }
 }
 
 fn at_least_one(vessels: F64) -> Int {
@@ -146,7 +166,12 @@ fn probe_miss(plant: Plant, sketch: Sketch) -> Probe {
 
 // The cheapest arrangement of this many stages that passes. The length of vessel that does
 // best in fractions goes first, and usually rules out the others.
-fn cheapest(plant: Plant, stages: Int) -> Arrangement? {
+fn cheapest(plant: Plant, stages: StageCount) -> Arrangement? {
+  claim if result is some(best) {
+    best.stages.size == stages
+      and if stages <= plant.search.max_stages { keeps_to(plant.search, best) }
+  }
+
   floors = parallel.filled_by(plant.search.max_per_vessel, i => {
     family = Family { stages, per_vessel: i + 1 }
     relaxed =
@@ -172,6 +197,10 @@ fn cheapest(plant: Plant, stages: Int) -> Arrangement? {
 // The best arrangement for each number of stages that has one, with the least energy first.
 pub fn best_by_stages(plant: Plant) -> List<Arrangement> {
   claim every arrangement in result { limits.accepts(plant, arrangement) }
+  claim every arrangement in result { keeps_to(plant.search, arrangement) }
+  claim every arrangement in result {
+    not (energy.rate(plant, arrangement) < energy.rate(plant, result[0]))
+  }
 
   proposals = parallel.filled_by(plant.search.max_stages, i => cheapest(plant, i + 1))
   ranked =
@@ -186,6 +215,8 @@ pub fn best_by_stages(plant: Plant) -> List<Arrangement> {
 // For when nothing passes: an arrangement whose worst breach is about as small as it can be. The
 // limits that it breaks are the ones in conflict. It's none if no breach is even finite.
 pub fn nearest_miss(plant: Plant) -> Arrangement? {
+  claim if result is some(miss) { keeps_to(plant.search, miss) }
+
   lengths = plant.search.max_per_vessel
   misses = parallel.filled_by(plant.search.max_stages * lengths, i => {
     family = Family { stages: i / lengths + 1, per_vessel: i % lengths + 1 }

@@ -85,6 +85,15 @@ test "the answers keep to the bounds, one for each number of stages, with the le
   expect best.stages[0].boost_bar == 0.0 and best.stages[1].boost_bar <= 1.5
 }
 
+test "an answer goes right down to the least recovery, and so does a near miss" {
+  var plant = town()  // Its best recovery is about 36%.
+  plant.search = input.Bounds { max_stages: 1, min_recovery_percent: 45.3 }
+  expect best_by_stages(plant).map(best => best.recovery_percent.units) == [453]
+
+  plant.limits.max_pressure_bar = 30.0
+  expect nearest_miss(plant) is some(miss) and miss.recovery_percent == 45.3
+}
+
 test "a budget that leaves room for just one layout is met exactly" {
   var plant = town()
   plant.product.flow_m3_day = 15.0
