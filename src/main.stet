@@ -41,6 +41,10 @@ Check is cli.Cli {
 }
 
 fn Check.arrangement(self) -> Arrangement {
+  claim result.per_vessel == @per_vessel and result.recovery_percent == @recovery
+  claim result.stages.map(stage => stage.vessels) == @vessels
+  claim every s in 1..@vessels.size { result.stages[s].boost_bar == (@boost.get(s - 1) else 0.0) }
+
   var stages = List<Stage>()
   for s, vessels in @vessels {
     boost_bar: Boost = if s == 0 or @boost.is_empty() { 0.0 } else { @boost[s - 1] }
@@ -52,8 +56,27 @@ fn Check.arrangement(self) -> Arrangement {
 
 data Answer { text: Text, is_accepted: Bool }
 
+// Whether the answer's words and its exit code are both the verdict on the arrangement that it
+// shows. Only a rejection may have a `preface`.
+spec fn is_verdict_on(
+  answer: Answer,
+  plant: Plant,
+  shown: Arrangement,
+  detail: Bool,
+  preface: Str,
+) -> Bool {
+  description = report.describe(plant, shown, detail)
+  if limits.accepts(plant, shown) {
+    answer.is_accepted and answer.text == "This arrangement passes.\n\n{description}"
+  } else {
+    not answer.is_accepted
+      and answer.text == "{preface}This arrangement is REJECTED.\n\n{description}"
+  }
+}
+
 fn check_one(plant: Plant, arrangement: Arrangement, detail: Bool) -> Answer {
   claim result.is_accepted == limits.accepts(plant, arrangement)
+  claim is_verdict_on(result, plant, arrangement, detail, preface: "")
 
   is_accepted = limits.accepts(plant, arrangement)
   verdict = if is_accepted { "This arrangement passes." } else { "This arrangement is REJECTED." }
@@ -61,6 +84,13 @@ fn check_one(plant: Plant, arrangement: Arrangement, detail: Bool) -> Answer {
 }
 
 fn explain_failure(plant: Plant, detail: Bool) -> Answer {
+  claim if search.nearest_miss(plant) is some(miss) {
+    preface = "No arrangement was found that passes. Here is one of the nearest misses.\n"
+    is_verdict_on(result, plant, miss, detail, preface) and search.keeps_to(plant.search, miss)
+  } else {
+    not result.is_accepted and result.text == "No arrangement was found that passes.\n"
+  }
+
   heading = "No arrangement was found that passes."
   miss = search.nearest_miss(plant) else return Answer { text: "{heading}\n", is_accepted: false }
   nearest = check_one(plant, miss, detail)
@@ -69,7 +99,24 @@ fn explain_failure(plant: Plant, detail: Bool) -> Answer {
   Answer { ..nearest, text: "{heading} Here is one of the nearest misses.\n{nearest.text}" }
 }
 
+// Whether the answer recommends the first of these, and lists them all.
+spec fn recommends(answer: Answer, plant: Plant, ranked: [Arrangement], detail: Bool) -> Bool {
+  ranked.first() is some(best)
+    and answer.is_accepted
+    and answer.text
+      == "This arrangement passes with the least energy.\n\n{report.describe(plant, best, detail)}\n{report.compare(plant, ranked)}"
+}
+
 fn design(plant: Plant, detail: Bool) -> Answer {
+  spec found = search.best_by_stages(plant)
+  claim if found.is_empty() {
+    result == explain_failure(plant, detail)
+  } else {
+    recommends(result, plant, found, detail) and every shown in found {
+      limits.accepts(plant, shown) and search.keeps_to(plant.search, shown)
+    }
+  }
+
   ranked = search.best_by_stages(plant)
   best = ranked.first() else return explain_failure(plant, detail)
   description = report.describe(plant, best, detail)
@@ -85,6 +132,18 @@ fn read_plant(file: cli.FileOrDash) -> Plant {
 }
 
 fn answer(command: Command) -> Answer {
+  claim if succeeds {
+    match command {
+      :example => result.is_accepted and result.text == example_file
+      :design(file, options) => any read_plant(named) returned plant {
+        identical(named, file) and result == design(plant, options.detail)
+      }
+      :check(file, options) => any read_plant(named) returned plant {
+        identical(named, file) and result == check_one(plant, options.arrangement(), options.detail)
+      }
+    }
+  }
+
   match command {
     :example => Answer { text: example_file, is_accepted: true }
     :design(file, options) => design(read_plant(file), options.detail)
@@ -93,6 +152,15 @@ fn answer(command: Command) -> Answer {
 }
 
 fn main() -> u8 {
+  // Unless the output is lost, it's the whole answer, and the exit code is that answer's verdict.
+  claim every answer(_) returned reply {
+    result == 3
+      or (io.printed() == reply.text.bytes and result == if reply.is_accepted { 0 } else { 1 })
+  }
+
+  // A plant file that's refused is never turned into a design.
+  claim if input.parse failed _ { result == 2 and io.printed() == "".bytes }
+
   command = cli.read<Command>("desal", reject_repeats: true) catch e { return cli.report(e) }
   reply = answer(command) catch e { return io.report(2, "desal: {system.unquoted_line("{e}")}") }
   io.with_stdout(add => add(reply.text)) catch e {

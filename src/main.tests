@@ -177,3 +177,9 @@ test "a membrane so vast and leaky that it always runs dry gives no design" with
       and reply.stdout.starts_with("No arrangement was found that passes.")
   })
 }
+
+test "a near miss that turns out to pass is reported as passing" {
+  reply = explain_failure(input.parse(small_file(400)), false)
+  expect reply.is_accepted and reply.text.starts_with("This arrangement passes.\n")
+  expect not reply.text.contains("BROKEN")
+}

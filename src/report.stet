@@ -8,6 +8,12 @@ import ./train { Arrangement, Run }
 
 // With `each_membrane`, it ends with a table for each condition.
 pub fn describe(plant: Plant, arrangement: Arrangement, each_membrane: Bool) -> Text {
+  // The settings at the top and the marks further down are both this arrangement's.
+  claim result.starts_with(
+    layout(arrangement, train.operate(plant, arrangement.sketch(), :new_cold))
+  )
+  claim result.contains(margins.describe(plant, arrangement))
+
   runs = train.operate_all(plant, arrangement.sketch())
   var sections: List<Text> = [
     layout(arrangement, runs[0]),

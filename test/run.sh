@@ -30,6 +30,12 @@ expect_text out BROKEN
 expect_exit 2 "$PROGRAM" check missing --vessels 60 --per-vessel 7 --recovery 42
 expect_text err 'no such file or folder'
 
+# A report that's lost doesn't count as a pass.
+if [ -w /dev/full ]; then
+  expect_exit 3 sh -c '"$PROGRAM" check town.json --vessels 60 --per-vessel 7 --recovery 42 > /dev/full'
+  expect_text err 'output was lost'
+fi
+
 # The example in README.md.
 expect_exit 0 "$PROGRAM" design town.json
 expect_text out 'Stage 1: 126 vessels of 3 membranes'
