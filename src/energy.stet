@@ -6,8 +6,10 @@ pub data Power { intake_kw: F64, high_pressure_kw: F64, boosters_kw: F64 }
 
 pub fn Power.total_kw(self) -> F64 { @intake_kw + @high_pressure_kw + @boosters_kw }
 
-// Lifting 36 m³/h by one bar takes one kilowatt.
-fn pump_kw(m3_h: F64, bar: F64, percent: F64) -> F64 { m3_h * bar / 36.0 / (percent / 100.0) }
+// Lifting 36 m³/h by one bar takes one kilowatt. A pump earns nothing from a fall in pressure.
+fn pump_kw(m3_h: F64, bar: F64, percent: F64) -> F64 {
+  m3_h * max(bar, 0.0) / 36.0 / (percent / 100.0)
+}
 
 pub fn power(plant: Plant, run: Run) -> Power {
   pumps = plant.pumps
@@ -18,7 +20,7 @@ pub fn power(plant: Plant, run: Run) -> Power {
   // An exchanger hands the brine's pressure to an equal flow of feed, and a booster makes up the
   // rest. Pressure beyond what the feed needs is throttled away, and earns nothing.
   if pumps.pressure_exchanger_percent is some(percent) {
-    shortfall_bar = max(run.feed.bar - run.brine.bar * percent / 100.0, 0.0)
+    shortfall_bar = run.feed.bar - run.brine.bar * percent / 100.0
     high_pressure_m3_h -= run.brine.m3_h
     boosters_kw += pump_kw(run.brine.m3_h, shortfall_bar, pumps.booster_percent)
   }

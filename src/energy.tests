@@ -1,5 +1,5 @@
 import ./membrane { Condition, Element, Stream }
-import ./samples { AnyArrangement, is_close, town }
+import ./samples { AnyArrangement, arrange, is_close, odd_plant, town }
 import ./seawater
 import ./train { StageRun }
 
@@ -39,6 +39,14 @@ test "with no exchanger, the high-pressure pump lifts all the feed" {
   expect is_close(drawn.high_pressure_kw, 10.0 * 60.0 / 0.86, 1e-12) and drawn.boosters_kw == 0.0
 }
 
+// The free energy that the streams gain. A straight-line osmotic pressure understates it.
+fn least_kw(plant: Plant, run: Run) -> F64 {
+  bar_per_mg_l = seawater.osmotic_bar(1.0, Element(plant, run.condition).celsius)
+  [run.product, run.brine].sum(stream => {
+    bar_per_mg_l * stream.salt_g_h() * (stream.mg_l / run.feed.mg_l).ln() / 36.0
+  })
+}
+
 test "even perfect pumps and membranes don't beat the least work of separation" (
   sample: AnyArrangement,
   condition: Condition,
@@ -56,12 +64,28 @@ test "even perfect pumps and membranes don't beat the least work of separation" 
   plant.membrane.pressure_drop_bar = 0.0
   if is_permeable { plant.membrane.water_permeability_lmh_bar = 100.0 }
 
-  // The free energy that the streams gain. A straight-line osmotic pressure understates it.
   run = train.operate(plant, sample.get().sketch(), condition)
-  bar_per_mg_l = seawater.osmotic_bar(1.0, Element(plant, condition).celsius)
-  least_kw = [run.product, run.brine].sum(stream => {
-    bar_per_mg_l * stream.salt_g_h() * (stream.mg_l / run.feed.mg_l).ln() / 36.0
-  })
+  expect power(plant, run).total_kw() >= least_kw(plant, run)
+}
 
-  expect power(plant, run).total_kw() >= least_kw
+test "no plant that the input allows beats the least work of separation" (
+  seed: u64,
+  sample: AnyArrangement,
+  condition: Condition,
+) {
+  plant = odd_plant(seed)
+  run = train.operate(plant, sample.get().sketch(), condition)
+
+  // If next to nothing is separated, the least work is all rounding, on the scale of this.
+  rounding_kw = 1e-12 * run.feed.salt_g_h() / 1000.0
+  expect power(plant, run).total_kw() >= least_kw(plant, run) - rounding_kw
+}
+
+// This once came to a negative energy.
+test "a feed that the boost leaves under suction doesn't drive its pump as a turbine" {
+  var plant = town()
+  plant.pumps.high_pressure_percent = 20.0
+  run = train.operate(plant, arrange(60, [(60, 120.0)], 7, 42.0).sketch(), :new_cold)
+  expect run.feed.bar < 0.0 and power(plant, run).high_pressure_kw == 0.0
+  expect power(plant, run).total_kw() >= least_kw(plant, run)
 }

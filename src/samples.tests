@@ -1,4 +1,5 @@
 // Plants and helpers that the tests share.
+import random { Rng }
 import ./input { Boost, Count, PerVessel, Plant, Recovery }
 import ./train { Arrangement, Stage }
 
@@ -34,3 +35,74 @@ pub fn arrange(
 // Two arrangements that suit the town.
 pub fn one_stage() -> Arrangement { arrange(60, [], 7, 42.0) }
 pub fn two_stages() -> Arrangement { arrange(50, [(35, 12.0)], 6, 45.0) }
+
+// A number between two positive ones, as likely to be in one decade as in another.
+pub fn between(edit rng: Rng, low: F64, high: F64) -> F64 {
+  (low * (high / low).pow(rng.float())).clamp(low, high)
+}
+
+// The usual value, one near it, an end of its range, or anything in that range.
+fn odd_value(edit rng: Rng, usual: F64, low: F64, high: F64) -> F64 {
+  match rng.below(8) {
+    0 => low
+    1 => high
+    2 | 3 => between(edit rng, max(low, 0.001), high)
+    4 => (usual * between(edit rng, 0.1, 10.0)).clamp(low, high)
+    else => usual
+  }
+}
+
+// A plant from anywhere in the ranges that the input allows, however absurd. Its limits are as
+// loose as they can be, so that absurd arrangements pass too.
+pub fn odd_plant(seed: u64) -> Plant {
+  var rng = random.new(seed)
+  Plant {
+    feed: input.Feed {
+      salinity_mg_l: odd_value(edit rng, 36_000.0, 100.0, 120_000.0),
+      coldest_c: odd_value(edit rng, 12.0, -2.0, 25.0),
+      warmest_c: odd_value(edit rng, 28.0, 25.0, 50.0),
+    },
+    product: input.Product {
+      flow_m3_day: odd_value(edit rng, 5000.0, 0.001, 1e7),
+      max_salinity_mg_l: 1e7,
+    },
+    membrane: input.Membrane {
+      area_m2: odd_value(edit rng, 37.0, 0.001, 1e7),
+      water_permeability_lmh_bar: odd_value(edit rng, 1.25, 0.001, 1e7),
+      salt_permeability_lmh: odd_value(edit rng, 0.055, 0.001, 1e7),
+      water_percent_per_c: odd_value(edit rng, 3.0, 0.0, 20.0),
+      salt_percent_per_c: odd_value(edit rng, 4.0, 0.0, 20.0),
+      mass_transfer_lmh: odd_value(edit rng, 150.0, 0.001, 1e7),
+      pressure_drop_bar: odd_value(edit rng, 0.3, 0.0, 120.0),
+    },
+    limits: input.Limits {
+      max_feed_m3_h: 1e7,
+      min_brine_m3_h: 0.001,
+      max_permeate_m3_h: 1e7,
+      max_recovery_percent: 100.0,
+      max_pressure_bar: 120.0,
+      max_pressure_drop_bar: 120.0,
+    },
+    aging: input.Aging {
+      water_loss_percent: odd_value(edit rng, 20.0, 0.0, 99.0),
+      salt_gain_percent: odd_value(edit rng, 35.0, 0.0, 1000.0),
+      pressure_drop_gain_percent: odd_value(edit rng, 25.0, 0.0, 1000.0),
+    },
+    // Perfect pumps and no losses are usual here, since they come nearest to the least work.
+    pumps: input.Pumps {
+      intake_percent: odd_value(edit rng, 100.0, 1.0, 100.0),
+      high_pressure_percent: odd_value(edit rng, 100.0, 1.0, 100.0),
+      booster_percent: odd_value(edit rng, 100.0, 1.0, 100.0),
+      pressure_exchanger_percent: if rng.chance(0.3) {
+        none
+      } else {
+        odd_value(edit rng, 100.0, 1.0, 100.0)
+      },
+    },
+    site: input.Site {
+      intake_bar: odd_value(edit rng, 0.0, 0.0, 120.0),
+      piping_bar: odd_value(edit rng, 0.0, 0.0, 120.0),
+      permeate_bar: odd_value(edit rng, 0.0, 0.0, 120.0),
+    },
+  }
+}

@@ -1,4 +1,4 @@
-import ./samples { AnyArrangement, arrange, is_close, one_stage, town, two_stages }
+import ./samples { AnyArrangement, arrange, is_close, odd_plant, one_stage, town, two_stages }
 
 test "any arrangement makes the water required, and conserves water and salt" (
   sample: AnyArrangement,
@@ -9,6 +9,25 @@ test "any arrangement makes the water required, and conserves water and salt" (
   expect is_close(product.m3_h / feed.m3_h * 1000.0, F64(sample.recovery.units), 1e-9)
   expect is_close(product.m3_h + brine.m3_h, feed.m3_h, 1e-9)
   expect is_close(product.salt_g_h() + brine.salt_g_h(), feed.m3_h * 36_000.0, 1e-9)
+}
+
+test "any plant that the input allows conserves water and salt, in each membrane and in all" (
+  seed: u64,
+  sample: AnyArrangement,
+  condition: Condition,
+) {
+  plant = odd_plant(seed)
+  Run { feed, product, brine, stages, .. } = operate(plant, sample.get().sketch(), condition)
+  expect product.m3_h >= plant.product.flow_m3_day / 24.0
+  expect is_close(product.m3_h + brine.m3_h, feed.m3_h, 1e-9)
+  expect is_close(product.salt_g_h() + brine.salt_g_h(), feed.salt_g_h(), 1e-9)
+  for stage in stages {
+    for passage in stage.membranes {
+      salt_g_h = passage.permeate.salt_g_h() + passage.brine.salt_g_h()
+      expect is_close(salt_g_h, passage.feed.salt_g_h(), 1e-9)
+      expect passage.permeate.mg_l > 0.0 and passage.brine.mg_l > 0.0
+    }
+  }
 }
 
 test "each membrane is fed the brine of the one before" {
