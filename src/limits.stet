@@ -15,7 +15,8 @@ pub spec fn membrane_is_safe(plant: Plant, passage: Passage) -> Bool {
 }
 
 pub spec fn run_is_sound(plant: Plant, run: Run) -> Bool {
-  run.product.m3_h >= plant.product.flow_m3_day / 24.0
+  required_m3_h = plant.product.flow_m3_day / 24.0
+  required_m3_h <= run.product.m3_h <= required_m3_h * 1.0001
     and run.product.mg_l <= plant.product.max_salinity_mg_l
     and every stage in run.stages {
       every passage in stage.membranes { membrane_is_safe(plant, passage) }
@@ -74,8 +75,10 @@ fn accepts_membrane(plant: Plant, passage: Passage) -> Bool {
   Limit.all.all(limit => limit.allows(plant, limit.reading(passage)))
 }
 
-pub fn makes_enough(plant: Plant, run: Run) -> Bool {
-  run.product.m3_h >= plant.product.flow_m3_h()
+// Too much is wrong too. The feed is fixed, so the plant wouldn't run at the recovery that's
+// printed.
+pub fn makes_required(plant: Plant, run: Run) -> Bool {
+  plant.product.flow_m3_h() <= run.product.m3_h <= plant.product.flow_m3_h() * 1.0001
 }
 
 pub fn is_drinkable(plant: Plant, run: Run) -> Bool {
@@ -85,7 +88,7 @@ pub fn is_drinkable(plant: Plant, run: Run) -> Bool {
 fn accepts_run(plant: Plant, run: Run) -> Bool {
   claim result == run_is_sound(plant, run)
 
-  makes_enough(plant, run)
+  makes_required(plant, run)
     and is_drinkable(plant, run)
     and run.stages.all(stage => stage.membranes.all(passage => accepts_membrane(plant, passage)))
 }

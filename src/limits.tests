@@ -1,4 +1,5 @@
-import ./samples { arrange, one_stage, town, two_stages }
+import ./margins
+import ./samples { AnyArrangement, arrange, odd_plant, one_stage, town, two_stages }
 
 fn with_bound(limit: Limit, bound: F64) -> Plant {
   var plant = town()
@@ -71,4 +72,29 @@ test "the budget counts the membranes of every stage" {
   expect accepts(plant, two_stages())
   plant.search.max_membranes = 509
   expect not accepts(plant, two_stages())
+}
+
+// With so vast a membrane, more permeate means less drop along it and so more permeate still. The
+// output jumps from too little to nearly all the feed, and this once passed as "28.8% recovery".
+test "an arrangement is rejected if no pressure holds it at its recovery" {
+  var plant = town()
+  plant.feed.salinity_mg_l = 1774.0
+  plant.product = input.Product { flow_m3_day: 26_000.0, max_salinity_mg_l: 2000.0 }
+  plant.membrane.area_m2 = 30_000.0
+  plant.limits = odd_plant(0).limits
+  arrangement = arrange(18, [], 6, 28.8)
+
+  run = train.operate(plant, arrangement.sketch(), :new_warm)
+  expect run.product.m3_h > 0.9 * run.feed.m3_h
+  expect not accepts(plant, arrangement)
+  expect margins.rows(plant, arrangement).filter(row => not row.is_met).map(row => row.title)
+    == ["product flow, m³/day"]
+}
+
+test "whatever passes runs at the recovery that it was given" (seed: u64, sample: AnyArrangement) {
+  plant = odd_plant(seed)
+  if not accepts(plant, sample.get()) { return }
+  for run in train.operate_all(plant, sample.get().sketch()) {
+    expect (run.product.m3_h / run.feed.m3_h * 100.0).to_fixed(1) == "{sample.recovery}"
+  }
 }

@@ -22,27 +22,25 @@ fn limit_row(plant: Plant, limit: Limit, runs: [Run]) -> Row {
   }
 }
 
-// The pressure is chosen to make the same water in each condition, so only a shortfall has a place.
+// The pressure is chosen to make the same water in each condition, so only a miss has a place.
 fn output_row(plant: Plant, runs: [Run]) -> Row {
-  claim result.is_met == every run in runs { limits.makes_enough(plant, run) }
+  claim result.is_met == every run in runs { limits.makes_required(plant, run) }
 
-  least = highest(runs, run => -run.product.m3_h)
-  is_met = limits.makes_enough(plant, least)
+  miss = runs.first_where(run => not limits.makes_required(plant, run))
   Row {
     title: "product flow, m³/day",
-    limit: "at least {plant.product.flow_m3_day}",
-    worst: (least.product.m3_h * 24.0).to_fixed(3),
-    is_met,
-    place: if is_met { "" } else { least.condition.title },
+    limit: "exactly {plant.product.flow_m3_day}",
+    worst: ((miss else runs[0]).product.m3_h * 24.0).to_fixed(3),
+    is_met: miss is none,
+    place: miss?.condition.title else "",
   }
 }
 
-pub fn saltiest(runs: [Run]) -> Run { highest(runs, run => run.product.mg_l) }
-
-// A value that isn't a number comes first, since it meets no target. `max_by` would pass it over.
-fn highest(runs: [Run], value: fn(Run) -> F64) -> Run {
-  runs.first_where(run => value(run).is_nan())
-    else runs.max_by(run => value(run))
+// A salinity that isn't a number comes first, since it meets no target. `max_by` would pass it
+// over.
+pub fn saltiest(runs: [Run]) -> Run {
+  runs.first_where(run => run.product.mg_l.is_nan())
+    else runs.max_by(run => run.product.mg_l)
     else panic("there's a run for each condition")
 }
 
@@ -104,7 +102,7 @@ proof fn verdict_of_runs(plant: Plant, arrangement: Arrangement, runs: [Run]) {
 proof fn sound_by_limit(plant: Plant, runs: [Run]) {
   claim (every run in runs { limits.run_is_sound(plant, run) })
     == ((every limit in Limit.all { limit.is_kept(plant, runs) })
-      and (every run in runs { limits.makes_enough(plant, run) })
+      and (every run in runs { limits.makes_required(plant, run) })
       and every run in runs { limits.is_drinkable(plant, run) })
 }
 

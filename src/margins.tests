@@ -5,11 +5,11 @@ fn town_runs() -> List<Run> { train.operate_all(town(), one_stage().sketch()) }
 test "too little water is broken, in the condition that falls short" {
   var runs = town_runs()
   expect output_row(town(), runs).cells()
-    == ["product flow, m³/day", "at least 5000", "5000.000", "ok", ""]
+    == ["product flow, m³/day", "exactly 5000", "5000.000", "ok", ""]
 
   runs[2].product.m3_h = 200.0
   expect output_row(town(), runs).cells()
-    == ["product flow, m³/day", "at least 5000", "4800.000", "BROKEN", "aged, coldest"]
+    == ["product flow, m³/day", "exactly 5000", "4800.000", "BROKEN", "aged, coldest"]
 }
 
 test "a product that isn't a number is broken, whichever run it's in" {

@@ -105,6 +105,9 @@ fn excess(plant: Plant, sketch: Sketch, runs: [Run]) -> F64 {
     worst = max(worst, (sketch.stages.sum(stage => stage.vessels) - allowed) / allowed)
   }
 
+  // An output that jumps past the requirement has no slope to steer by, so it's looked at last.
+  if worst <= 0.0 and not runs.all(run => limits.makes_required(plant, run)) { return 1.0 }
+
   worst
 }
 

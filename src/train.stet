@@ -156,7 +156,8 @@ fn run_with_feed(
 }
 
 // Runs the plant at the feed pressure that makes the water required. That pressure may be absurd,
-// or even negative if the boosts alone make too much. It's for the limits to reject it.
+// or even negative if the boosts alone make too much, and the output may jump past the requirement.
+// It's for the limits to reject those.
 pub fn operate(plant: Plant, sketch: Sketch, condition: Condition) -> Run {
   claim result.condition == condition and covers(result, sketch.stages.size, sketch.per_vessel)
   claim follows(result, plant, sketch, Element(plant, condition))

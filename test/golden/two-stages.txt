@@ -19,17 +19,17 @@ high-pressure pump, kW         324.0         299.6          346.8          313.1
 booster pumps, kW              139.6         138.2          139.7          138.4
 energy, kWh/m³                 2.534         2.410          2.644          2.476
 
-                        limit             worst      where
-feed flow, m³/h         at most 15        9.579  ok  stage 2, membrane 1, aged, coldest
-brine flow, m³/h        at least 3.4      6.632  ok  stage 1, membrane 6, new, warmest
-permeate flow, m³/h     at most 1.2       0.662  ok  stage 1, membrane 1, new, warmest
-recovery, %             at most 15        7.152  ok  stage 1, membrane 1, new, warmest
-feed pressure, bar      at most 83       61.630  ok  stage 2, membrane 1, aged, coldest
-pressure drop, bar      at most 1         0.360  ok  stage 2, membrane 1, aged, coldest
-outlet pressure, bar    at least 0.5     43.399  ok  stage 1, membrane 6, new, warmest
-product flow, m³/day    at least 5000  5000.000  ok
-product salinity, mg/L  at most 500     400.575  ok  aged, warmest
-membranes in all        none                510  ok
+                        limit            worst      where
+feed flow, m³/h         at most 15       9.579  ok  stage 2, membrane 1, aged, coldest
+brine flow, m³/h        at least 3.4     6.632  ok  stage 1, membrane 6, new, warmest
+permeate flow, m³/h     at most 1.2      0.662  ok  stage 1, membrane 1, new, warmest
+recovery, %             at most 15       7.152  ok  stage 1, membrane 1, new, warmest
+feed pressure, bar      at most 83      61.630  ok  stage 2, membrane 1, aged, coldest
+pressure drop, bar      at most 1        0.360  ok  stage 2, membrane 1, aged, coldest
+outlet pressure, bar    at least 0.5    43.399  ok  stage 1, membrane 6, new, warmest
+product flow, m³/day    exactly 5000  5000.000  ok
+product salinity, mg/L  at most 500    400.575  ok  aged, warmest
+membranes in all        none               510  ok
 
 One vessel of each stage (new, coldest)
 stage  membrane   feed   feed   feed  surface  permeate  permeate    flux
