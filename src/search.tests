@@ -58,6 +58,79 @@ test "the search agrees with trying every arrangement" {
   }
 }
 
+// The least energy of all the arrangements that add `more` stages to `start`, within the plant's
+// bounds on boosts. No stage can have more vessels than the whole feed could give their least
+// brine.
+fn least_after(plant: Plant, start: Arrangement, more: Int) -> F64 {
+  if more == 0 {
+    return if limits.accepts(plant, start) { energy.rate(plant, start) } else { F64.infinity() }
+  }
+
+  var least = F64.infinity()
+  for vessels in 1..=most_vessels(plant, start.recovery_percent) {
+    for tenths in 0..=plant.search.max_boost_bar.units {
+      var longer = copy start
+      longer.stages.push(Stage { vessels, boost_bar: Tenths.units(tenths) })
+      least = min(least, least_after(plant, longer, more - 1))
+    }
+  }
+
+  least
+}
+
+fn most_vessels(plant: Plant, recovery: Recovery) -> Int {
+  feed_m3_h = plant.product.flow_m3_h() * 1000.0 / F64(recovery.units)
+  (feed_m3_h / plant.limits.min_brine_m3_h).floor().to_int_clamped(0, 1000)
+}
+
+// Compares the search with trying every arrangement of this many stages that the bounds allow.
+// Returns whether any passes.
+fn compare_with_all(seed: Int, bounds: Bounds, stages: StageCount) -> Bool {
+  var plant = village(u64(seed)), least = F64.infinity()
+  plant.search = Bounds { ..bounds, max_membranes: plant.search.max_membranes }
+  for tenths in bounds.min_recovery_percent.units..=bounds.max_recovery_percent.units {
+    recovery: Recovery = Tenths.units(tenths)
+    for per_vessel in 1..=bounds.max_per_vessel {
+      for first in 1..=most_vessels(plant, recovery) {
+        least = min(least, least_after(plant, arrange(first, [], per_vessel, recovery), stages - 1))
+      }
+    }
+  }
+
+  found = cheapest(plant, stages).map(best => energy.rate(plant, best)) else F64.infinity()
+  expect least <= found <= least * 1.001
+  least.is_finite()
+}
+
+test "one stage is the best of every length of vessel and every recovery" {
+  set_time_limit(120s)
+  expect List.filled_by(8, i => compare_with_all(30 + i, Bounds {}, 1)).count(it => it) >= 6
+}
+
+test "two stages are the best of every boost up to 10 bar, in a band of recoveries" {
+  set_time_limit(120s)
+  bounds = Bounds {
+    max_per_vessel: 5,
+    min_recovery_percent: 39.7,
+    max_recovery_percent: 40.3,
+    max_boost_bar: 10.0,
+  }
+
+  expect List.filled_by(6, i => compare_with_all(40 + i, bounds, 2)).count(it => it) >= 4
+}
+
+test "three stages are the best of every pair of small boosts, in a band of recoveries" {
+  set_time_limit(120s)
+  bounds = Bounds {
+    max_per_vessel: 4,
+    min_recovery_percent: 39.9,
+    max_recovery_percent: 40.1,
+    max_boost_bar: 0.5,
+  }
+
+  expect List.filled_by(10, i => compare_with_all(50 + i, bounds, 3)).count(it => it) >= 4
+}
+
 test "over wide bounds, the search does as well as any point of a grid" {
   set_time_limit(120s)
   plant = village(u64(each(20..26)))
