@@ -1,43 +1,12 @@
-import ./samples { is_close, town }
+import random
+import ./samples { between, is_close, likely_plant, town }
+import ./slices { sliced }
 
 fn at_25_c() -> Element {
   var plant = town()
   plant.feed.warmest_c = 25.0
   plant.site.permeate_bar = 0.0
   Element(plant, :new_warm)
-}
-
-// A slow model, straight from the three equations. It walks along the membrane in thin slices, and
-// bisects for the flux in each. Returns the permeate and the brine.
-fn sliced(element: Element, feed: Stream) -> (Stream, Stream) {
-  slices = 400
-  var brine = feed, water = 0.0, salt = 0.0
-  for _ in 0..slices {
-    transfer = element.mass_transfer_lmh * (brine.m3_h / 10.0).pow(0.5)
-    var low = 0.0, high = 500.0, permeate_mg_l = 0.0
-    for _ in 0..40 {
-      flux = (low + high) / 2.0
-      film = (flux / transfer).exp()
-      permeate_mg_l = element.salt_lmh * brine.mg_l * film / (flux + element.salt_lmh * film)
-      surface_mg_l = permeate_mg_l + (brine.mg_l - permeate_mg_l) * film
-      driving = brine.bar
-        - element.permeate_bar
-        - seawater.osmotic_bar(surface_mg_l, element.celsius)
-        + seawater.osmotic_bar(permeate_mg_l, element.celsius)
-      if flux < element.water_lmh_bar * driving { low = flux } else { high = flux }
-    }
-
-    passed = low * element.area_m2 / F64(slices) / 1000.0
-    water += passed
-    salt += passed * permeate_mg_l
-    brine = Stream {
-      m3_h: feed.m3_h - water,
-      mg_l: (feed.m3_h * feed.mg_l - salt) / (feed.m3_h - water),
-      bar: brine.bar - element.pressure_drop_bar * (brine.m3_h / 10.0).pow(1.75) / F64(slices),
-    }
-  }
-
-  (Stream { m3_h: water, mg_l: salt / water, bar: element.permeate_bar }, brine)
 }
 
 test "a membrane agrees with a finely sliced one" {
@@ -49,6 +18,48 @@ test "a membrane agrees with a finely sliced one" {
   expect is_close(passage.permeate.m3_h, permeate.m3_h, 0.01)
   expect is_close(passage.permeate.mg_l, permeate.mg_l, 0.015)
   expect is_close(feed.bar - passage.brine.bar, feed.bar - brine.bar, 0.015)
+}
+
+// How the membrane's permeate flow, permeate salinity and pressure drop differ from the sliced
+// one's, as fractions. It's none if the membrane is past the example's limit on recovery or on
+// pressure.
+fn errors(element: Element, m3_h: F64, mg_l: F64, driving_bar: F64) -> (F64, F64, F64)? {
+  bar = seawater.osmotic_bar(mg_l, element.celsius) + element.permeate_bar + driving_bar
+  feed = Stream { m3_h, mg_l, bar }
+  passage = element.solve(feed)
+  if bar > 83.0 or passage.permeate.m3_h > 0.15 * m3_h { return none }
+
+  (permeate, brine) = sliced(element, feed)
+  (
+    passage.permeate.m3_h / permeate.m3_h - 1.0,
+    passage.permeate.mg_l / permeate.mg_l - 1.0,
+    (bar - passage.brine.bar) / (bar - brine.bar) - 1.0,
+  )
+}
+
+// Nearer than 3 bar to osmotic pressure, a membrane makes so little that a fraction of it says
+// nothing. slices.tests has such membranes, as parts of whole plants.
+test "the example's membrane is within 1.5% of a sliced one, down to the least flow" {
+  element = Element(town(), each(Condition.all))
+  mg_l = each(1500.0, 20_000.0, 36_000.0, 50_000.0, 70_000.0)
+  for m3_h in [3.4, 4.0, 4.6, 15.0] {
+    for driving_bar in [3.0, 8.0, 15.0, 25.0] {
+      (flow, salt, drop) = errors(element, m3_h, mg_l, driving_bar) else continue
+      expect flow.abs() <= 0.015 and salt.abs() <= 0.015 and drop.abs() <= 0.015
+    }
+  }
+}
+
+test "other membranes are within 5% of a sliced one, and never flattered by over 0.5%" (
+  seed: u64,
+  condition: Condition,
+) {
+  var rng = random.new(seed)
+  element = Element(likely_plant(edit rng), condition)
+  m3_h = between(edit rng, 3.4, 15.0)
+  mg_l = 1500.0 + 78_500.0 * rng.float()
+  (flow, salt, drop) = errors(element, m3_h, mg_l, between(edit rng, 3.0, 40.0)) else return
+  expect -0.05 <= flow <= 0.005 and -0.005 <= salt <= 0.05 and -0.005 <= drop <= 0.05
 }
 
 // Such a sheet gives about 28 m³/day and 99.8% rejection, at 55 bar and 8% recovery.

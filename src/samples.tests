@@ -41,6 +41,24 @@ pub fn between(edit rng: Rng, low: F64, high: F64) -> F64 {
   (low * (high / low).pow(rng.float())).clamp(low, high)
 }
 
+// The town's plant in another place, with any membrane that's made for sea or brackish water.
+pub fn likely_plant(edit rng: Rng) -> Plant {
+  var plant = town()
+  plant.feed = input.Feed {
+    salinity_mg_l: 1500.0 + 43_500.0 * rng.float(),
+    coldest_c: between(edit rng, 1.0, 20.0),
+    warmest_c: between(edit rng, 20.0, 36.0),
+  }
+
+  plant.membrane.area_m2 = between(edit rng, 30.0, 41.0)
+  plant.membrane.water_permeability_lmh_bar = between(edit rng, 0.8, 4.0)
+  plant.membrane.salt_permeability_lmh = between(edit rng, 0.02, 0.3)
+  plant.membrane.mass_transfer_lmh = between(edit rng, 80.0, 300.0)
+  plant.membrane.pressure_drop_bar = between(edit rng, 0.1, 0.6)
+  if rng.chance(0.3) { plant.pumps.pressure_exchanger_percent = none }
+  plant
+}
+
 // The usual value, one near it, an end of its range, or anything in that range.
 fn odd_value(edit rng: Rng, usual: F64, low: F64, high: F64) -> F64 {
   match rng.below(8) {
