@@ -35,3 +35,84 @@ test "each kind of mistake is refused by name" {
   expect refusal(": 70", ": 45.25")
     == `"search.max_recovery_percent": must have at most 1 digits after the point`
 }
+
+// Each number in the file, with the ends of its range, and a value just past each end.
+const ranges: List<(Text, Text, Text, Text, Text)> = [
+  ("feed.salinity_mg_l", "99.9", "100", "120000", "120001"),
+  ("feed.coldest_c", "-2.1", "-2", "28", "50.1"),
+  ("feed.warmest_c", "-2.1", "12", "50", "50.1"),
+  ("product.flow_m3_day", "0.0009", "0.001", "1e7", "10000001"),
+  ("product.max_salinity_mg_l", "0.0009", "0.001", "1e7", "10000001"),
+  ("membrane.area_m2", "0.0009", "0.001", "1e7", "10000001"),
+  ("membrane.water_permeability_lmh_bar", "0.0009", "0.001", "1e7", "10000001"),
+  ("membrane.salt_permeability_lmh", "0.0009", "0.001", "1e7", "10000001"),
+  ("membrane.water_percent_per_c", "-0.1", "0", "20", "20.1"),
+  ("membrane.salt_percent_per_c", "-0.1", "0", "20", "20.1"),
+  ("membrane.mass_transfer_lmh", "0.0009", "0.001", "1e7", "10000001"),
+  ("membrane.pressure_drop_bar", "-0.1", "0", "120", "120.1"),
+  ("limits.max_feed_m3_h", "0.0009", "3.5", "1e7", "10000001"),
+  ("limits.min_brine_m3_h", "0.0009", "0.001", "14.9", "10000001"),
+  ("limits.max_permeate_m3_h", "0.0009", "0.001", "1e7", "10000001"),
+  ("limits.max_recovery_percent", "0.9", "1", "100", "100.1"),
+  ("limits.max_pressure_bar", "0", "0.001", "120", "120.1"),
+  ("limits.max_pressure_drop_bar", "0", "0.001", "120", "120.1"),
+  ("aging.water_loss_percent", "-0.1", "0", "99", "99.1"),
+  ("aging.salt_gain_percent", "-0.1", "0", "1000", "1001"),
+  ("aging.pressure_drop_gain_percent", "-0.1", "0", "1000", "1001"),
+  ("pumps.intake_percent", "0.9", "1", "100", "100.1"),
+  ("pumps.high_pressure_percent", "0.9", "1", "100", "100.1"),
+  ("pumps.booster_percent", "0.9", "1", "100", "100.1"),
+  ("pumps.pressure_exchanger_percent", "0.9", "1", "100", "100.1"),
+  ("site.intake_bar", "-0.1", "0", "120", "120.1"),
+  ("site.piping_bar", "-0.1", "0", "120", "120.1"),
+  ("site.permeate_bar", "-0.1", "0", "120", "120.1"),
+  ("search.max_stages", "0", "1", "5", "6"),
+  ("search.max_per_vessel", "0", "1", "12", "13"),
+  ("search.min_recovery_percent", "0.9", "1", "70", "99.1"),
+  ("search.max_recovery_percent", "0.9", "20", "99", "99.1"),
+  ("search.max_boost_bar", "-0.1", "0", "120", "120.1"),
+]
+
+// The section, and the entry that the example file has for this number, such as `"area_m2": 37`.
+fn entry_of(path: Str) -> (Text, Text) {
+  (section, some(name)) = path.cut('.') else panic("expected a section and a name")
+  line = (town_file.cut_text("\"{section}\": ").1 else "").lines()
+      .first_where(line => line.contains("\"{name}\":"))
+    else panic("the example has no {path}")
+  (section, line.trim().trim_suffix(","))
+}
+
+// The message for the example file with this in place of one of its entries.
+fn refusal_in(section: Str, entry: Str, replacement: Str) -> Text {
+  (before, some(after)) = town_file.cut_text("\"{section}\": ") else panic("no {section}")
+  (start, some(end)) = after.cut_text(entry) else panic("no {entry}")
+  refusal(town_file, "{before}\"{section}\": {start}{replacement}{end}")
+}
+
+test "every number is refused by name if it's out of range, misspelled or given twice" {
+  expect ranges.size == town_file.lines().count(line => line.starts_with("    \""))
+
+  for (path, below, low, high, above) in ranges {
+    (section, entry) = entry_of(path)
+    name = entry.cut(':').0
+    for value in [low, high] {
+      expect refusal_in(section, entry, "{name}: {value}") == "accepted"
+    }
+
+    for value in [below, above, "true", `"NaN"`, "[1]"] {
+      expect refusal_in(section, entry, "{name}: {value}").starts_with("\"{path}\": ")
+    }
+
+    expect refusal_in(section, entry, "{entry}, {entry}") == "\"{path}\": appears twice"
+    misspelled = "{entry}, {entry.replace("\":", "s\":")}"
+    expect refusal_in(section, entry, misspelled).contains("{name.trim_chars("\"")}s isn't allowed")
+  }
+}
+
+test "the budget is a whole number of membranes" {
+  with_budget = `"max_membranes": {}, "max_stages"`
+  for budget in ["0", "2.5", "1000000000001"] {
+    expect refusal(`"max_stages"`, with_budget.replace("\{}", budget))
+      .starts_with(`"search.max_membranes": `)
+  }
+}
