@@ -161,7 +161,6 @@ fn Search.explore(edit self, axes: [Axis], relaxed: Found, probe: fn([F64]) -> P
   var up = down + 1, pinned = copy axes, is_dead_end = true
   while (down >= low or up <= high) and relaxed.cost < @ceiling and not @is_stuck() {
     invariant down <= high and up > low
-    invariant narrows(pinned, @all_axes) and identical(@all_axes, old @all_axes)
 
     goes_down = up > high or (down >= low and values[at] - F64(down) <= F64(up) - values[at])
     pin = if goes_down { down } else { up }

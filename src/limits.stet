@@ -163,6 +163,7 @@ pub fn Limit.worst(self, runs: [Run]) -> Worst {
     }
 
     for s, stage in run.stages {
+      // At each level, no membrane that's been looked at is worse than the one found.
       invariant every done in run.stages[..s] { @has_none_worse(done.membranes, found) }
 
       for p, passage in stage.membranes {

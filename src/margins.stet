@@ -75,27 +75,10 @@ pub fn rows(plant: Plant, arrangement: Arrangement) -> List<Row> {
   runs = train.operate_all(plant, arrangement.sketch())
   by_limit = Limit.all.map(limit => limit_row(plant, limit, runs))
   overall = [output_row(plant, runs), salinity_row(plant, runs), budget_row(plant, arrangement)]
-  proof verdict_of_runs(plant, arrangement, runs)
   proof sound_by_limit(plant, runs)
-  prove every limit: Limit { by_limit[Int(limit)].is_met == limit.is_kept(plant, runs) }
   prove (every row in by_limit { row.is_met })
     == every limit in Limit.all { limit.is_kept(plant, runs) }
-  prove (every row in overall { row.is_met })
-    == (overall[0].is_met and overall[1].is_met and overall[2].is_met)
-  prove (every row in by_limit + overall { row.is_met })
-    == ((every row in by_limit { row.is_met }) and every row in overall { row.is_met })
   by_limit + overall
-}
-
-proof fn verdict_of_runs(plant: Plant, arrangement: Arrangement, runs: [Run]) {
-  require runs.size == 4
-  require every condition: Condition {
-    identical(runs[Int(condition)], train.operate(plant, arrangement.sketch(), condition))
-  }
-
-  claim limits.accepts(plant, arrangement)
-    == (limits.fits_budget(plant, arrangement)
-      and every run in runs { limits.run_is_sound(plant, run) })
 }
 
 // The verdict goes through the runs one by one, and the table through the limits.

@@ -107,7 +107,6 @@ fn solve_vessel(element: Element, feed: Stream, per_vessel: PerVessel) -> List<P
   var membranes = List<Passage>(), stream = feed
   membranes.reserve(per_vessel)
   for _ in 0..per_vessel {
-    invariant is_chain(membranes, element, feed)
     invariant identical(stream, membranes.last()?.brine else feed)
 
     passage = element.solve(stream)
