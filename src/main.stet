@@ -128,6 +128,10 @@ fn design(plant: Plant, detail: Bool) -> Answer {
 }
 
 fn read_plant(file: cli.FileOrDash) -> Plant {
+  claim if succeeds {
+    any input.parse(_) returned plant { identical(result, plant) }
+  }
+
   input.parse(io.reader_or_stdin(file.path()).read_all())
 }
 
@@ -152,10 +156,21 @@ fn answer(command: Command) -> Answer {
 }
 
 fn main() -> u8 {
+  // What's answered is the command that was given.
+  claim before answer(asked) {
+    any cli.read<Command>(_, _, _, _, _) returned given { identical(asked, given) }
+  }
+
+  claim after cli.read<Command>(_, _, _, _, _) returned _ { answer called }
+
   // Unless the output is lost, it's the whole answer, and the exit code is that answer's verdict.
   claim every answer(_) returned reply {
     result == 3
       or (io.printed() == reply.text.bytes and result == if reply.is_accepted { 0 } else { 1 })
+  }
+
+  claim if result == 3 {
+    after answer(_) returned _ { io.with_stdout failed _ }
   }
 
   // A plant file that's refused is never turned into a design.

@@ -11,6 +11,7 @@ pub data Row { title: Text, limit: Text, worst: Text, is_met: Bool, place: Text 
 // Each limit, beside the worst that any one membrane does in any condition.
 fn limit_row(plant: Plant, limit: Limit, runs: [Run]) -> Row {
   claim result.is_met == limit.is_kept(plant, runs)
+  claim result.worst == limit.worst(runs).reading.to_fixed(3)
 
   worst = limit.worst(runs)
   Row {
