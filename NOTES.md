@@ -26,10 +26,13 @@
 ## Other rules
 - The pressure is searched through the recovery and the boosts. In each condition, the feed pressure
   is whatever then makes the water required.
+- If no pressure makes the water required to within 0.01% over, the arrangement is rejected, since it
+  wouldn't run at the recovery that's printed.
 - Recovery goes in steps of 0.1%, and a boost in steps of 0.1 bar.
 - A later stage may have more vessels than an earlier one.
 - Only the coldest and the warmest water are solved, and nothing in between.
 - Brine pressure beyond what the pressure exchanger can give to the feed is thrown away.
+- A pump earns nothing from a fall in pressure, as when a boost leaves the feed under suction.
 - The search steers away from a boost that leaves the stage before it below osmotic pressure.
 - `check` applies the limits and `max_membranes`, but not the other bounds in `search`.
 - The spec gives no ranges. We refuse what the seawater formulas don't cover (outside 100 to 120,000

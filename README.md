@@ -10,7 +10,9 @@ conditions: new and aged, in the coldest and the warmest water.
     ./desal design plant.json
     ./desal check plant.json --vessels 50 --vessels 35 --boost 12 --per-vessel 6 --recovery 45
 
-`design` usually takes a few seconds, and on an awkward plant a few minutes. It begins:
+`design` usually takes a few seconds, and on an awkward plant a few minutes. With next to no
+least brine flow and no real salt target, nothing stops the plant from growing, and it can take far
+longer. Its report begins:
 
     This arrangement passes with the least energy.
 
@@ -47,25 +49,58 @@ Names end in their units, where `lmh` is liters per m² per hour. Pressures are 
 Only energy counts, and not cost, so the answer has many lightly loaded membranes unless you set
 `max_membranes`. It sits right at its limits, so put any margin that you want into them.
 
-The model is solution-diffusion with film theory, for total salt alone. It leaves out boron, scaling,
-and the salt that a pressure exchanger mixes into the feed. Confirm a design with the membrane's maker.
+The model is solution-diffusion with film theory, for total salt alone. It leaves out boron,
+scaling, and the salt that a pressure exchanger mixes into the feed. Confirm a design with the
+membrane's maker.
 
 ## What's proved, and what isn't
-**Proved,** of the flows and pressures that the solver computes:
-- An arrangement is accepted exactly when, in all four conditions, every membrane keeps every limit
-  and the plant makes enough water that's fresh enough, and it's within `max_membranes`.
-- The solver gives a result for every position in a vessel, in every stage.
-- `check`'s verdict is that same decision.
+The proofs are about runs that finish. They don't rule out a crash or an endless search.
 
-**Checked on every run:** each arrangement that `design` recommends goes through that decision before
-it's printed. Whole vessels, one length of vessel and the ranges of the input are enforced by types.
+**Proved:**
+- **The verdict.** An arrangement is accepted exactly when it's within `max_membranes`, and in all
+  four conditions every membrane keeps every limit and the plant makes the water required (or up to
+  0.01% more), no saltier than the target. That's of the flows and pressures that the solver
+  computes.
+- **What's solved.** The four conditions are the coldest and the warmest water that you entered,
+  each with new membranes and with ones aged by your percentages. The solver gets the arrangement's
+  own vessels, boosts and recovery, and follows your seawater through every position of every stage.
+  The water that a membrane doesn't pass is its brine. The proof stops at one membrane's equations,
+  and at adding up the permeates into the product, which are only tested.
+- **The marks.** Some row of the table of limits is BROKEN exactly when the arrangement is
+  rejected. A membrane limit's "worst" is the reading of a real membrane, and no other is worse. The
+  proof stops at the rows, and laying them out as text is only tested.
+- **The bounds.** Every arrangement that `design` prints, a near miss too, keeps to the bounds on
+  stages, vessel length, recovery and boost. Of those that it lists, it recommends the one whose
+  computed energy is least. A near miss may break `max_membranes`, and is then rejected.
+- **The exit code.** The first lines and the exit code of `check` and `design` are the verdict on
+  the arrangement that the report describes, unless the output is lost. `check` solves the
+  arrangement that its options give. If the plant file is refused, nothing is printed and the code
+  is 2.
+
+**Checked on every run:** each arrangement that `design` recommends or lists goes through the
+verdict before it's printed, and the program stops if one fails. Whole vessels, one length of
+vessel, no boost before the first stage and the ranges of the input are enforced by types.
 
 **Only tested:**
-- The physics. A membrane is within 1.5% of a finely sliced model, and osmotic pressure within 2.5%
-  of a published formula. Water and salt balance, and energy is never below the least work of
-  separation. Nothing was compared with a real plant.
-- The report's text and numbers.
-- That the search finds the least energy, or finds an arrangement whenever there is one. It aims to
-  be within about 0.1%, and is tested against trying every arrangement of small plants. It assumes
-  that energy has a single valley, which isn't guaranteed. On about 60 random plants, a separate,
-  evolutionary search never beat it by more than 0.1%.
+- **The physics.** Nothing was compared with a real plant. Osmotic pressure is within 2.5% of a
+  published formula. Water and salt balance, and energy is never below the least work of separation,
+  on plants drawn from the whole of the input's ranges.
+- **Solving a membrane in one piece,** against a finely sliced model. It errs toward less and
+  saltier water. The example's best design is within 0.2%, and the best for a dozen other plants
+  within 1.5%. A single membrane is within 1.5% if it's the example's, and 5% with other likely
+  properties. That's with a feed of 3.4 to 15 m³/h, at least 3 bar above osmotic pressure, and up to
+  15% recovery.
+- **The report's text and numbers,** including that `check` reads back the settings as they're
+  printed.
+- **That a mistake in the input is refused by name,** for each number in the plant file.
+- **That the search finds the least energy,** or finds an arrangement whenever there is one. It aims
+  to be within about 0.1%, and assumes that energy has a single valley, which isn't guaranteed. On
+  small plants it's compared with trying every arrangement: every recovery for one stage, and
+  narrower bounds for two or three. On 100 random plants of up to three stages, a separate,
+  evolutionary search doesn't beat it by more than 0.1%. Four and five stages aren't compared.
+
+`stet prove --thorough` and `stet test --thorough --scripts` check all of that but the last
+comparison. That and the largest search are slow, so run them by hand after changing the search:
+
+    stet build slow/rival.stet -o tmp/rival && tmp/rival
+    stet build -o desal && PROGRAM=./desal slow/largest.sh
