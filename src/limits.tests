@@ -98,3 +98,12 @@ test "whatever passes runs at the recovery that it was given" (seed: u64, sample
     expect (run.product.m3_h / run.feed.m3_h * 100.0).to_fixed(1) == "{sample.recovery}"
   }
 }
+
+// 4800 m³/day at 40% leaves 300 m³/h of brine, which is 3 m³/h for each of 100 vessels.
+test "a brine flow that's exactly the least allowed passes" {
+  var plant = town()
+  plant.product.flow_m3_day = 4800.0
+  plant.limits.min_brine_m3_h = 3.0
+  expect accepts(plant, arrange(100, [], 6, 40.0))
+  expect not accepts(plant, arrange(101, [], 6, 40.0))
+}
