@@ -1,8 +1,8 @@
 import ./margins
 import ./samples { AnyArrangement, arrange, odd_plant, one_stage, town, two_stages }
 
-fn with_bound(limit: Limit, bound: F64) -> Plant {
-  var plant = town()
+fn with_bound(take start: Plant, limit: Limit, bound: F64) -> Plant {
+  var plant = start
   match limit {
     :feed_flow => plant.limits.max_feed_m3_h = bound
     :brine_flow => plant.limits.min_brine_m3_h = bound
@@ -20,10 +20,10 @@ test "the worst membrane alone decides each limit" {
   limit = each(Limit.all.filter(limit => limit is not :outlet_pressure))
   arrangement = each(one_stage(), two_stages())
   reading = limit.worst(train.operate_all(town(), arrangement.sketch())).reading
-  expect accepts(with_bound(limit, reading), arrangement)
+  expect accepts(with_bound(town(), limit, reading), arrangement)
 
   a_hair_tighter = reading * if limit.is_minimum { 1.000001 } else { 0.999999 }
-  expect not accepts(with_bound(limit, a_hair_tighter), arrangement)
+  expect not accepts(with_bound(town(), limit, a_hair_tighter), arrangement)
 }
 
 test "a good average doesn't excuse the first membrane in warm water" {
@@ -32,7 +32,7 @@ test "a good average doesn't excuse the first membrane in warm water" {
   expect worst is Worst { condition: :new_warm, stage: 1, position: 1, .. }
 
   // The average membrane makes 0.5 m³/h.
-  plant = with_bound(:permeate_flow, 0.9)
+  plant = with_bound(town(), :permeate_flow, 0.9)
   expect runs.filter(run => not accepts_run(plant, run)).map(run => run.condition) == [:new_warm]
   expect not accepts(plant, one_stage())
 }
@@ -42,7 +42,7 @@ test "pressure that only aged membranes in cold water need is still too much" {
   worst = Limit.feed_pressure.worst(runs)
   expect worst is Worst { condition: :aged_cold, stage: 2, position: 1, .. }
 
-  plant = with_bound(:feed_pressure, worst.reading - 0.1)
+  plant = with_bound(town(), :feed_pressure, worst.reading - 0.1)
   expect runs.filter(run => not accepts_run(plant, run)).map(run => run.condition) == [:aged_cold]
   expect not accepts(plant, two_stages())
 }
@@ -106,4 +106,30 @@ test "a brine flow that's exactly the least allowed passes" {
   plant.limits.min_brine_m3_h = 3.0
   expect accepts(plant, arrange(100, [], 6, 40.0))
   expect not accepts(plant, arrange(101, [], 6, 40.0))
+}
+
+type FeedTenths = Int where 1 <= it <= 200
+
+// With one membrane to a vessel, each flow can be worked out by hand, as an exact decimal.
+test "a flow that meets its limit on paper keeps it, and one a millionth past it doesn't" (
+  vessels: samples.Vessels,
+  feed_tenths: FeedTenths,
+  recovery: input.Recovery,
+) {
+  permeate = feed_tenths * recovery.units  // in ten-thousandths of a m³/h
+  (limit, on_paper) = each(
+    (Limit.feed_flow, F64(feed_tenths) / 10.0),
+    (Limit.brine_flow, F64(feed_tenths * 1000 - permeate) / 10_000.0),
+    (Limit.permeate_flow, F64(permeate) / 10_000.0),
+    (Limit.recovery, F64(recovery.units) / 10.0),
+  )
+
+  var plant = with_bound(Plant { ..town(), limits: odd_plant(0).limits }, limit, on_paper)
+  plant.product.flow_m3_day = F64(permeate * vessels * 24) / 10_000.0
+  reading =
+    limit.worst(train.operate_all(plant, arrange(vessels, [], 1, recovery).sketch())).reading
+  expect limit.allows(plant, reading)
+
+  past = on_paper * if limit.is_minimum { 0.999999 } else { 1.000001 }
+  expect not limit.allows(plant, past)
 }
