@@ -28,6 +28,8 @@
   is whatever then makes the water required.
 - If no pressure makes the water required to within 0.01% over, the arrangement is rejected, since it
   wouldn't run at the recovery that's printed.
+- A membrane that's exactly on a limit keeps it. To allow for rounding, its flows and its recovery
+  are judged to one part in ten million.
 - Recovery goes in steps of 0.1%, and a boost in steps of 0.1 bar.
 - A later stage may have more vessels than an earlier one.
 - Only the coldest and the warmest water are solved, and nothing in between.

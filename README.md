@@ -60,7 +60,7 @@ The proofs are about runs that finish. They don't rule out a crash or an endless
 - **The verdict.** An arrangement is accepted exactly when it's within `max_membranes`, and in all
   four conditions every membrane keeps every limit and the plant makes the water required (or up to
   0.01% more), no saltier than the target. That's of the flows and pressures that the solver
-  computes.
+  computes, with a membrane's flows judged to one part in ten million.
 - **What's solved.** The four conditions are the coldest and the warmest water that you entered,
   each with new membranes and with ones aged by your percentages. The solver gets the arrangement's
   own vessels, boosts and recovery, and follows your seawater through every position of every stage.

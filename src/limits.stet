@@ -4,11 +4,13 @@ import ./membrane { Condition, Element, Passage }
 import ./train { Arrangement, Run }
 
 // The rules in the engineer's terms. The code below is proved to accept exactly what these allow.
+// A flow is judged to one part in ten million (see `Limit.edge`).
 pub spec fn membrane_is_safe(plant: Plant, passage: Passage) -> Bool {
-  passage.feed.m3_h <= plant.limits.max_feed_m3_h
-    and passage.brine.m3_h >= plant.limits.min_brine_m3_h
-    and passage.permeate.m3_h <= plant.limits.max_permeate_m3_h
-    and passage.permeate.m3_h / passage.feed.m3_h * 100.0 <= plant.limits.max_recovery_percent
+  passage.feed.m3_h <= plant.limits.max_feed_m3_h * 1.0000001
+    and passage.brine.m3_h >= plant.limits.min_brine_m3_h * 0.9999999
+    and passage.permeate.m3_h <= plant.limits.max_permeate_m3_h * 1.0000001
+    and passage.permeate.m3_h / passage.feed.m3_h * 100.0
+      <= plant.limits.max_recovery_percent * 1.0000001
     and passage.feed.bar <= plant.limits.max_pressure_bar
     and passage.feed.bar - passage.brine.bar <= plant.limits.max_pressure_drop_bar
     and passage.brine.bar >= plant.site.permeate_bar
@@ -52,6 +54,16 @@ pub fn Limit.bound(self, plant: Plant) -> F64 {
   }
 }
 
+// The furthest reading that's allowed. Round numbers can put a flow exactly on its bound, and the
+// solver, which aims just over the water required, may then be some parts in a billion past it.
+pub fn Limit.edge(self, plant: Plant) -> F64 {
+  match self {
+    :feed_flow | :permeate_flow | :recovery => @bound(plant) * 1.0000001
+    :brine_flow => @bound(plant) * 0.9999999
+    :feed_pressure | :pressure_drop | :outlet_pressure => @bound(plant)
+  }
+}
+
 pub fn Limit.reading(self, passage: Passage) -> F64 {
   match self {
     :feed_flow => passage.feed.m3_h
@@ -66,7 +78,7 @@ pub fn Limit.reading(self, passage: Passage) -> F64 {
 
 // A reading that isn't a number isn't allowed.
 pub fn Limit.allows(self, plant: Plant, reading: F64) -> Bool {
-  if @is_minimum { reading >= @bound(plant) } else { reading <= @bound(plant) }
+  if @is_minimum { reading >= @edge(plant) } else { reading <= @edge(plant) }
 }
 
 fn accepts_membrane(plant: Plant, passage: Passage) -> Bool {

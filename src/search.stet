@@ -82,11 +82,11 @@ fn Family.arrangement(self, point: [Int]) -> Arrangement {
 // How far a reading is past its limit, as a fraction. It's negative inside the limit.
 fn limit_excess(plant: Plant, limit: Limit, reading: F64) -> F64 {
   if reading.is_nan() { return F64.infinity() }
-  bound = limit.bound(plant)
+  edge = limit.edge(plant)
 
   // It may be 0.
-  if limit is :outlet_pressure { return (bound - reading) / plant.limits.max_pressure_bar }
-  if limit.is_minimum { (bound - reading) / reading } else { (reading - bound) / bound }
+  if limit is :outlet_pressure { return (edge - reading) / plant.limits.max_pressure_bar }
+  if limit.is_minimum { (edge - reading) / reading } else { (reading - edge) / edge }
 }
 
 // How far the sketch is past the limit that it does worst on.

@@ -174,6 +174,13 @@ test "a budget that leaves room for just one layout is met exactly" {
   expect best_by_stages(plant).map(best => best.membranes()) == [1]
 }
 
+test "an answer goes right up to a membrane's limit on recovery" {
+  var plant = town()
+  plant.product.flow_m3_day = 18.0
+  plant.search = input.Bounds { max_stages: 1, max_per_vessel: 1 }
+  expect best_by_stages(plant).map(best => best.recovery_percent.units) == [150]
+}
+
 test "the nearest miss shows how far a target is out of reach" {
   var plant = town()
   plant.product = input.Product { flow_m3_day: 500.0, max_salinity_mg_l: 120.0 }
