@@ -260,3 +260,31 @@ test "an answer at the edge of the brine limit is still refined" {
   whole = lattice.minimize(axes, F64.infinity(), at => probe(plant, family.sketch(at)))
   expect whole is some(best) and best.cost <= floor.cost * 1.002
 }
+
+// With these long vessels, too many of them leave the first stage idle whatever the boost.
+test "a lightly loaded plant gets its longest vessels if they save energy" {
+  var plant = town()
+  plant.feed = input.Feed { salinity_mg_l: 4510.0, coldest_c: 1.4, warmest_c: 23.8 }
+  plant.product = input.Product { flow_m3_day: 38.2, max_salinity_mg_l: 825.0 }
+  plant.membrane.water_permeability_lmh_bar = 7.58
+  plant.membrane.salt_permeability_lmh = 0.204
+  plant.membrane.mass_transfer_lmh = 180.0
+  plant.limits.min_brine_m3_h = 0.845
+  plant.limits.max_feed_m3_h = 2.47
+  plant.limits.max_recovery_percent = 22.5
+  plant.aging.salt_gain_percent = 75.0
+  plant.pumps = input.Pumps {
+    intake_percent: 74.0,
+    high_pressure_percent: 65.0,
+    booster_percent: 72.0,
+    pressure_exchanger_percent: none,
+  }
+
+  plant.site = input.Site { intake_bar: 6.3, piping_bar: 0.0, permeate_bar: 0.8 }
+  plant.search = Bounds {}
+
+  known = arrange(1, [(1, 2.8)], 8, 65.3)
+  expect limits.accepts(plant, known)
+  expect cheapest(plant, 2) is some(best)
+    and energy.rate(plant, best) <= energy.rate(plant, known) * 1.001
+}
