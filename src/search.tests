@@ -1,5 +1,6 @@
-import random
-import ./samples { arrange, town }
+import random { Rng }
+import ./margins
+import ./samples { arrange, between, likely_plant, town }
 
 // A village that needs only a few vessels, with the numbers that shape the answer drawn at random.
 fn village(seed: u64) -> Plant {
@@ -287,4 +288,61 @@ test "a lightly loaded plant gets its longest vessels if they save energy" {
   expect limits.accepts(plant, known)
   expect cheapest(plant, 2) is some(best)
     and energy.rate(plant, best) <= energy.rate(plant, known) * 1.001
+}
+
+// Two or three stages of any size from a hamlet's to a town's, from lightly to heavily loaded.
+fn any_loading(edit rng: Rng, edit plant: Plant) -> Arrangement {
+  recovery: Recovery = Tenths.units(rng.between(300, 600))
+  var vessels = between(edit rng, 1.0, 100.0)
+  feed_m3_h = vessels.ceil() * between(edit rng, 0.3, 12.0)
+  plant.product.flow_m3_day = feed_m3_h * 24.0 * F64(recovery.units) / 1000.0
+
+  var stages = List<Stage>()
+  for s in 0..rng.between(2, 3) {
+    stages.push(Stage {
+      vessels: vessels.ceil().to_int_clamped(1, 100),
+      boost_bar: Tenths.units(if s == 0 { 0 } else { rng.below(20) }),
+    })
+
+    vessels *= between(edit rng, 0.5, 0.9)
+  }
+
+  Arrangement { stages, per_vessel: rng.between(3, 8), recovery_percent: recovery }
+}
+
+// Moves the target and each limit to between 1% and 50% clear of what the arrangement needs.
+fn fit_limits(edit rng: Rng, edit plant: Plant, known: Arrangement) {
+  runs = train.operate_all(plant, known.sketch())
+  plant.product.max_salinity_mg_l = margins.saltiest(runs).product.mg_l * room(edit rng)
+  plant.limits = input.Limits {
+    max_feed_m3_h: Limit.feed_flow.worst(runs).reading * room(edit rng),
+    min_brine_m3_h: Limit.brine_flow.worst(runs).reading / room(edit rng),
+    max_permeate_m3_h: Limit.permeate_flow.worst(runs).reading * room(edit rng),
+    max_recovery_percent: min(Limit.recovery.worst(runs).reading * room(edit rng), 100.0),
+    max_pressure_bar: min(Limit.feed_pressure.worst(runs).reading * room(edit rng), 120.0),
+    max_pressure_drop_bar: max(Limit.pressure_drop.worst(runs).reading * room(edit rng), 0.001),
+  }
+}
+
+fn room(edit rng: Rng) -> F64 { between(edit rng, 1.01, 1.5) }
+
+// A plant that's built around an arrangement, which is therefore known to pass.
+fn plant_with_answer(seed: u64) -> (Plant, Arrangement) {
+  var rng = random.new(seed)
+  loop {
+    var plant = likely_plant(edit rng)
+    plant.search = Bounds {}
+    known = any_loading(edit rng, edit plant)
+    fit_limits(edit rng, edit plant, known)
+    if limits.accepts(plant, known) { return (plant, known) }
+  }
+}
+
+// The search drops a length of vessel on the strength of its best fractions alone.
+test "no length of vessel is given up while an arrangement of it passes" {
+  set_time_limit(120s)
+  (plant, known) = plant_with_answer(u64(each(0..40)))
+  family = Family { stages: known.stages.size, per_vessel: known.per_vessel }
+  floor = lattice.relax(family.axes(plant), F64.infinity(), at => probe(plant, family.sketch(at)))
+  expect floor is some(found) and found.cost <= energy.rate(plant, known) * 1.001
 }
