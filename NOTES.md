@@ -35,7 +35,8 @@
 - Only the coldest and the warmest water are solved, and nothing in between.
 - Brine pressure beyond what the pressure exchanger can give to the feed is thrown away.
 - A pump earns nothing from a fall in pressure, as when a boost leaves the feed under suction.
-- The search steers away from a boost that leaves the stage before it below osmotic pressure.
+- The search steers away from a boost that leaves the stage before it idle, which is to say with too
+  little pressure to make any water that meets the target.
 - `check` applies the limits and `max_membranes`, but not the other bounds in `search`.
 - The spec gives no ranges. We refuse what the seawater formulas don't cover (outside 100 to 120,000
   mg/L, -2 to 50 °C or 120 bar), an efficiency under 1% (probably a fraction), more than 12

@@ -111,16 +111,20 @@ fn excess(plant: Plant, sketch: Sketch, runs: [Run]) -> F64 {
   worst
 }
 
-// How many bar too high a boost is, if it leaves the stage before it below osmotic pressure and so
-// idle. It isn't positive otherwise.
+// How many bar too high a boost is, if it's what leaves the stage before it idle: below the
+// pressure at which it could make any water that meets the target. It isn't positive otherwise. A
+// stage that would be idle with no boost at all doesn't count, since steering by the boost can't
+// cure that.
 fn overboost_bar(plant: Plant, runs: [Run]) -> F64 {
   var worst = 0.0
   for run in runs {
     celsius = Element(plant, run.condition).celsius
+    target_bar = seawater.osmotic_bar(plant.product.max_salinity_mg_l, celsius)
     for s in 1..run.stages.size {
       before = run.stages[s - 1].feed
-      needed = plant.site.permeate_bar + seawater.osmotic_bar(before.mg_l, celsius)
-      worst = max(worst, min(needed - before.bar, run.stages[s].boost_bar))
+      osmotic = max(seawater.osmotic_bar(before.mg_l, celsius) - target_bar, 0.0)
+      shortfall = plant.site.permeate_bar + osmotic - before.bar
+      if shortfall < run.stages[s].boost_bar { worst = max(worst, shortfall) }
     }
   }
 
