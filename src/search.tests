@@ -346,3 +346,42 @@ test "no length of vessel is given up while an arrangement of it passes" {
   floor = lattice.relax(family.axes(plant), F64.infinity(), at => probe(plant, family.sketch(at)))
   expect floor is some(found) and found.cost <= energy.rate(plant, known) * 1.001
 }
+
+// Nearly every membrane has to make its most, which leaves a thin, bent sliver of arrangements.
+test "a budget that's barely enough is still shared well between the stages" {
+  set_time_limit(120s)
+  var plant = town()
+  plant.feed = input.Feed { salinity_mg_l: 28_600.0, coldest_c: 4.76, warmest_c: 27.0 }
+  plant.product = input.Product { flow_m3_day: 209_000.0, max_salinity_mg_l: 245.0 }
+  plant.membrane.water_permeability_lmh_bar = 2.94
+  plant.membrane.salt_permeability_lmh = 0.0429
+  plant.membrane.mass_transfer_lmh = 234.0
+  plant.membrane.pressure_drop_bar = 0.18
+  plant.limits.max_feed_m3_h = 15.2
+  plant.limits.min_brine_m3_h = 1.06
+  plant.limits.max_permeate_m3_h = 0.727
+  plant.limits.max_recovery_percent = 29.7
+  plant.limits.max_pressure_bar = 69.0
+  plant.limits.max_pressure_drop_bar = 0.819
+  plant.aging = input.Aging {
+    water_loss_percent: 15.1,
+    salt_gain_percent: 16.1,
+    pressure_drop_gain_percent: 67.7,
+  }
+
+  plant.pumps = input.Pumps {
+    intake_percent: 72.5,
+    high_pressure_percent: 88.2,
+    booster_percent: 73.0,
+    pressure_exchanger_percent: 88.5,
+  }
+
+  plant.site = input.Site { intake_bar: 7.71, piping_bar: 0.192, permeate_bar: 2.41 }
+  plant.search = Bounds { max_membranes: 12_214 }
+
+  var known = arrange(8638, [], 1, 41.1)
+  known.stages.push(Stage { vessels: 3576, boost_bar: 6.1 })
+  expect limits.accepts(plant, known)
+  expect cheapest(plant, 2) is some(best)
+    and energy.rate(plant, best) <= energy.rate(plant, known) * 1.001
+}
