@@ -338,13 +338,17 @@ fn plant_with_answer(seed: u64) -> (Plant, Arrangement) {
   }
 }
 
+// The best fractions for this family, within the plant's bounds.
+fn floor_of(plant: Plant, family: Family) -> ellipsoid.Found? {
+  lattice.relax(family.axes(plant), F64.infinity(), at => probe(plant, family.sketch(at)))
+}
+
 // The search drops a length of vessel on the strength of its best fractions alone.
 test "no length of vessel is given up while an arrangement of it passes" {
   set_time_limit(120s)
   (plant, known) = plant_with_answer(u64(each(0..40)))
   family = Family { stages: known.stages.size, per_vessel: known.per_vessel }
-  floor = lattice.relax(family.axes(plant), F64.infinity(), at => probe(plant, family.sketch(at)))
-  expect floor is some(found) and found.cost <= energy.rate(plant, known) * 1.001
+  expect floor_of(plant, family) is some(found) and found.cost <= energy.rate(plant, known) * 1.001
 }
 
 // Nearly every membrane has to make its most, which leaves a thin, bent sliver of arrangements.
@@ -384,4 +388,31 @@ test "a budget that's barely enough is still shared well between the stages" {
   expect limits.accepts(plant, known)
   expect cheapest(plant, 2) is some(best)
     and energy.rate(plant, best) <= energy.rate(plant, known) * 1.001
+}
+
+// A plant whose budget has its average membrane make 80% to 99% of the most that one may.
+fn plant_on_a_budget(edit rng: Rng) -> Plant {
+  var plant = likely_plant(edit rng)
+  plant.product.flow_m3_day = between(edit rng, 5000.0, 300_000.0)
+  plant.limits.min_brine_m3_h = between(edit rng, 1.0, 4.0)
+  plant.limits.max_permeate_m3_h = between(edit rng, 0.6, 1.2)
+  plant.limits.max_recovery_percent = between(edit rng, 15.0, 30.0)
+  mean_m3_h = plant.limits.max_permeate_m3_h * between(edit rng, 0.8, 0.99)
+  budget = (plant.product.flow_m3_h() / mean_m3_h).to_int_clamped(1, 1_000_000)
+  plant.search = Bounds { max_membranes: budget }
+  plant
+}
+
+// The search prunes by the best fractions, so nothing within them may do better.
+test "fixing the recovery never finds less energy than leaving it free" {
+  set_time_limit(120s)
+  var rng = random.new(u64(each(0..30)))
+  var plant = plant_on_a_budget(edit rng)
+  family = Family { stages: rng.between(2, 3), per_vessel: rng.between(1, 2) }
+  free = floor_of(plant, family) else return
+
+  recovery: Recovery = Tenths.units(free.point[0].round().to_int_clamped(100, 900))
+  plant.search.min_recovery_percent = recovery
+  plant.search.max_recovery_percent = recovery
+  if floor_of(plant, family) is some(fixed) { expect free.cost <= fixed.cost * 1.001 }
 }
