@@ -36,12 +36,22 @@ fn values_at(axes: [Axis], point: [F64]) -> List<F64> {
 }
 
 // The cheapest allowed point under `ceiling`, if the free axes may take fractions.
+//
+// The limits aren't convex, so a cut that's made far away can lose the bottom of the valley. We
+// look again around each answer, until that saves nothing.
 pub fn relax(axes: [Axis], ceiling: F64, probe: fn([F64]) -> Probe) -> Found? {
+  var best = try relax_once(axes, ceiling, probe)
+  loop {
+    best = relax_near(axes, best.point, best.cost * (1.0 - tolerance / 2.0), probe) else return best
+  }
+}
+
+fn relax_once(axes: [Axis], ceiling: F64, probe: fn([F64]) -> Probe) -> Found? {
   relax_within(axes, axes.filter(axis => axis.is_free()).map(axis => axis.range()), ceiling, probe)
 }
 
-// The same, after a pin has moved one axis away from the answer `before`. It looks only around that
-// answer, since far from it the limits aren't convex, and can mislead the ellipsoid.
+// Looks only around the answer `before`, where the limits are less likely to mislead the ellipsoid.
+// It looks further out if a pin has moved an axis away from that answer.
 fn relax_near(axes: [Axis], before: [F64], ceiling: F64, probe: fn([F64]) -> Probe) -> Found? {
   var moved = 0.0
   for i, axis in axes {
@@ -199,7 +209,7 @@ pub fn minimize(axes: [Axis], ceiling: F64, probe: fn([F64]) -> Probe) -> Best? 
 pub fn round_off(axes: [Axis], probe: fn([F64]) -> Probe) -> Best? {
   claim if result is some(best) { is_inside(axes, best.values) }
 
-  var pinned = copy axes, relaxed = try relax(axes, F64.infinity(), probe)
+  var pinned = copy axes, relaxed = try relax_once(axes, F64.infinity(), probe)
   loop {
     invariant narrows(pinned, axes)
 

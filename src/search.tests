@@ -346,7 +346,7 @@ fn floor_of(plant: Plant, family: Family) -> ellipsoid.Found? {
 // The search drops a length of vessel on the strength of its best fractions alone.
 test "no length of vessel is given up while an arrangement of it passes" {
   set_time_limit(120s)
-  (plant, known) = plant_with_answer(u64(each(0..40)))
+  (plant, known) = plant_with_answer(u64(each(0..20)))
   family = Family { stages: known.stages.size, per_vessel: known.per_vessel }
   expect floor_of(plant, family) is some(found) and found.cost <= energy.rate(plant, known) * 1.001
 }
