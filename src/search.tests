@@ -416,3 +416,12 @@ test "fixing the recovery never finds less energy than leaving it free" {
   plant.search.max_recovery_percent = recovery
   if floor_of(plant, family) is some(fixed) { expect free.cost <= fixed.cost * 1.001 }
 }
+
+// Nothing stops this plant from growing, so it has hundreds of millions of vessels.
+test "a plant with no real salt target or least brine is still designed in good time" {
+  set_time_limit(120s)
+  var plant = town()
+  plant.product = input.Product { flow_m3_day: 1e7, max_salinity_mg_l: 1e7 }
+  plant.limits = samples.odd_plant(0).limits
+  expect cheapest(plant, 2) is not none
+}
