@@ -72,3 +72,20 @@ test "an axis that spoils every branch is moved to the front" {
     minimize(axes, F64.infinity(), at => Probe { cost: 1.0 + (at[2] - 1500.4).abs(), excess: 0.0 })
   expect best is some(found) and found.values[2] == 1500
 }
+
+type Length = Int where 1 <= it <= 1_000_000_000
+
+// The whole of each axis is worth less than the tolerance, so the best fractions may be anywhere on
+// it, with a cheaper neighbor at every step from there to its end.
+test "the work doesn't grow with the length of an axis" (high: Length, is_rising: Bool) {
+  axes = List.filled(each(1, 2, 3), Axis { low: 1, high })
+  slope = (if is_rising { 1e-4 } else { -1e-4 }) / F64(high)
+  var probes = 0
+  best = minimize(axes, F64.infinity(), at => {
+    probes += 1
+    expect probes <= 2000
+    Probe { cost: 1.0 + slope * at.sum(), excess: 0.0 }
+  })
+
+  expect best is not none
+}
