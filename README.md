@@ -10,9 +10,8 @@ conditions: new and aged, in the coldest and the warmest water.
     ./desal design plant.json
     ./desal check plant.json --vessels 50 --vessels 35 --boost 12 --per-vessel 6 --recovery 45
 
-`design` usually takes a few seconds, and on an awkward plant a few minutes. With next to no
-least brine flow and no real salt target, nothing stops the plant from growing, and it can take far
-longer. Its report begins:
+`design` usually takes a few seconds, and on an awkward plant a few minutes. More than three stages,
+a tight `max_membranes` or a target that's out of reach all make it slower. Its report begins:
 
     This arrangement passes with the least energy.
 

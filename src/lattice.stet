@@ -122,21 +122,26 @@ spec fn narrows(pinned: [Axis], axes: [Axis]) -> Bool {
 }
 
 // Moves to cheaper neighbors until there's none. This picks up savings that are under the
-// tolerance, which a user would otherwise find by trying one more vessel.
+// tolerance, which a user would otherwise find by trying one more vessel. It goes only so far,
+// since on a long axis there can be millions of steps that each save next to nothing.
 fn polish(axes: [Axis], take start: Best, probe: fn([F64]) -> Probe) -> Best {
   claim if is_inside(axes, start.values) { is_inside(axes, result.values) }
 
   var best = start
-  loop {
+  for _ in 0..max_polish_steps {
     before = best.cost
     for values in take neighbors(axes, best.values) {
       Probe { cost, excess } = probe(values.map(value => F64(value)))
       if excess <= 0.0 and cost < best.cost { best = Best { values, cost } }
     }
 
-    if best.cost == before { return best }
+    if best.cost == before { break }
   }
+
+  best
 }
+
+const max_polish_steps = 30
 
 type Search {
   all_axes: List<Axis>,
