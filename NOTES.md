@@ -10,6 +10,16 @@
   `search.max_membranes`.
 - **Which settings may follow the seasons?** Only the feed pressure. Output, recovery and the boosts
   between stages stay the same in all four conditions.
+- **Do the limits have to hold between the coldest and the warmest water?** The spec names only
+  those two, so only they are solved. A design that sits on its least brine flow or its most recovery
+  can go about 1% past it in between. The alternative is to solve more temperatures, more slowly.
+- **May a stage be idle?** If the booster pumps are more efficient than the high-pressure pump, it
+  can save energy to pass the feed through a stage at next to no pressure, and let a booster do that
+  pump's work. `check` passes such an arrangement, but `design` doesn't look for one, since it means
+  buying membranes to use as a pipe. The alternatives are to reject it, or to search for it.
+- **Do the pipes between stages need a least pressure?** The spec limits only the membranes. So if
+  `piping_bar` is more than a stage's outlet pressure, an arrangement can pass with its booster
+  under suction, or even below a vacuum. That takes nearly fresh water or an idle stage.
 
 ## Rules that must always hold
 1. No arrangement is accepted if even one membrane breaks a flow or pressure limit, in the coldest
@@ -18,7 +28,8 @@
    of those four conditions.
 3. I can build what's reported: whole vessels in every stage, each with the same whole number of
    membranes, and settings that work exactly as they're printed.
-4. No other arrangement within my bounds that passes uses noticeably less energy.
+4. No other arrangement within my bounds that passes uses noticeably less energy, unless it has an
+   idle stage.
 5. No water or salt appears or vanishes, and the plant never beats the least energy that physics
    allows.
 6. A mistake in my input is refused by name, and never turned into a design.
@@ -32,7 +43,6 @@
   are judged to one part in ten million.
 - Recovery goes in steps of 0.1%, and a boost in steps of 0.1 bar.
 - A later stage may have more vessels than an earlier one.
-- Only the coldest and the warmest water are solved, and nothing in between.
 - Brine pressure beyond what the pressure exchanger can give to the feed is thrown away.
 - A pump earns nothing from a fall in pressure, as when a boost leaves the feed under suction.
 - The search steers away from a boost that leaves the stage before it idle, which is to say with too

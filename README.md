@@ -96,7 +96,13 @@ vessel, no boost before the first stage and the ranges of the input are enforced
   to be within about 0.1%, and assumes that energy has a single valley, which isn't guaranteed. On
   small plants it's compared with trying every arrangement: every recovery for one stage, and
   narrower bounds for two or three. On 100 random plants of up to three stages, a separate,
-  evolutionary search doesn't beat it by more than 0.1%. Four and five stages aren't compared.
+  evolutionary search doesn't beat it by more than 0.1%. Four and five stages aren't compared. It's
+  also tried on plants that are built around an arrangement that's known to pass.
+
+  It has two known gaps. Where energy has a second valley it can miss that, which in trials cost up
+  to 0.3% in the recommendation and 1% in the list for each number of stages. And it doesn't look for
+  arrangements with an idle stage, which can use much less energy if your boosters are more efficient
+  than your high-pressure pump (see NOTES.md).
 
 `stet prove --thorough` and `stet test --thorough --scripts` check all of that but the last
 comparison. That and the largest search are slow, so run them by hand after changing the search:
