@@ -425,3 +425,40 @@ test "a plant with no real salt target or least brine is still designed in good 
   plant.limits = samples.odd_plant(0).limits
   expect cheapest(plant, 2) is not none
 }
+
+// Vessels of 6 and of 7 membranes differ here by a millionth of the energy.
+test "a plant where two lengths of vessel tie is still designed in good time" {
+  set_time_limit(120s)
+  var plant = town()
+  plant.feed = input.Feed { salinity_mg_l: 37_500.0, coldest_c: 1.03, warmest_c: 37.6 }
+  plant.product = input.Product { flow_m3_day: 298_000.0, max_salinity_mg_l: 275.0 }
+  plant.membrane.water_permeability_lmh_bar = 1.04
+  plant.membrane.salt_permeability_lmh = 0.0221
+  plant.membrane.mass_transfer_lmh = 99.8
+  plant.membrane.pressure_drop_bar = 0.105
+  plant.limits = input.Limits {
+    max_feed_m3_h: 14.5,
+    min_brine_m3_h: 1.8,
+    max_permeate_m3_h: 1.47,
+    max_recovery_percent: 21.9,
+    max_pressure_bar: 83.0,
+    max_pressure_drop_bar: 1.04,
+  }
+
+  plant.aging = input.Aging {
+    water_loss_percent: 5.4,
+    salt_gain_percent: 35.3,
+    pressure_drop_gain_percent: 24.5,
+  }
+
+  plant.pumps = input.Pumps {
+    intake_percent: 75.0,
+    high_pressure_percent: 90.7,
+    booster_percent: 68.3,
+    pressure_exchanger_percent: none,
+  }
+
+  plant.site = input.Site { intake_bar: 1.72, piping_bar: 0.13, permeate_bar: 1.78 }
+  plant.search = Bounds { max_membranes: 48_693 }
+  expect cheapest(plant, 3) is some(best) and energy.rate(plant, best) < 4.24
+}
