@@ -89,3 +89,16 @@ test "the work doesn't grow with the length of an axis" (high: Length, is_rising
 
   expect best is not none
 }
+
+// Every fraction is a hair cheaper than the cost to beat, and no whole point is.
+test "a tie with the cost to beat doesn't have it try every point" (high: Length, gap: Weight) {
+  to_beat = 1.0 + tolerance * F64(gap) / 10.0
+  var probes = 0
+  best = minimize(List.filled(each(1, 2, 3), Axis { low: 1, high }), to_beat, at => {
+    probes += 1
+    expect probes <= 2000
+    Probe { cost: if at.all(x => x == x.floor()) { to_beat } else { 1.0 }, excess: 0.0 }
+  })
+
+  expect best is none
+}
