@@ -194,10 +194,12 @@ fn Search.explore(edit self, axes: [Axis], relaxed: Found, probe: fn([F64]) -> P
   if is_dead_end { @dead_ends[at] += 1 }
 }
 
-// Returns the cheapest allowed whole point that costs less than `ceiling`, if it finds one.
-pub fn minimize(axes: [Axis], ceiling: F64, probe: fn([F64]) -> Probe) -> Best? {
+// Returns the cheapest allowed whole point, if it finds one that beats `to_beat` by more than the
+// tolerance. Settling a closer tie could mean trying every point.
+pub fn minimize(axes: [Axis], to_beat: F64, probe: fn([F64]) -> Probe) -> Best? {
   claim if result is some(best) { is_inside(axes, best.values) }
 
+  ceiling = to_beat * (1.0 - tolerance)
   relaxed = try relax(axes, ceiling, probe)
   var search = Search { all_axes: axes, ceiling, dead_ends: List.filled(axes.size, 0) }
   search.explore(axes, relaxed, probe)
