@@ -1,18 +1,6 @@
 # Notes
 
 ## Open questions about the spec
-- **Least energy in which water, and at what age?** The spec doesn't say. We take the plain mean of
-  four conditions: new and aged membranes, each in the coldest and the warmest water.
-- **What is the drinking water target?** We take it to be a ceiling on total dissolved salt, met in
-  one pass. Boron, which often decides a real plant, isn't modeled.
-- **What stops the plant from growing?** More membranes nearly always save energy, and the spec has
-  no cost. So the answer grows until salt or a flow limit stops it, unless the engineer sets
-  `search.max_membranes`.
-- **Which settings may follow the seasons?** Only the feed pressure. Output, recovery and the boosts
-  between stages stay the same in all four conditions.
-- **Do the limits have to hold between the coldest and the warmest water?** The spec names only
-  those two, so only they are solved. A design that sits on its least brine flow or its most recovery
-  can go about 1% past it in between. The alternative is to solve more temperatures, more slowly.
 - **May a stage be idle?** If the booster pumps are more efficient than the high-pressure pump, it
   can save energy to pass the feed through a stage at next to no pressure, and let a booster do that
   pump's work. `check` passes such an arrangement, but `design` doesn't look for one, since it means
@@ -35,6 +23,13 @@
 6. A mistake in my input is refused by name, and never turned into a design.
 
 ## Other rules
+- Energy is the plain mean of four conditions: new and aged membranes, each in the coldest and the
+  warmest water.
+- Only the feed pressure follows the seasons. Output, recovery and the boosts between stages stay
+  the same in all four conditions.
+- The drinking water target is a ceiling on total dissolved salt, met in one pass.
+- Only energy is compared. So the answer grows until a limit or `search.max_membranes` stops it.
+- Limits are judged in the coldest and the warmest water alone.
 - The pressure is searched through the recovery and the boosts. In each condition, the feed pressure
   is whatever then makes the water required.
 - If no pressure makes the water required to within 0.01% over, the arrangement is rejected, since it

@@ -48,6 +48,9 @@ Names end in their units, where `lmh` is liters per m² per hour. Pressures are 
 Only energy counts, and not cost, so the answer has many lightly loaded membranes unless you set
 `max_membranes`. It sits right at its limits, so put any margin that you want into them.
 
+**Limits are judged in the coldest and the warmest water alone.** A design that sits on a flow or
+recovery limit can go about 1% past it at a temperature in between.
+
 The model is solution-diffusion with film theory, for total salt alone. It leaves out boron,
 scaling, and the salt that a pressure exchanger mixes into the feed. Confirm a design with the
 membrane's maker.
