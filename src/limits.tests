@@ -133,3 +133,8 @@ test "a flow that meets its limit on paper keeps it, and one a millionth past it
   past = on_paper * if limit.is_minimum { 0.999999 } else { 1.000001 }
   expect not limit.allows(plant, past)
 }
+
+// Its first stage holds seawater at 1.18 bar in the warmest water.
+test "a stage that's used as a pipe is rejected" {
+  expect not accepts(samples.town_with_poor_pump(), arrange(58, [(60, 51.0), (42, 18.9)], 5, 58.6))
+}

@@ -9,6 +9,17 @@ pub fn town() -> Plant {
   input.parse(town_file) catch e { panic("{e}") }
 }
 
+// The town with boosters that are far better than its high-pressure pump, so that it pays to hold
+// the first stage at as low a pressure as is allowed.
+pub fn town_with_poor_pump() -> Plant {
+  var plant = town()
+  plant.pumps.pressure_exchanger_percent = none
+  plant.pumps.high_pressure_percent = 60.0
+  plant.pumps.booster_percent = 85.0
+  plant.search.max_boost_bar = 60.0
+  plant
+}
+
 // Whether `value` is within `fraction` of `expected`.
 pub fn is_close(value: F64, expected: F64, fraction: F64) -> Bool {
   (value - expected).abs() <= fraction * expected.abs()

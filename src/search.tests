@@ -462,3 +462,12 @@ test "a plant where two lengths of vessel tie is still designed in good time" {
   plant.search = Bounds { max_membranes: 48_693 }
   expect cheapest(plant, 3) is some(best) and energy.rate(plant, best) < 4.24
 }
+
+test "with a poor high-pressure pump, the answer is the best in which every stage works" {
+  set_time_limit(120s)
+  plant = samples.town_with_poor_pump()
+  sound = arrange(39, [(44, 29.8), (34, 22.4)], 5, 61.4)
+  expect limits.accepts(plant, sound)
+  expect least_by_search(plant) is some(kwh_m3)
+    and samples.is_close(kwh_m3, energy.rate(plant, sound), 0.001)
+}
