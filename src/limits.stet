@@ -1,7 +1,8 @@
 // Decides whether an arrangement passes, and measures how near it comes to each limit.
 import ./input { Plant }
 import ./membrane { Condition, Element, Passage }
-import ./train { Arrangement, Run }
+import ./seawater
+import ./train { Arrangement, Run, StageRun }
 
 // The rules in the engineer's terms. The code below is proved to accept exactly what these allow.
 // A flow is judged to one part in ten million (see `Limit.edge`).
@@ -16,12 +17,26 @@ pub spec fn membrane_is_safe(plant: Plant, passage: Passage) -> Bool {
     and passage.brine.bar >= plant.site.permeate_bar
 }
 
+// A stage is idle unless it has the pressure to make some water that meets the target.
+pub spec fn stage_is_driven(plant: Plant, condition: Condition, stage: StageRun) -> Bool {
+  celsius = if condition.is_warm { plant.feed.warmest_c } else { plant.feed.coldest_c }
+  target_mg_l = plant.product.max_salinity_mg_l
+  osmotic_bar = if stage.feed.mg_l <= target_mg_l {
+    0.0
+  } else {
+    seawater.osmotic_bar(stage.feed.mg_l, celsius) - seawater.osmotic_bar(target_mg_l, celsius)
+  }
+
+  stage.feed.bar - plant.site.permeate_bar - osmotic_bar >= 0.0
+}
+
 pub spec fn run_is_sound(plant: Plant, run: Run) -> Bool {
   required_m3_h = plant.product.flow_m3_day / 24.0
   required_m3_h <= run.product.m3_h <= required_m3_h * 1.0001
     and run.product.mg_l <= plant.product.max_salinity_mg_l
     and every stage in run.stages {
-      every passage in stage.membranes { membrane_is_safe(plant, passage) }
+      stage_is_driven(plant, run.condition, stage)
+        and every passage in stage.membranes { membrane_is_safe(plant, passage) }
     }
 }
 
