@@ -1,23 +1,19 @@
 # Notes
 
 ## Open questions about the spec
-- **May a stage be idle?** If the booster pumps are more efficient than the high-pressure pump, it
-  can save energy to pass the feed through a stage at next to no pressure, and let a booster do that
-  pump's work. `check` passes such an arrangement, but `design` doesn't look for one, since it means
-  buying membranes to use as a pipe. The alternatives are to reject it, or to search for it.
 - **Do the pipes between stages need a least pressure?** The spec limits only the membranes. So if
   `piping_bar` is more than a stage's outlet pressure, an arrangement can pass with its booster
-  under suction, or even below a vacuum. That takes nearly fresh water or an idle stage.
+  under suction, or even below a vacuum. That takes nearly fresh water.
 
 ## Rules that must always hold
 1. No arrangement is accepted if even one membrane breaks a flow or pressure limit, in the coldest
-   or the warmest water, new or aged.
+   or the warmest water, new or aged. Nor is it if, in any of those four conditions, a stage is idle.
 2. An accepted arrangement makes all the water that I asked for, no saltier than my target, in each
    of those four conditions.
 3. I can build what's reported: whole vessels in every stage, each with the same whole number of
    membranes, and settings that work exactly as they're printed.
-4. No other arrangement within my bounds that passes uses noticeably less energy, unless it has an
-   idle stage.
+4. No other arrangement within my bounds that passes uses noticeably less energy than the one
+   recommended.
 5. No water or salt appears or vanishes, and the plant never beats the least energy that physics
    allows.
 6. A mistake in my input is refused by name, and never turned into a design.
@@ -40,8 +36,6 @@
 - A later stage may have more vessels than an earlier one.
 - Brine pressure beyond what the pressure exchanger can give to the feed is thrown away.
 - A pump earns nothing from a fall in pressure, as when a boost leaves the feed under suction.
-- The search steers away from a boost that leaves the stage before it idle, which is to say with too
-  little pressure to make any water that meets the target.
 - `check` applies the limits and `max_membranes`, but not the other bounds in `search`.
 - The spec gives no ranges. We refuse what the seawater formulas don't cover (outside 100 to 120,000
   mg/L, -2 to 50 °C or 120 bar), an efficiency under 1% (probably a fraction), more than 12

@@ -45,6 +45,12 @@ Names end in their units, where `lmh` is liters per m² per hour. Pressures are 
 | `site` | The pressure spent on intake and filters, lost in the pipes after each stage, and held on the fresh side. |
 | `search` | Optional bounds: `max_stages` (3), `max_per_vessel` (8), `min_recovery_percent` (10), `max_recovery_percent` (90), `max_boost_bar` (30) and `max_membranes` (none). |
 
+Each stage has a limit too, which is judged exactly:
+
+- Its **driving pressure** is at least 0, or else the stage is idle. That's its feed pressure after
+  any boost, less `permeate_bar`, less any amount by which its feed's osmotic pressure exceeds that
+  of water at `max_salinity_mg_l`.
+
 Only energy counts, and not cost, so the answer has many lightly loaded membranes unless you set
 `max_membranes`. It sits right at its limits, so put any margin that you want into them.
 
@@ -102,10 +108,8 @@ vessel, no boost before the first stage and the ranges of the input are enforced
   evolutionary search doesn't beat it by more than 0.1%. Four and five stages aren't compared. It's
   also tried on plants that are built around an arrangement that's known to pass.
 
-  It has two known gaps. Where energy has a second valley it can miss that, which in trials cost up
-  to 0.3% in the recommendation and 1% in the list for each number of stages. And it doesn't look for
-  arrangements with an idle stage, which can use much less energy if your boosters are more efficient
-  than your high-pressure pump (see NOTES.md).
+  Where energy has a second valley it can miss that, which in trials cost up
+  to 0.3% in the recommendation and 1% in the list for each number of stages.
 
 `stet prove --thorough` and `stet test --thorough --scripts` check all of that but the last
 comparison. That and the largest search are slow, so run them by hand after changing the search:

@@ -1,6 +1,6 @@
 // Decides whether an arrangement passes, and measures how near it comes to each limit.
 import ./input { Plant }
-import ./membrane { Condition, Element, Passage }
+import ./membrane { Condition, Element, Passage, Stream }
 import ./seawater
 import ./train { Arrangement, Run, StageRun }
 
@@ -102,6 +102,31 @@ fn accepts_membrane(plant: Plant, passage: Passage) -> Bool {
   Limit.all.all(limit => limit.allows(plant, limit.reading(passage)))
 }
 
+// What each stage is held to as a whole. Every reading is in bar, and has to be at least 0.
+pub table StageLimit | title: Str {
+  driving_pressure   | "driving pressure"
+}
+
+pub fn StageLimit.reading(self, plant: Plant, condition: Condition, stage: StageRun) -> F64 {
+  match self {
+    :driving_pressure => driving_bar(plant, condition.celsius(plant), stage.feed)
+  }
+}
+
+// The pressure that's to spare, over the least that could make any water that meets the target.
+fn driving_bar(plant: Plant, celsius: F64, feed: Stream) -> F64 {
+  across_bar = feed.bar - plant.site.permeate_bar
+  target_mg_l = plant.product.max_salinity_mg_l
+  if feed.mg_l <= target_mg_l { return across_bar }
+  across_bar
+    - (seawater.osmotic_bar(feed.mg_l, celsius) - seawater.osmotic_bar(target_mg_l, celsius))
+}
+
+fn accepts_stage(plant: Plant, condition: Condition, stage: StageRun) -> Bool {
+  StageLimit.all.all(limit => limit.reading(plant, condition, stage) >= 0.0)
+    and stage.membranes.all(passage => accepts_membrane(plant, passage))
+}
+
 // Too much is wrong too. The feed is fixed, so the plant wouldn't run at the recovery that's
 // printed.
 pub fn makes_required(plant: Plant, run: Run) -> Bool {
@@ -117,7 +142,7 @@ fn accepts_run(plant: Plant, run: Run) -> Bool {
 
   makes_required(plant, run)
     and is_drinkable(plant, run)
-    and run.stages.all(stage => stage.membranes.all(passage => accepts_membrane(plant, passage)))
+    and run.stages.all(stage => accepts_stage(plant, run.condition, stage))
 }
 
 pub fn is_within_budget(plant: Plant, arrangement: Arrangement) -> Bool {
@@ -225,5 +250,60 @@ spec fn Limit.is_read_in(self, run: Run, worst: Worst) -> Bool {
 spec fn Limit.has_none_worse(self, membranes: [Passage], found: Worst?) -> Bool {
   every passage in membranes {
     found is some(worst) and not @is_worse(@reading(passage), worst.reading)
+  }
+}
+
+// The stage with the lowest reading, counting from 1.
+pub data Lowest { reading: F64, condition: Condition, stage: Int }
+
+// Whether every stage in these runs keeps the limit.
+pub spec fn StageLimit.is_kept(self, plant: Plant, runs: [Run]) -> Bool {
+  every run in runs {
+    every stage in run.stages { @reading(plant, run.condition, stage) >= 0.0 }
+  }
+}
+
+// A tie goes to the earlier run, and then to the earlier stage.
+pub fn StageLimit.lowest(self, plant: Plant, runs: [Run]) -> Lowest {
+  // It's the reading of the stage that it names, and no other is lower.
+  claim any run in runs { @is_read_in(plant, run, result) }
+  claim every run in runs { @has_none_lower(plant, run.condition, run.stages, result) }
+
+  var found: Lowest? = none
+  for r, run in runs {
+    invariant every done in runs[..r] { @has_none_lower(plant, done.condition, done.stages, found) }
+
+    for s, stage in run.stages {
+      invariant @has_none_lower(plant, run.condition, run.stages[..s], found)
+
+      reading = @reading(plant, run.condition, stage)
+      if found is some(so_far) and not is_lower(reading, so_far.reading) { continue }
+      found = Lowest { reading, condition: run.condition, stage: s + 1 }
+    }
+  }
+
+  found else panic("a plant has at least one stage")
+}
+
+// A reading that isn't a number is lowest of all.
+fn is_lower(reading: F64, than: F64) -> Bool {
+  if reading.is_nan() { not than.is_nan() } else { reading < than }
+}
+
+spec fn StageLimit.is_read_in(self, plant: Plant, run: Run, lowest: Lowest) -> Bool {
+  run.condition == lowest.condition
+    and 1 <= lowest.stage <= run.stages.size
+    and identical(lowest.reading, @reading(plant, run.condition, run.stages[lowest.stage - 1]))
+}
+
+spec fn StageLimit.has_none_lower(
+  self,
+  plant: Plant,
+  condition: Condition,
+  stages: [StageRun],
+  found: Lowest?,
+) -> Bool {
+  every stage in stages {
+    found is some(lowest) and not is_lower(@reading(plant, condition, stage), lowest.reading)
   }
 }

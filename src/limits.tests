@@ -1,3 +1,4 @@
+import random
 import ./margins
 import ./samples { AnyArrangement, arrange, odd_plant, one_stage, town, two_stages }
 
@@ -137,4 +138,40 @@ test "a flow that meets its limit on paper keeps it, and one a millionth past it
 // Its first stage holds seawater at 1.18 bar in the warmest water.
 test "a stage that's used as a pipe is rejected" {
   expect not accepts(samples.town_with_poor_pump(), arrange(58, [(60, 51.0), (42, 18.9)], 5, 58.6))
+}
+
+test "a stage is idle as soon as its driving pressure is below 0" {
+  plant = samples.town_with_poor_pump()
+  expect accepts(plant, arrange(39, [(44, 29.8), (34, 22.4)], 5, 61.4))
+  expect not accepts(plant, arrange(39, [(44, 29.9), (34, 22.4)], 5, 61.4))
+}
+
+test "a last stage that the pipes leave idle is rejected too" {
+  var plant = town()
+  plant.product.max_salinity_mg_l = 600.0
+  plant.site.piping_bar = 8.0
+  expect not accepts(plant, arrange(80, [(30, 0.0)], 6, 40.0))
+  expect accepts(plant, arrange(80, [(30, 8.0)], 6, 40.0))
+}
+
+test "a feed that's no saltier than the target needs only the permeate's pressure" {
+  feed = Stream { m3_h: 10.0, mg_l: each(100.0, 499.0, 500.0), bar: 0.5 }
+  expect driving_bar(town(), 28.0, feed) == 0.0
+  expect driving_bar(town(), 28.0, Stream { ..feed, mg_l: 501.0 }) < 0.0
+}
+
+// This holds the rule against the solver, which knows nothing of it.
+test "no membrane of an idle stage makes water that meets the target" (
+  seed: u64,
+  sample: AnyArrangement,
+  condition: Condition,
+) {
+  var rng = random.new(seed), plant = samples.likely_plant(edit rng)
+  plant.product.max_salinity_mg_l = samples.between(edit rng, 10.0, 50_000.0)
+  for stage in train.operate(plant, sample.get().sketch(), condition).stages {
+    if StageLimit.driving_pressure.reading(plant, condition, stage) >= 0.0 { continue }
+    for passage in stage.membranes {
+      expect passage.permeate.m3_h == 0.0 or passage.permeate.mg_l > plant.product.max_salinity_mg_l
+    }
+  }
 }

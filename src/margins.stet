@@ -2,7 +2,7 @@
 // readings that the table shows, and are proved to agree with the verdict.
 import unicode
 import ./input { Plant }
-import ./limits { Limit }
+import ./limits { Limit, StageLimit }
 import ./membrane { Condition }
 import ./train { Arrangement, Run }
 
@@ -20,6 +20,21 @@ fn limit_row(plant: Plant, limit: Limit, runs: [Run]) -> Row {
     worst: worst.reading.to_fixed(3),
     is_met: limit.allows(plant, worst.reading),
     place: "stage {worst.stage}, membrane {worst.position}, {worst.condition.title}",
+  }
+}
+
+// The same for a limit on whole stages.
+fn stage_row(plant: Plant, limit: StageLimit, runs: [Run]) -> Row {
+  claim result.is_met == limit.is_kept(plant, runs)
+  claim result.worst == limit.lowest(plant, runs).reading.to_fixed(3)
+
+  lowest = limit.lowest(plant, runs)
+  Row {
+    title: "{limit.title}, bar",
+    limit: "at least 0",
+    worst: lowest.reading.to_fixed(3),
+    is_met: lowest.reading >= 0.0,
+    place: "stage {lowest.stage}, {lowest.condition.title}",
   }
 }
 
@@ -75,17 +90,21 @@ pub fn rows(plant: Plant, arrangement: Arrangement) -> List<Row> {
 
   runs = train.operate_all(plant, arrangement.sketch())
   by_limit = Limit.all.map(limit => limit_row(plant, limit, runs))
+  by_stage = StageLimit.all.map(limit => stage_row(plant, limit, runs))
   overall = [output_row(plant, runs), salinity_row(plant, runs), budget_row(plant, arrangement)]
   proof sound_by_limit(plant, runs)
   prove (every row in by_limit { row.is_met })
     == every limit in Limit.all { limit.is_kept(plant, runs) }
-  by_limit + overall
+  prove (every row in by_stage { row.is_met })
+    == every limit in StageLimit.all { limit.is_kept(plant, runs) }
+  by_limit + by_stage + overall
 }
 
 // The verdict goes through the runs one by one, and the table through the limits.
 proof fn sound_by_limit(plant: Plant, runs: [Run]) {
   claim (every run in runs { limits.run_is_sound(plant, run) })
     == ((every limit in Limit.all { limit.is_kept(plant, runs) })
+      and (every limit in StageLimit.all { limit.is_kept(plant, runs) })
       and (every run in runs { limits.makes_required(plant, run) })
       and every run in runs { limits.is_drinkable(plant, run) })
 }

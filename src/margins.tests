@@ -37,3 +37,33 @@ test "the budget's row is broken by one membrane too many" {
   expect rows(plant, two_stages()).filter(row => not row.is_met).map(row => row.cells())
     == [["membranes in all", "at most 509", "510", "BROKEN", ""]]
 }
+
+// Runs of two stages that are fed fresh water at 9 bar, with 0.5 bar on the permeate's side.
+fn level_runs() -> List<Run> {
+  var runs = train.operate_all(town(), two_stages().sketch())
+  for edit run in runs {
+    for edit stage in run.stages {
+      stage.feed = membrane.Stream { m3_h: 9.0, mg_l: 100.0, bar: 9.0 }
+    }
+  }
+
+  runs
+}
+
+test "a driving pressure of exactly 0 is ok, and any less is broken" {
+  (bar, worst, mark) =
+    each((0.5, "0.000", "ok"), (0.5 - 1e-15, "-0.000", "BROKEN"), (F64.nan(), "NaN", "BROKEN"))
+  var runs = level_runs()
+  runs[2].stages[1].feed.bar = bar
+  expect stage_row(town(), :driving_pressure, runs).cells()
+    == ["driving pressure, bar", "at least 0", worst, mark, "stage 2, aged, coldest"]
+}
+
+test "a tie between stages goes to the first condition, and then to the earlier stage" {
+  var runs = level_runs()
+  expect stage_row(town(), :driving_pressure, runs).place == "stage 1, new, coldest"
+
+  runs[1].stages[1].feed.bar = 8.0
+  runs[2].stages[0].feed.bar = 8.0
+  expect stage_row(town(), :driving_pressure, runs).place == "stage 2, new, warmest"
+}

@@ -18,6 +18,10 @@ pub table Condition | is_aged: Bool | is_warm: Bool | title: Str {
   aged_warm         | true          | true          | "aged, warmest"
 }
 
+pub fn Condition.celsius(self, plant: Plant) -> F64 {
+  if @is_warm { plant.feed.warmest_c } else { plant.feed.coldest_c }
+}
+
 pub data Stream { m3_h: F64, mg_l: F64, bar: F64 }
 
 pub fn Stream.salt_g_h(self) -> F64 { @m3_h * @mg_l }
@@ -72,7 +76,7 @@ pub fn Element.new(plant: Plant, condition: Condition) -> Element {
   }
 
   rated = plant.membrane
-  celsius = if condition.is_warm { plant.feed.warmest_c } else { plant.feed.coldest_c }
+  celsius = condition.celsius(plant)
   warming = celsius - seawater.standard_c
   viscosity = seawater.relative_viscosity(celsius)
   diffusivity = seawater.relative_diffusivity(celsius)

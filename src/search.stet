@@ -5,8 +5,7 @@ import ./ellipsoid { Probe }
 import ./energy
 import ./input { Boost, Bounds, PerVessel, Plant, Recovery, StageCount, Tenths }
 import ./lattice { Axis }
-import ./limits { Limit }
-import ./membrane { Element }
+import ./limits { Limit, StageLimit }
 import ./seawater
 import ./train { Arrangement, Run, Sketch, SketchStage, Stage }
 
@@ -84,9 +83,13 @@ fn limit_excess(plant: Plant, limit: Limit, reading: F64) -> F64 {
   if reading.is_nan() { return F64.infinity() }
   edge = limit.edge(plant)
 
-  // It may be 0.
-  if limit is :outlet_pressure { return (edge - reading) / plant.limits.max_pressure_bar }
+  if limit is :outlet_pressure { return shortfall(plant, edge, reading) }
   if limit.is_minimum { (edge - reading) / reading } else { (reading - edge) / edge }
+}
+
+// The same for a least pressure. That may be 0, so this is a fraction of the most pressure.
+fn shortfall(plant: Plant, least_bar: F64, bar: F64) -> F64 {
+  if bar.is_nan() { F64.infinity() } else { (least_bar - bar) / plant.limits.max_pressure_bar }
 }
 
 // How far the sketch is past the limit that it does worst on.
@@ -96,6 +99,10 @@ fn excess(plant: Plant, sketch: Sketch, runs: [Run]) -> F64 {
   for run in runs { worst = max(worst, (run.product.mg_l - target) / target) }
   for limit in Limit.all {
     worst = max(worst, limit_excess(plant, limit, limit.worst(runs).reading))
+  }
+
+  for limit in StageLimit.all {
+    worst = max(worst, shortfall(plant, 0.0, limit.lowest(plant, runs).reading))
   }
 
   // The search can't find a region with no width, so it's let a tenth of a vessel over the budget.
@@ -111,20 +118,15 @@ fn excess(plant: Plant, sketch: Sketch, runs: [Run]) -> F64 {
   worst
 }
 
-// How many bar too high a boost is, if it's what leaves the stage before it idle: below the
-// pressure at which it could make any water that meets the target. It isn't positive otherwise. A
-// stage that would be idle with no boost at all doesn't count, since steering by the boost can't
-// cure that.
+// How many bar too high a boost is, if it's what leaves the stage before it idle. It isn't positive
+// otherwise. A stage that would be idle with no boost at all doesn't count, since steering by the
+// boost can't cure that.
 fn overboost_bar(plant: Plant, runs: [Run]) -> F64 {
   var worst = 0.0
   for run in runs {
-    celsius = Element(plant, run.condition).celsius
-    target_bar = seawater.osmotic_bar(plant.product.max_salinity_mg_l, celsius)
     for s in 1..run.stages.size {
-      before = run.stages[s - 1].feed
-      osmotic = max(seawater.osmotic_bar(before.mg_l, celsius) - target_bar, 0.0)
-      shortfall = plant.site.permeate_bar + osmotic - before.bar
-      if shortfall < run.stages[s].boost_bar { worst = max(worst, shortfall) }
+      lack = -StageLimit.driving_pressure.reading(plant, run.condition, run.stages[s - 1])
+      if lack < run.stages[s].boost_bar { worst = max(worst, lack) }
     }
   }
 
