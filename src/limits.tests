@@ -175,3 +175,15 @@ test "no membrane of an idle stage makes water that meets the target" (
     }
   }
 }
+
+// The booster's inlet is at -1.278 bar, and with the smaller boost at 0.003 bar.
+test "a booster that draws from a vacuum is rejected" {
+  plant = samples.town_on_fresh_water(piping_bar: 5.0)
+  expect not accepts(plant, arrange(51, [(29, 15.0)], 8, 60.0))
+  expect accepts(plant, arrange(51, [(29, 11.5)], 8, 60.0))
+}
+
+test "a vacuum in the pipe after the last stage is rejected" {
+  expect not accepts(samples.town_on_fresh_water(piping_bar: 10.0), arrange(60, [], 8, 50.0))
+  expect accepts(samples.town_on_fresh_water(piping_bar: 9.0), arrange(60, [], 8, 50.0))
+}

@@ -20,6 +20,14 @@ pub fn town_with_poor_pump() -> Plant {
   plant
 }
 
+// The town on nearly fresh water, which needs less pressure than its pipes may lose.
+pub fn town_on_fresh_water(piping_bar: input.Pressure) -> Plant {
+  var plant = town()
+  plant.feed.salinity_mg_l = 400.0
+  plant.site.piping_bar = piping_bar
+  plant
+}
+
 // Whether `value` is within `fraction` of `expected`.
 pub fn is_close(value: F64, expected: F64, fraction: F64) -> Bool {
   (value - expected).abs() <= fraction * expected.abs()
