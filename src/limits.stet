@@ -30,12 +30,19 @@ pub spec fn stage_is_driven(plant: Plant, condition: Condition, stage: StageRun)
   stage.feed.bar - plant.site.permeate_bar - osmotic_bar >= 0.0
 }
 
+// The pipe after a stage is at or above atmospheric pressure right to its end.
+pub spec fn pipe_is_full(plant: Plant, stage: StageRun) -> Bool {
+  outlet = stage.membranes.last()?.brine else stage.feed
+  outlet.bar - plant.site.piping_bar >= 0.0
+}
+
 pub spec fn run_is_sound(plant: Plant, run: Run) -> Bool {
   required_m3_h = plant.product.flow_m3_day / 24.0
   required_m3_h <= run.product.m3_h <= required_m3_h * 1.0001
     and run.product.mg_l <= plant.product.max_salinity_mg_l
     and every stage in run.stages {
       stage_is_driven(plant, run.condition, stage)
+        and pipe_is_full(plant, stage)
         and every passage in stage.membranes { membrane_is_safe(plant, passage) }
     }
 }
@@ -187,6 +194,24 @@ pub proof fn no_season_or_age_is_left_out(plant: Plant, arrangement: Arrangement
   claim is_tried_in(plant, arrangement, :new_warm, plant.feed.warmest_c, is_aged: false)
   claim is_tried_in(plant, arrangement, :aged_cold, plant.feed.coldest_c, is_aged: true)
   claim is_tried_in(plant, arrangement, :aged_warm, plant.feed.warmest_c, is_aged: true)
+}
+
+// The same harm from the pumps' side: what the solver hands on from each stage, to the next booster
+// or out of the plant, is never under a vacuum.
+pub proof fn nothing_draws_from_a_vacuum(
+  plant: Plant,
+  arrangement: Arrangement,
+  condition: Condition,
+) {
+  require accepts(plant, arrangement)
+
+  spec sketch = arrangement.sketch()
+  spec run = train.operate(plant, sketch, condition)
+  claim every s, stage in run.stages {
+    train.outflow(plant, stage, sketch.stages[s].vessels).bar >= 0.0
+  }
+
+  claim run.brine.bar >= 0.0
 }
 
 // The membrane that comes nearest to a limit, or goes furthest past it. Both places count from 1.

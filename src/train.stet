@@ -67,7 +67,7 @@ spec fn is_chain(membranes: [Passage], element: Element, feed: Stream) -> Bool {
 }
 
 // What leaves a stage, after its pipes.
-spec fn outflow(plant: Plant, stage: StageRun, vessels: F64) -> Stream {
+pub spec fn outflow(plant: Plant, stage: StageRun, vessels: F64) -> Stream {
   brine = stage.membranes.last()?.brine else stage.feed
   Stream { m3_h: brine.m3_h * vessels, mg_l: brine.mg_l, bar: brine.bar - plant.site.piping_bar }
 }
@@ -97,6 +97,13 @@ pub spec fn follows(run: Run, plant: Plant, sketch: Sketch, element: Element) ->
     }
 
     is_stage_fed(stage, sketch.stages[s], element, inflow)
+  }
+}
+
+// Whether the plant's brine is what leaves its last stage.
+spec fn ends_in_brine(run: Run, plant: Plant, sketch: Sketch) -> Bool {
+  if run.stages.last() is some(stage) and sketch.stages.last() is some(planned) {
+    identical(run.brine, outflow(plant, stage, planned.vessels))
   }
 }
 
@@ -132,6 +139,7 @@ fn run_with_feed(
 ) -> Run {
   claim result.condition == condition and covers(result, sketch.stages.size, sketch.per_vessel)
   claim identical(result.feed, feed) and follows(result, plant, sketch, element)
+  claim ends_in_brine(result, plant, sketch)
 
   var stages = List<StageRun>(), stream = feed, product_m3_h = 0.0, salt_g_h = 0.0
   for stage in sketch.stages {
@@ -160,6 +168,7 @@ fn run_with_feed(
 pub fn operate(plant: Plant, sketch: Sketch, condition: Condition) -> Run {
   claim result.condition == condition and covers(result, sketch.stages.size, sketch.per_vessel)
   claim follows(result, plant, sketch, Element(plant, condition))
+  claim ends_in_brine(result, plant, sketch)
 
   // The feed is the plant's seawater, and as much of it as the recovery calls for.
   claim identical(result.feed.mg_l, plant.feed.salinity_mg_l)
