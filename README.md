@@ -45,11 +45,13 @@ Names end in their units, where `lmh` is liters per m² per hour. Pressures are 
 | `site` | The pressure spent on intake and filters, lost in the pipes after each stage, and held on the fresh side. |
 | `search` | Optional bounds: `max_stages` (3), `max_per_vessel` (8), `min_recovery_percent` (10), `max_recovery_percent` (90), `max_boost_bar` (30) and `max_membranes` (none). |
 
-Each stage has a limit too, which is judged exactly:
+Each stage has two limits of its own, which are judged exactly:
 
 - Its **driving pressure** is at least 0, or else the stage is idle. That's its feed pressure after
   any boost, less `permeate_bar`, less any amount by which its feed's osmotic pressure exceeds that
   of water at `max_salinity_mg_l`.
+- Its **pipe pressure** is at least 0, in the last stage too. That's its outlet pressure less
+  `piping_bar`, before any boost.
 
 Only energy counts, and not cost, so the answer has many lightly loaded membranes unless you set
 `max_membranes`. It sits right at its limits, so put any margin that you want into them.

@@ -112,11 +112,13 @@ fn accepts_membrane(plant: Plant, passage: Passage) -> Bool {
 // What each stage is held to as a whole. Every reading is in bar, and has to be at least 0.
 pub table StageLimit | title: Str {
   driving_pressure   | "driving pressure"
+  pipe_pressure      | "pipe pressure"
 }
 
 pub fn StageLimit.reading(self, plant: Plant, condition: Condition, stage: StageRun) -> F64 {
   match self {
     :driving_pressure => driving_bar(plant, condition.celsius(plant), stage.feed)
+    :pipe_pressure => (stage.membranes.last()?.brine else stage.feed).bar - plant.site.piping_bar
   }
 }
 

@@ -67,3 +67,12 @@ test "a tie between stages goes to the first condition, and then to the earlier 
   runs[2].stages[0].feed.bar = 8.0
   expect stage_row(town(), :driving_pressure, runs).place == "stage 2, new, warmest"
 }
+
+test "a pipe pressure of exactly 0 is ok, and any less is broken" {
+  (bar, worst, mark) =
+    each((0.3, "0.000", "ok"), (0.3 - 1e-15, "-0.000", "BROKEN"), (F64.nan(), "NaN", "BROKEN"))
+  var runs = level_runs()
+  runs[3].stages[1].membranes[5].brine.bar = bar
+  expect stage_row(town(), :pipe_pressure, runs).cells()
+    == ["pipe pressure, bar", "at least 0", worst, mark, "stage 2, aged, warmest"]
+}

@@ -28,6 +28,7 @@ feed pressure, bar      at most 83      61.630  ok  stage 2, membrane 1, aged, c
 pressure drop, bar      at most 1        0.360  ok  stage 2, membrane 1, aged, coldest
 outlet pressure, bar    at least 0.5    43.399  ok  stage 1, membrane 6, new, warmest
 driving pressure, bar   at least 0      17.874  ok  stage 2, new, warmest
+pipe pressure, bar      at least 0      43.099  ok  stage 1, new, warmest
 product flow, m³/day    exactly 5000  5000.000  ok
 product salinity, mg/L  at most 500    400.575  ok  aged, warmest
 membranes in all        none               510  ok
