@@ -1,8 +1,10 @@
 // These tests run the real main on a simulated machine.
+import json
 import server/scenarios { CommandResult, run_command }
 import ./samples { AnyArrangement, town_file }
 
 const two_stages_report: Str = embed "../test/golden/two-stages.txt"
+const golden = embed "../test/golden/"
 
 fn with_town(scene: fn()) {
   scenarios.run(main, autostart: false, files: [("town.json", town_file)], scene)
@@ -182,4 +184,44 @@ test "a near miss that turns out to pass is reported as passing" {
   reply = explain_failure(input.parse(small_file(400)), false)
   expect reply.is_accepted and reply.text.starts_with("This arrangement passes.\n")
   expect not reply.text.contains("BROKEN")
+}
+
+// Checks an arrangement for this plant, and compares the whole report with one in test/golden.
+fn expect_report(name: Str, plant: Plant, settings: Str, exit_code: u8) {
+  (_, stdout) = golden.first_where(file => file.0 == "{name}.txt") else panic("no report {name}")
+  expect run_command("check - {settings}", input: json.encode(plant))
+    == CommandResult { stdout: stdout.utf8_lossy(), exit_code }
+}
+
+test "check reports each stage's driving pressure, and rejects an idle one" with scenarios {
+  with_town(() => {
+    best = "--vessels 126 --vessels 99 --boost 3.2 --per-vessel 3 --recovery 36.2"
+    expect_report("town-best", samples.town(), best, exit_code: 0)
+
+    poor = samples.town_with_poor_pump()
+    piped = "--vessels 58 --vessels 60 --vessels 42 --per-vessel 5 --recovery 58.6"
+    expect_report("stage-as-pipe", poor, "{piped} --boost 51.0 --boost 18.9", exit_code: 1)
+
+    sound = "--vessels 39 --vessels 44 --vessels 34 --per-vessel 5 --recovery 61.4"
+    expect_report("barely-driven", poor, "{sound} --boost 29.8 --boost 22.4", exit_code: 0)
+    expect_report("barely-idle", poor, "{sound} --boost 29.9 --boost 22.4", exit_code: 1)
+
+    var lossy = samples.town()
+    lossy.product.max_salinity_mg_l = 600.0
+    lossy.site.piping_bar = 8.0
+    unboosted = "--vessels 80 --vessels 30 --boost 0 --per-vessel 6 --recovery 40"
+    expect_report("idle-last-stage", lossy, unboosted, exit_code: 1)
+  })
+}
+
+test "check reports each pipe's pressure, and rejects a vacuum" with scenarios {
+  with_town(() => {
+    fresh = samples.town_on_fresh_water(piping_bar: 5.0)
+    two = "--vessels 51 --vessels 29 --per-vessel 8 --recovery 60"
+    expect_report("vacuum-at-booster", fresh, "{two} --boost 15.0", exit_code: 1)
+    expect_report("barely-full-pipe", fresh, "{two} --boost 11.5", exit_code: 0)
+
+    lossy = samples.town_on_fresh_water(piping_bar: 10.0)
+    expect_report("vacuum-at-end", lossy, "--vessels 60 --per-vessel 8 --recovery 50", exit_code: 1)
+  })
 }
