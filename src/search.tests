@@ -471,3 +471,51 @@ test "with a poor high-pressure pump, the answer is the best in which every stag
   expect least_by_search(plant) is some(kwh_m3)
     and samples.is_close(kwh_m3, energy.rate(plant, sound), 0.001)
 }
+
+// The least reading of any limit on whole stages.
+fn spare_bar(plant: Plant, arrangement: Arrangement) -> F64 {
+  runs = train.operate_all(plant, arrangement.sketch())
+  StageLimit.all.map(limit => limit.lowest(plant, runs).reading).min() else panic("there are two")
+}
+
+// The same, but with pumps that favor a boost, water from fresh to salt and pipes that lose much.
+// One boost is raised until a stage is nearly idle or a pipe nearly under a vacuum.
+fn plant_with_answer_on_the_edge(seed: u64) -> (Plant, Arrangement) {
+  var rng = random.new(seed)
+  loop {
+    var plant = likely_plant(edit rng)
+    plant.feed.salinity_mg_l = between(edit rng, 100.0, 45_000.0)
+    plant.pumps.high_pressure_percent = between(edit rng, 40.0, 80.0)
+    plant.site.piping_bar = between(edit rng, 0.1, 15.0)
+    plant.search = Bounds { max_boost_bar: 120.0 }
+
+    var known = any_loading(edit rng, edit plant)
+    for edit stage in known.stages[1..] {
+      stage.boost_bar += Tenths.units((plant.site.piping_bar * 10.0).to_int_clamped(0, 150))
+    }
+
+    s = rng.between(1, known.stages.size - 1)
+    for tenths in [320, 160, 80, 40, 20, 10, 5, 2, 1] {
+      var boosted = copy known
+      boosted.stages[s].boost_bar += Tenths.units(tenths)
+      fit_target(edit plant, boosted)
+      if spare_bar(plant, boosted) >= 0.0 { known = boosted }
+    }
+
+    if not 0.0 <= spare_bar(plant, known) < 0.5 { continue }
+    fit_limits(edit rng, edit plant, known)
+    if limits.accepts(plant, known) { return (plant, known) }
+  }
+}
+
+fn fit_target(edit plant: Plant, known: Arrangement) {
+  plant.product.max_salinity_mg_l =
+    margins.saltiest(train.operate_all(plant, known.sketch())).product.mg_l
+}
+
+test "nor is it given up when that arrangement only just keeps its stages' limits" {
+  set_time_limit(120s)
+  (plant, known) = plant_with_answer_on_the_edge(u64(each(0..20)))
+  family = Family { stages: known.stages.size, per_vessel: known.per_vessel }
+  expect floor_of(plant, family) is some(found) and found.cost <= energy.rate(plant, known) * 1.001
+}
