@@ -519,3 +519,33 @@ test "nor is it given up when that arrangement only just keeps its stages' limit
   family = Family { stages: known.stages.size, per_vessel: known.per_vessel }
   expect floor_of(plant, family) is some(found) and found.cost <= energy.rate(plant, known) * 1.001
 }
+
+// Brackish water with a loose target, and pipes that lose much of the pressure. A last stage that's
+// left to coast on next to no boost makes one valley, and one that's boosted hard makes another.
+fn plant_with_two_valleys() -> Plant {
+  var plant = town()
+  plant.feed = input.Feed { salinity_mg_l: 5050.0, coldest_c: 18.2, warmest_c: 20.6 }
+  plant.product = input.Product { flow_m3_day: 5137.0, max_salinity_mg_l: 4053.0 }
+  plant.membrane.water_permeability_lmh_bar = 2.54
+  plant.membrane.salt_permeability_lmh = 0.0828
+  plant.membrane.mass_transfer_lmh = 119.3
+  plant.membrane.pressure_drop_bar = 0.371
+  plant.limits.min_brine_m3_h = 1.43
+  plant.limits.max_permeate_m3_h = 1.335
+  plant.limits.max_recovery_percent = 15.5
+  plant.limits.max_pressure_bar = 56.1
+  plant.pumps.high_pressure_percent = 70.7
+  plant.pumps.booster_percent = 68.8
+  plant.pumps.pressure_exchanger_percent = none
+  plant.site = input.Site { intake_bar: 2.6, piping_bar: 4.8, permeate_bar: 0.87 }
+  plant.search = Bounds { max_stages: 2, max_boost_bar: 60.0 }
+  plant
+}
+
+test "a stage isn't left to coast if boosting it hard saves energy" {
+  set_time_limit(120s)
+  plant = plant_with_two_valleys()
+  known = arrange(100, [(61, 8.4)], 8, 71.0)
+  expect limits.accepts(plant, known)
+  expect least_by_search(plant) is some(kwh_m3) and kwh_m3 <= energy.rate(plant, known) * 1.001
+}
