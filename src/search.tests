@@ -549,3 +549,23 @@ test "a stage isn't left to coast if boosting it hard saves energy" {
   expect limits.accepts(plant, known)
   expect least_by_search(plant) is some(kwh_m3) and kwh_m3 <= energy.rate(plant, known) * 1.001
 }
+
+// Whatever passes at one recovery passes within the engineer's bounds too. The valleys lie at
+// different recoveries, so each of them is the only one at some of these.
+test "no fixed recovery beats the answer, whichever valley is the deeper" {
+  set_time_limit(120s)
+  var rng = random.new(u64(each(0..24))), plant = plant_with_two_valleys()
+  plant.feed.salinity_mg_l = between(edit rng, 4500.0, 5500.0)
+  plant.product.flow_m3_day = 100_000.0  // Whole vessels then cost next to nothing.
+  plant.site.piping_bar = between(edit rng, 4.0, 6.0)
+  plant.site.intake_bar = between(edit rng, 2.0, 3.0)
+  best = cheapest(plant, 2) else panic("expected an answer")
+
+  for tenths in 540..=740 by 40 {
+    plant.search.max_recovery_percent = Tenths.units(tenths)
+    plant.search.min_recovery_percent = Tenths.units(tenths)
+    if floor_of(plant, Family { stages: 2, per_vessel: 8 }) is some(fixed) {
+      expect energy.rate(plant, best) <= fixed.cost * 1.002
+    }
+  }
+}
