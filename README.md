@@ -104,14 +104,12 @@ vessel, no boost before the first stage and the ranges of the input are enforced
   printed.
 - **That a mistake in the input is refused by name,** for each number in the plant file.
 - **That the search finds the least energy,** or finds an arrangement whenever there is one. It aims
-  to be within about 0.1%, and assumes that energy has a single valley, which isn't guaranteed. On
-  small plants it's compared with trying every arrangement: every recovery for one stage, and
-  narrower bounds for two or three. On 100 random plants of up to three stages, a separate,
-  evolutionary search doesn't beat it by more than 0.1%. Four and five stages aren't compared. It's
-  also tried on plants that are built around an arrangement that's known to pass.
-
-  Where energy has a second valley it can miss that, which in trials cost up
-  to 0.3% in the recommendation and 1% in the list for each number of stages.
+  to be within about 0.1%, which isn't guaranteed. Energy can have more than one valley, so after
+  the first it looks for a deeper one, with each boost much lower and much higher. On small plants
+  it's compared with trying every arrangement: every recovery for one stage, and narrower bounds for
+  two or three. On 100 random plants of up to three stages, a separate, evolutionary search doesn't
+  beat it by more than 0.1%. Four and five stages aren't compared. It's also tried on plants that
+  have two valleys, and on ones that are built around an arrangement that's known to pass.
 
 `stet prove --thorough` and `stet test --thorough --scripts` check all of that but the last
 comparison. That and the largest search are slow, so run them by hand after changing the search:

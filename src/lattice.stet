@@ -36,11 +36,16 @@ fn values_at(axes: [Axis], point: [F64]) -> List<F64> {
 }
 
 // The cheapest allowed point under `ceiling`, if the free axes may take fractions.
+pub fn relax(axes: [Axis], ceiling: F64, probe: fn([F64]) -> Probe) -> Found? {
+  relax_from(axes, axes, ceiling, probe)
+}
+
+// The same, in a valley that reaches into `part` of the axes. Its bottom may lie outside that part.
 //
 // The limits aren't convex, so a cut that's made far away can lose the bottom of the valley. We
 // look again around each answer, until that saves nothing.
-pub fn relax(axes: [Axis], ceiling: F64, probe: fn([F64]) -> Probe) -> Found? {
-  var best = try relax_once(axes, ceiling, probe)
+pub fn relax_from(axes: [Axis], part: [Axis], ceiling: F64, probe: fn([F64]) -> Probe) -> Found? {
+  var best = try relax_once(part, ceiling, probe)
   loop {
     best = relax_near(axes, best.point, best.cost * (1.0 - tolerance / 2.0), probe) else return best
   }
@@ -194,13 +199,15 @@ fn Search.explore(edit self, axes: [Axis], relaxed: Found, probe: fn([F64]) -> P
   if is_dead_end { @dead_ends[at] += 1 }
 }
 
-// Returns the cheapest allowed whole point, if it finds one that beats `to_beat` by more than the
-// tolerance. Settling a closer tie could mean trying every point.
-pub fn minimize(axes: [Axis], to_beat: F64, probe: fn([F64]) -> Probe) -> Best? {
+// Returns the cheapest allowed whole point in the valley whose best fractions are `relaxed`, if it
+// finds one that beats `to_beat` by more than the tolerance. Settling a closer tie could mean
+// trying every point.
+pub fn minimize(axes: [Axis], relaxed: Found, to_beat: F64, probe: fn([F64]) -> Probe) -> Best? {
   claim if result is some(best) { is_inside(axes, best.values) }
 
   ceiling = to_beat * (1.0 - tolerance)
-  relaxed = try relax(axes, ceiling, probe)
+  if relaxed.cost >= ceiling { return none }
+
   var search = Search { all_axes: axes, ceiling, dead_ends: List.filled(axes.size, 0) }
   search.explore(axes, relaxed, probe)
   if search.is_stuck() {

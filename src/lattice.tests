@@ -1,5 +1,9 @@
 type Weight = Int where 1 <= it <= 9
 
+fn least_point(axes: [Axis], to_beat: F64, probe: fn([F64]) -> Probe) -> Best? {
+  minimize(axes, try relax(axes, F64.infinity(), probe), to_beat, probe)
+}
+
 // Make a × b × c at least `need`, at the least weighted sum. Rounding the best fractions often
 // gives the wrong answer.
 test "it agrees with trying every point" (weights: [Weight; 3], need: u8, is_pinned: Bool) {
@@ -15,7 +19,7 @@ test "it agrees with trying every point" (weights: [Weight; 3], need: u8, is_pin
   }
 
   axes = [Axis { low: 1, high: 8 }, Axis { low: 1, high: 6 }, Axis { low: 1, high: c_high }]
-  best = minimize(axes, F64.infinity(), at => Probe {
+  best = least_point(axes, F64.infinity(), at => Probe {
     cost: at[0] * F64(weights[0]) + at[1] * F64(weights[1]) + at[2] * F64(weights[2]),
     excess: (F64(need) + 0.5) / (at[0] * at[1] * at[2]) - 1.0,
   })
@@ -27,7 +31,7 @@ test "it agrees with trying every point" (weights: [Weight; 3], need: u8, is_pin
 }
 
 test "it finds nothing if only fractions are allowed" {
-  between = minimize([Axis { low: 1, high: 9 }], F64.infinity(), at => Probe {
+  between = least_point([Axis { low: 1, high: 9 }], F64.infinity(), at => Probe {
     cost: at[0],
     excess: (at[0] - 4.5).abs() - 0.4,
   })
@@ -36,7 +40,7 @@ test "it finds nothing if only fractions are allowed" {
 }
 
 test "an axis with an offset reaches zero" {
-  best = minimize([Axis { low: 0, high: 300, offset: 500.0 }], F64.infinity(), at => Probe {
+  best = least_point([Axis { low: 0, high: 300, offset: 500.0 }], F64.infinity(), at => Probe {
     cost: 5.0 + at[0],
     excess: 0.0,
   })
@@ -46,7 +50,7 @@ test "an axis with an offset reaches zero" {
 
 test "a saving under the tolerance is still taken if it's a step away" {
   // The best fractions are near (5.4, 5.4), but (5, 5) is on the steep side of both.
-  slight = minimize(
+  slight = least_point(
     [Axis { low: 1, high: 9 }, Axis { low: 1, high: 9 }],
     F64.infinity(),
     at => Probe { cost: 1.0 + at.sum(x => max(5.4 - x, (x - 5.4) / 10.0)) * 1e-4, excess: 0.0 },
@@ -68,8 +72,11 @@ test "an axis that spoils every branch is moved to the front" {
   // Only the last axis matters, and it's the finest. Below each pair of the others, the search
   // would have 810,000 dead ends to visit.
   axes = [Axis { low: 1, high: 900 }, Axis { low: 1, high: 900 }, Axis { low: 1000, high: 2000 }]
-  best =
-    minimize(axes, F64.infinity(), at => Probe { cost: 1.0 + (at[2] - 1500.4).abs(), excess: 0.0 })
+  best = least_point(axes, F64.infinity(), at => Probe {
+    cost: 1.0 + (at[2] - 1500.4).abs(),
+    excess: 0.0,
+  })
+
   expect best is some(found) and found.values[2] == 1500
 }
 
@@ -81,7 +88,7 @@ test "the work doesn't grow with the length of an axis" (high: Length, is_rising
   axes = List.filled(each(1, 2, 3), Axis { low: 1, high })
   slope = (if is_rising { 1e-4 } else { -1e-4 }) / F64(high)
   var probes = 0
-  best = minimize(axes, F64.infinity(), at => {
+  best = least_point(axes, F64.infinity(), at => {
     probes += 1
     expect probes <= 2000
     Probe { cost: 1.0 + slope * at.sum(), excess: 0.0 }
@@ -94,7 +101,7 @@ test "the work doesn't grow with the length of an axis" (high: Length, is_rising
 test "a tie with the cost to beat doesn't have it try every point" (high: Length, gap: Weight) {
   to_beat = 1.0 + tolerance * F64(gap) / 10.0
   var probes = 0
-  best = minimize(List.filled(each(1, 2, 3), Axis { low: 1, high }), to_beat, at => {
+  best = least_point(List.filled(each(1, 2, 3), Axis { low: 1, high }), to_beat, at => {
     probes += 1
     expect probes <= 2000
     Probe { cost: if at.all(x => x == x.floor()) { to_beat } else { 1.0 }, excess: 0.0 }

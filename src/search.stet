@@ -1,7 +1,7 @@
 // Searches for the arrangement that passes with the least energy. The search only proposes, and
 // `limits.accepts` decides.
 import parallel
-import ./ellipsoid { Probe }
+import ./ellipsoid { Found, Probe }
 import ./energy
 import ./input { Boost, Bounds, PerVessel, Plant, Recovery, StageCount, Tenths }
 import ./lattice { Axis }
@@ -173,26 +173,88 @@ fn probe_miss(plant: Plant, sketch: Sketch) -> Probe {
   Probe { cost: 10.0 + excess(plant, sketch, runs), excess: overboost_bar(plant, runs) }
 }
 
-// The cheapest arrangement of this many stages that passes. The length of vessel that does
-// best in fractions goes first, and usually rules out the others.
+// The parts of the axes in which one boost is well below or well above what it is at `point`.
+// Boosts are in tenths of a bar.
+fn Family.other_boosts(self, plant: Plant, point: [F64]) -> List<List<Axis>> {
+  axes = @axes(plant)
+  var parts = List<List<Axis>>()
+  for i in @stages + 1..axes.size {
+    below = point[i] / 2.0
+
+    // A boost that doesn't make up for the pipes still leaves its stage coasting.
+    above = max(point[i] * 1.5 + 10.0, plant.site.piping_bar * 10.0)
+    most = axes[i].high
+    for (low, high) in [(0.0, below), (above, F64(most))] {
+      if high - low < 1.0 { continue }
+      var part = copy axes
+      part[i] = Axis {
+        ..axes[i],
+        low: low.to_int_clamped(0, most),
+        high: high.to_int_clamped(0, most),
+      }
+
+      parts.push(part)
+    }
+  }
+
+  parts
+}
+
+// The best fractions in one valley of a family's energy.
+data Valley { family: Family, floor: Found }
+
+fn Family.first_valley(self, plant: Plant) -> Valley? {
+  floor = try lattice.relax(@axes(plant), F64.infinity(), point => probe(plant, @sketch(point)))
+  Valley { family: self, floor }
+}
+
+// Near its osmotic pressure, a stage gains little from its first few bar. So it can have one valley
+// where it coasts, and another where it's boosted hard. Returns a deeper one, if it finds any.
+fn Valley.deeper(self, plant: Plant) -> Valley? {
+  axes = @family.axes(plant)
+  var deepest: Found? = none
+  for part in @family.other_boosts(plant, @floor.point) {
+    ceiling = (deepest?.cost else @floor.cost) * (1.0 - lattice.tolerance)
+    deepest = lattice.relax_from(axes, part, ceiling, point => probe(plant, @family.sketch(point)))
+      else deepest
+  }
+
+  deepest.map(floor => Valley { family: @family, floor })
+}
+
+// In trials, no family's second valley was more than 4% deeper than its first.
+const within_reach = 1.05
+
+// The valleys of every length of vessel, with the deepest first.
+fn valleys(plant: Plant, stages: StageCount) -> List<Valley> {
+  claim every valley in result {
+    valley.family.stages == stages and valley.family.per_vessel <= plant.search.max_per_vessel
+  }
+
+  by_length = parallel.filled_by(plant.search.max_per_vessel, i => {
+    Family { stages, per_vessel: i + 1 }.first_valley(plant)
+  })
+
+  firsts = by_length.filter_map(valley => valley)
+  least = firsts.map(valley => valley.floor.cost).min() else return []
+  close = firsts.filter(valley => valley.floor.cost < least * within_reach)
+  seconds = parallel.filled_by(close.size, i => close[i].deeper(plant)).filter_map(valley => valley)
+  (firsts + seconds).sorted_by(valley => valley.floor.cost)
+}
+
+// The cheapest arrangement of this many stages that passes. The valley that does best in fractions
+// goes first, and usually rules out the others.
 fn cheapest(plant: Plant, stages: StageCount) -> Arrangement? {
   claim if result is some(best) {
     best.stages.size == stages
       and if stages <= plant.search.max_stages { keeps_to(plant.search, best) }
   }
 
-  floors = parallel.filled_by(plant.search.max_per_vessel, i => {
-    family = Family { stages, per_vessel: i + 1 }
-    relaxed =
-      lattice.relax(family.axes(plant), F64.infinity(), point => probe(plant, family.sketch(point)))
-    relaxed.map(found => (family, found.cost))
-  })
-
   var best: Arrangement? = none, ceiling = F64.infinity()
-  for (family, floor) in floors.filter_map(entry => entry).sorted_by(entry => entry.1) {
-    if floor >= ceiling { break }
+  for Valley { family, floor } in valleys(plant, stages) {
     found = lattice.minimize(
       family.axes(plant),
+      floor,
       ceiling,
       point => probe(plant, family.sketch(point)),
     ) else continue

@@ -258,7 +258,7 @@ test "an answer at the edge of the brine limit is still refined" {
     else panic("expected an answer")
 
   // In so large a plant, whole numbers should cost next to nothing.
-  whole = lattice.minimize(axes, F64.infinity(), at => probe(plant, family.sketch(at)))
+  whole = lattice.minimize(axes, floor, F64.infinity(), at => probe(plant, family.sketch(at)))
   expect whole is some(best) and best.cost <= floor.cost * 1.002
 }
 
@@ -568,4 +568,22 @@ test "no fixed recovery beats the answer, whichever valley is the deeper" {
       expect energy.rate(plant, best) <= fixed.cost * 1.002
     }
   }
+}
+
+// A cheap intake favors a low recovery, and so the valley in which the last stage coasts.
+test "from either valley, the other is found exactly when it's the deeper" {
+  (intake_bar, is_coasting_better) = each((0.2, true), (2.6, false))
+  var plant = plant_with_two_valleys()
+  plant.site.intake_bar = intake_bar
+  family = Family { stages: 2, per_vessel: 8 }
+  [coasting, boosted] = [(0, 10), (60, 600)].map(((low, high)) => {
+    var axes = family.axes(plant)
+    axes[3] = Axis { ..axes[3], low, high }
+    floor = lattice.relax(axes, F64.infinity(), at => probe(plant, family.sketch(at)))
+    Valley { family, floor: floor else panic("expected an answer") }
+  }) else panic("there are two")
+
+  (better, worse) = if is_coasting_better { (coasting, boosted) } else { (boosted, coasting) }
+  expect better.deeper(plant) is none
+  expect worse.deeper(plant) is some(found) and found.floor.cost <= better.floor.cost * 1.001
 }
