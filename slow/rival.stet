@@ -7,7 +7,7 @@ import parallel
 import random { Rng }
 import /src/energy
 import /src/input { Plant, Tenths }
-import /src/limits { Limit }
+import /src/limits { Limit, StageLimit }
 import /src/search
 import /src/train { Arrangement, Stage }
 
@@ -16,7 +16,7 @@ const town_file: Str = embed "../examples/town.json"
 // Compares desal's search with an evolutionary one.
 data Options {
   first: u32 = 0,     // the seed of the first plant
-  plants: u32 = 100,  // how many plants to try
+  plants: u32 = 140,  // how many plants to try
 }
 
 Options is cli.Cli
@@ -59,6 +59,18 @@ fn random_plant(edit rng: Rng) -> Plant {
   plant
 }
 
+// Pumps that favor a boost, fresher water and pipes that lose much. The best arrangement is then
+// often up against a stage's limits.
+fn strain_stages(edit rng: Rng, edit plant: Plant) {
+  plant.pumps.high_pressure_percent = between(edit rng, 45.0, 85.0)
+  plant.feed.salinity_mg_l = between(edit rng, 200.0, 45_000.0)
+  plant.site.piping_bar = between(edit rng, 0.3, 10.0)
+  plant.search.max_boost_bar = 60.0
+  if rng.chance(0.5) { plant.pumps.pressure_exchanger_percent = none }
+}
+
+const first_strained_seed = 100
+
 fn scaled(gene: F64, low: Int, high: Int) -> Int {
   (F64(low) + gene * F64(high - low + 1)).floor().to_int_clamped(low, high)
 }
@@ -94,6 +106,10 @@ fn score(plant: Plant, arrangement: Arrangement) -> F64 {
   for limit in Limit.all {
     reading = limit.worst(runs).reading
     if not limit.allows(plant, reading) { total += (reading / limit.bound(plant) - 1.0).abs() }
+  }
+
+  for limit in StageLimit.all {
+    total += max(-limit.lowest(plant, runs).reading, 0.0) / plant.limits.max_pressure_bar
   }
 
   total += runs.sum(run => max(run.product.mg_l / plant.product.max_salinity_mg_l - 1.0, 0.0))
@@ -139,7 +155,8 @@ data Outcome { ours: F64, rivals: F64, details: Text }
 
 fn compare(seed: u64) -> List<Outcome> {
   var rng = random.new(seed), outcomes = List<Outcome>()
-  plant = random_plant(edit rng)
+  var plant = random_plant(edit rng)
+  if seed >= first_strained_seed { strain_stages(edit rng, edit plant) }
   ranked = search.best_by_stages(plant)
   for stages in 1..=plant.search.max_stages {
     found = ranked.first_where(best => best.stages.size == stages)
