@@ -2,8 +2,8 @@
 
 Sizes a seawater reverse osmosis plant. It solves each membrane in turn, with the salty layer at its
 surface, and searches stage layouts, recovery and pressures for the arrangement that meets a
-drinking water target with the least energy. Every membrane has to keep its limits in four
-conditions: new and aged, in the coldest and the warmest water.
+drinking water target with the least energy. Every membrane and every stage has to keep its limits
+in four conditions: new and aged, in the coldest and the warmest water.
 
     stet build -o desal
     ./desal example > plant.json    # then put in your own numbers
@@ -11,7 +11,8 @@ conditions: new and aged, in the coldest and the warmest water.
     ./desal check plant.json --vessels 50 --vessels 35 --boost 12 --per-vessel 6 --recovery 45
 
 `design` usually takes a few seconds, and on an awkward plant a few minutes. More than three stages,
-a tight `max_membranes` or a target that's out of reach all make it slower. Its report begins:
+a tight `max_membranes`, a target that's out of reach, or fresher water with pipes that lose much
+all make it slower. Its report begins:
 
     This arrangement passes with the least energy.
 
@@ -23,10 +24,10 @@ a tight `max_membranes` or a target that's out of reach all make it slower. Its 
     Aged membranes: 2.111 kWh/m³, product up to 499.7 mg/L
     Mean energy:    2.077 kWh/m³
 
-Then come the pressures, quality and power in each condition, the membrane that's nearest to each
-limit, and the best arrangement for each number of stages. If nothing passes, it shows a near miss
-and what that breaks. `check` reports on an arrangement of your own. Add `--detail` to either to
-list every membrane, and give `-` as the file to read standard input.
+Then come the pressures, quality and power in each condition, the membrane or stage that's nearest
+to each limit, and the best arrangement for each number of stages. If nothing passes, it shows a
+near miss and what that breaks. `check` reports on an arrangement of your own. Add `--detail` to
+either to list every membrane, and give `-` as the file to read standard input.
 
 The exit code is 0 if the arrangement passes, 1 if it doesn't or none was found, 2 for a mistake in
 the input, and 3 if the output couldn't be written.
@@ -68,17 +69,19 @@ The proofs are about runs that finish. They don't rule out a crash or an endless
 
 **Proved:**
 - **The verdict.** An arrangement is accepted exactly when it's within `max_membranes`, and in all
-  four conditions every membrane keeps every limit and the plant makes the water required (or up to
-  0.01% more), no saltier than the target. That's of the flows and pressures that the solver
-  computes, with a membrane's flows judged to one part in ten million.
+  four conditions every membrane keeps every limit, no stage is idle, no stage's pipe is below
+  atmospheric pressure, and the plant makes the water required (or up to 0.01% more), no saltier
+  than the target. That's of the flows and pressures that the solver computes, with a membrane's
+  flows judged to one part in ten million. The formula for osmotic pressure is only tested.
 - **What's solved.** The four conditions are the coldest and the warmest water that you entered,
   each with new membranes and with ones aged by your percentages. The solver gets the arrangement's
   own vessels, boosts and recovery, and follows your seawater through every position of every stage.
   The water that a membrane doesn't pass is its brine. The proof stops at one membrane's equations,
   and at adding up the permeates into the product, which are only tested.
 - **The marks.** Some row of the table of limits is BROKEN exactly when the arrangement is
-  rejected. A membrane limit's "worst" is the reading of a real membrane, and no other is worse. The
-  proof stops at the rows, and laying them out as text is only tested.
+  rejected. The "worst" of a limit on membranes or stages is the reading of a real one, and no other
+  is worse. The proof stops at the rows. Which place is named in a tie, and laying the rows out as
+  text, are only tested.
 - **The bounds.** Every arrangement that `design` prints, a near miss too, keeps to the bounds on
   stages, vessel length, recovery and boost. Of those that it lists, it recommends the one whose
   computed energy is least. A near miss may break `max_membranes`, and is then rejected.
@@ -107,7 +110,7 @@ vessel, no boost before the first stage and the ranges of the input are enforced
   to be within about 0.1%, which isn't guaranteed. Energy can have more than one valley, so after
   the first it looks for a deeper one, with each boost much lower and much higher. On small plants
   it's compared with trying every arrangement: every recovery for one stage, and narrower bounds for
-  two or three. On 100 random plants of up to three stages, a separate, evolutionary search doesn't
+  two or three. On 140 random plants of up to three stages, a separate, evolutionary search doesn't
   beat it by more than 0.1%. Four and five stages aren't compared. It's also tried on plants that
   have two valleys, and on ones that are built around an arrangement that's known to pass.
 

@@ -116,6 +116,12 @@ pub table StageLimit | title: Str {
 }
 
 pub fn StageLimit.reading(self, plant: Plant, condition: Condition, stage: StageRun) -> F64 {
+  // Each row of the report judges its own rule, and not the other's.
+  claim (result >= 0.0) == match self {
+    :driving_pressure => stage_is_driven(plant, condition, stage)
+    :pipe_pressure => pipe_is_full(plant, stage)
+  }
+
   match self {
     :driving_pressure => driving_bar(plant, condition.celsius(plant), stage.feed)
     :pipe_pressure => (stage.membranes.last()?.brine else stage.feed).bar - plant.site.piping_bar
