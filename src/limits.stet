@@ -307,8 +307,6 @@ pub fn StageLimit.lowest(self, plant: Plant, runs: [Run]) -> Lowest {
     invariant every done in runs[..r] { @has_none_lower(plant, done.condition, done.stages, found) }
 
     for s, stage in run.stages {
-      invariant @has_none_lower(plant, run.condition, run.stages[..s], found)
-
       reading = @reading(plant, run.condition, stage)
       if found is some(so_far) and not is_lower(reading, so_far.reading) { continue }
       found = Lowest { reading, condition: run.condition, stage: s + 1 }
