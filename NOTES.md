@@ -5,8 +5,8 @@ None.
 
 ## Rules that must always hold
 1. No arrangement is accepted if even one membrane breaks a flow or pressure limit, in the coldest
-   or the warmest water, new or aged. Nor is it if, in any of those four conditions, a stage is idle or a pipe
-   is below atmospheric pressure.
+   or the warmest water, new or aged. Nor is it if, in any of those four conditions, a stage is idle
+   or a pipe is below atmospheric pressure.
 2. An accepted arrangement makes all the water that I asked for, no saltier than my target, in each
    of those four conditions.
 3. I can build what's reported: whole vessels in every stage, each with the same whole number of

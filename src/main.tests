@@ -171,6 +171,17 @@ test "if nothing passes, design shows what is in the way, and exits with 1" with
   })
 }
 
+test "if the pipes lose more than a membrane can bear, design shows their row" with scenarios {
+  with_town(() => {
+    file = small_file(400).replace(`"piping_bar": 0.3`, `"piping_bar": 90`)
+    reply = run_command("design -", input: file)
+    expect reply.exit_code == 1
+      and reply.stdout.starts_with("No arrangement was found that passes.")
+    expect reply.stdout.lines()
+      .any(line => line.starts_with("pipe pressure") and line.contains("BROKEN"))
+  })
+}
+
 test "a membrane so vast and leaky that it always runs dry gives no design" with scenarios {
   with_town(() => {
     sieve = small_file(400).replace(": 37,", ": 1e7,").replace("0.055", "1e7")
