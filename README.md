@@ -114,6 +114,10 @@ vessel, no boost before the first stage and the ranges of the input are enforced
   beat it by more than 0.1%. Four and five stages aren't compared. It's also tried on plants that
   have two valleys, and on ones that are built around an arrangement that's known to pass.
 
+  It has one known gap. When a stage has only a few vessels, rounding them can take the search out
+  of the deeper valley. In trials that cost 0.7% in one row of the list for each number of stages,
+  and that search took seven minutes. It wasn't seen in a recommendation, but isn't ruled out.
+
 `stet prove --thorough` and `stet test --thorough --scripts` check all of that but the last
 comparison. That and the largest search are slow, so run them by hand after changing the search:
 
