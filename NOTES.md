@@ -11,11 +11,14 @@ None.
    of those four conditions.
 3. I can build what's reported: whole vessels in every stage, each with the same whole number of
    membranes, and settings that work exactly as they're printed.
-4. No other arrangement within my bounds that passes uses noticeably less energy than the one
-   recommended.
+4. No other arrangement within my bounds that passes uses noticeably less energy than the one that
+   plain `design` recommends, or makes noticeably cheaper water than the one that `--cheapest` does.
 5. No water or salt appears or vanishes, and the plant never beats the least energy that physics
    allows.
 6. A mistake in my input is refused by name, and never turned into a design.
+7. The cost counts everything that the arrangement needs exactly once, with every pump big enough
+   for all four conditions.
+8. Prices never change whether an arrangement passes, and none passes above my energy ceiling.
 
 ## Other rules
 - Energy is the plain mean of four conditions: new and aged membranes, each in the coldest and the
@@ -23,7 +26,11 @@ None.
 - Only the feed pressure follows the seasons. Output, recovery and the boosts between stages stay
   the same in all four conditions.
 - The drinking water target is a ceiling on total dissolved salt, met in one pass.
-- Only energy is compared. So the answer grows until a limit or `search.max_membranes` stops it.
+- Plain `design` compares only energy, whatever the prices. So its answer grows until a limit or
+  `search.max_membranes` stops it. `design --cheapest` compares only the cost of water.
+- Costs go by the water required and the recovery that's printed, even for an arrangement that's
+  rejected because it can't make that water.
+- A price for the exchanger is checked but not paid if the plant has none.
 - Limits are judged in the coldest and the warmest water alone.
 - The pressure is searched through the recovery and the boosts. In each condition, the feed pressure
   is whatever then makes the water required.
@@ -35,7 +42,8 @@ None.
 - A later stage may have more vessels than an earlier one.
 - Brine pressure beyond what the pressure exchanger can give to the feed is thrown away.
 - A pump earns nothing from a fall in pressure, as when a boost leaves the feed under suction.
-- `check` applies the limits and `max_membranes`, but not the other bounds in `search`.
+- `check` applies the limits, `max_membranes` and `max_energy_kwh_m3`, but not the other bounds in
+  `search`.
 - The spec gives no ranges. We refuse what the seawater formulas don't cover (outside 100 to 120,000
   mg/L, -2 to 50 °C or 120 bar), an efficiency under 1% (probably a fraction), more than 12
   membranes to a vessel, and a search of more than 5 stages. src/input.stet has the rest.
