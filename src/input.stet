@@ -7,6 +7,7 @@ pub type Gain = F64 where 0.0 <= it <= 1000.0, "must be 0 to 1000"
 pub type Loss = F64 where 0.0 <= it <= 99.0, "must be 0 to 99"
 pub type Percent = F64 where 1.0 <= it <= 100.0, "must be a percentage from 1 to 100"
 pub type PerDegree = F64 where 0.0 <= it <= 20.0, "must be 0 to 20"
+pub type Energy = F64 where 0.001 <= it <= 1000.0, "must be 0.001 to 1000 kWh/m³"
 
 // These are the ranges in which the formulas for seawater hold.
 pub type Salinity = F64 where 100.0 <= it <= 120_000.0, "must be 100 to 120000 mg/L"
@@ -82,6 +83,7 @@ pub data Bounds {
   max_recovery_percent: Recovery = 90.0,
   max_boost_bar: Boost = 30.0,
   max_membranes: Count? = none,
+  max_energy_kwh_m3: Energy? = none,
 }
   where min_recovery_percent <= max_recovery_percent,
     "has min_recovery_percent above max_recovery_percent"

@@ -116,3 +116,17 @@ test "the budget is a whole number of membranes" {
       .starts_with(`"search.max_membranes": `)
   }
 }
+
+test "the energy ceiling is optional, and from 0.001 to 1000" {
+  expect town().search.max_energy_kwh_m3 is none
+
+  (value, is_allowed) =
+    each(("0.001", true), ("1000", true), ("0.0009", false), ("1000.1", false), (`"NaN"`, false))
+  message = refusal(`"max_stages"`, "\"max_energy_kwh_m3\": {value}, \"max_stages\"")
+  expect message
+    == if is_allowed {
+      "accepted"
+    } else {
+      `"search.max_energy_kwh_m3": must be 0.001 to 1000 kWh/m³`
+    }
+}

@@ -1,4 +1,5 @@
 // Decides whether an arrangement passes, and measures how near it comes to each limit.
+import ./energy
 import ./input { Plant }
 import ./membrane { Condition, Element, Passage, Stream }
 import ./seawater
@@ -51,6 +52,10 @@ pub spec fn fits_budget(plant: Plant, arrangement: Arrangement) -> Bool {
   if plant.search.max_membranes is some(most) {
     arrangement.stages.sum(stage => stage.vessels * arrangement.per_vessel) <= most
   }
+}
+
+pub spec fn fits_ceiling(plant: Plant, arrangement: Arrangement) -> Bool {
+  if plant.search.max_energy_kwh_m3 is some(most) { energy.rate(plant, arrangement) <= most }
 }
 
 // What each single membrane is held to. The last keeps the fresh side from pushing backward.
@@ -166,16 +171,25 @@ pub fn is_within_budget(plant: Plant, arrangement: Arrangement) -> Bool {
   if plant.search.max_membranes is some(most) { arrangement.membranes() <= most } else { true }
 }
 
+fn is_within_ceiling(plant: Plant, arrangement: Arrangement) -> Bool {
+  most = plant.search.max_energy_kwh_m3 else return true
+  energy.rate(plant, arrangement) <= most
+}
+
 // The one gate that every verdict goes through.
 pub fn accepts(plant: Plant, arrangement: Arrangement) -> Bool {
   claim result
-    == (fits_budget(plant, arrangement) and every condition: Condition {
-      run_is_sound(plant, train.operate(plant, arrangement.sketch(), condition))
-    })
+    == (fits_budget(plant, arrangement)
+      and fits_ceiling(plant, arrangement)
+      and every condition: Condition {
+        run_is_sound(plant, train.operate(plant, arrangement.sketch(), condition))
+      })
 
-  is_within_budget(plant, arrangement) and Condition.all.all(condition => {
-    accepts_run(plant, train.operate(plant, arrangement.sketch(), condition))
-  })
+  is_within_budget(plant, arrangement)
+    and is_within_ceiling(plant, arrangement)
+    and Condition.all.all(condition => {
+      accepts_run(plant, train.operate(plant, arrangement.sketch(), condition))
+    })
 }
 
 // Whether this condition stands for membranes of that age in that water, and the arrangement was

@@ -187,3 +187,15 @@ test "a vacuum in the pipe after the last stage is rejected" {
   expect not accepts(samples.town_on_fresh_water(piping_bar: 10.0), arrange(60, [], 8, 50.0))
   expect accepts(samples.town_on_fresh_water(piping_bar: 9.0), arrange(60, [], 8, 50.0))
 }
+
+test "an arrangement that's exactly on the energy ceiling passes, and one a hair above doesn't" {
+  arrangement = each(one_stage(), two_stages())
+  kwh_m3 = energy.rate(town(), arrangement)
+  (ceiling, passes) = each((kwh_m3, true), (kwh_m3.nextafter(0.0), false))
+  var plant = town()
+  plant.search.max_energy_kwh_m3 = ceiling
+  expect accepts(plant, arrangement) == passes
+  expect margins.rows(plant, arrangement).last() is some(row)
+    and row.title == "mean energy, kWh/m³"
+    and row.is_met == passes
+}

@@ -236,3 +236,23 @@ test "check reports each pipe's pressure, and rejects a vacuum" with scenarios {
     expect_report("vacuum-at-end", lossy, "--vessels 60 --per-vessel 8 --recovery 50", exit_code: 1)
   })
 }
+
+test "with an energy ceiling, the table of limits ends with its row" with scenarios {
+  with_town(() => {
+    var plant = samples.town()
+    plant.search.max_energy_kwh_m3 = 2.35
+    expect_report("under-ceiling", plant, "--vessels 60 --per-vessel 7 --recovery 42", exit_code: 0)
+  })
+}
+
+test "if the energy ceiling is out of reach, design shows its row, and exits with 1"
+    with scenarios {
+  with_town(() => {
+    file = small_file(400).replace(`"max_stages"`, `"max_energy_kwh_m3": 1.9, "max_stages"`)
+    reply = run_command("design -", input: file)
+    expect reply.exit_code == 1
+      and reply.stdout.starts_with("No arrangement was found that passes.")
+    expect reply.stdout.lines()
+      .any(line => line.starts_with("mean energy") and line.contains("BROKEN"))
+  })
+}

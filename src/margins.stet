@@ -1,6 +1,7 @@
 // The report's table of limits, each marked "ok" or "BROKEN". The marks are worked out from the
 // readings that the table shows, and are proved to agree with the verdict.
 import unicode
+import ./energy
 import ./input { Plant }
 import ./limits { Limit, StageLimit }
 import ./membrane { Condition }
@@ -84,6 +85,15 @@ fn budget_row(plant: Plant, arrangement: Arrangement) -> Row {
   }
 }
 
+fn ceiling_row(most: F64, kwh_m3: F64) -> Row {
+  Row {
+    title: "mean energy, kWh/m³",
+    limit: "at most {most}",
+    worst: kwh_m3.to_fixed(3),
+    is_met: kwh_m3 <= most,
+  }
+}
+
 pub fn rows(plant: Plant, arrangement: Arrangement) -> List<Row> {
   // A rejected arrangement always shows why, and one that passes shows nothing broken.
   claim limits.accepts(plant, arrangement) == every row in result { row.is_met }
@@ -91,7 +101,15 @@ pub fn rows(plant: Plant, arrangement: Arrangement) -> List<Row> {
   runs = train.operate_all(plant, arrangement.sketch())
   by_limit = Limit.all.map(limit => limit_row(plant, limit, runs))
   by_stage = StageLimit.all.map(limit => stage_row(plant, limit, runs))
-  overall = [output_row(plant, runs), salinity_row(plant, runs), budget_row(plant, arrangement)]
+  var overall: List<Row> = [
+    output_row(plant, runs),
+    salinity_row(plant, runs),
+    budget_row(plant, arrangement),
+  ]
+  if plant.search.max_energy_kwh_m3 is some(most) {
+    overall.push(ceiling_row(most, energy.mean_kwh_m3(plant, runs)))
+  }
+
   proof sound_by_limit(plant, runs)
   prove (every row in by_limit { row.is_met })
     == every limit in Limit.all { limit.is_kept(plant, runs) }

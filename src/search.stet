@@ -9,7 +9,8 @@ import ./limits { Limit, StageLimit }
 import ./seawater
 import ./train { Arrangement, Run, Sketch, SketchStage, Stage }
 
-// The engineer's bounds, apart from `max_membranes`, which is a part of every verdict.
+// The engineer's bounds, apart from `max_membranes` and the energy ceiling, which are a part of
+// every verdict.
 pub spec fn keeps_to(bounds: Bounds, arrangement: Arrangement) -> Bool {
   arrangement.stages.size <= bounds.max_stages
     and arrangement.per_vessel <= bounds.max_per_vessel
@@ -110,6 +111,11 @@ fn excess(plant: Plant, sketch: Sketch, runs: [Run]) -> F64 {
   if plant.search.max_membranes is some(most) {
     allowed = F64(most / sketch.per_vessel) + 0.1
     worst = max(worst, (sketch.stages.sum(stage => stage.vessels) - allowed) / allowed)
+  }
+
+  if plant.search.max_energy_kwh_m3 is some(most) {
+    kwh_m3 = energy.mean_kwh_m3(plant, runs)
+    worst = max(worst, if kwh_m3.is_nan() { F64.infinity() } else { (kwh_m3 - most) / most })
   }
 
   // An output that jumps past the requirement has no slope to steer by, so it's looked at last.

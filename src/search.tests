@@ -587,3 +587,11 @@ test "from either valley, the other is found exactly when it's the deeper" {
   expect better.deeper(plant) is none
   expect worse.deeper(plant) is some(found) and found.floor.cost <= better.floor.cost * 1.001
 }
+
+// The town's least for one, two and three stages is 2.083, 2.077 and 2.100 kWh/m³.
+test "a number of stages that can't meet the energy ceiling is left out" {
+  set_time_limit(120s)
+  var plant = town()
+  plant.search.max_energy_kwh_m3 = 2.09
+  expect best_by_stages(plant).map(best => best.stages.size) == [2, 1]
+}
