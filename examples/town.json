@@ -47,5 +47,19 @@
     "min_recovery_percent": 20,
     "max_recovery_percent": 70,
     "max_boost_bar": 30
+  },
+  "costs": {
+    "electricity_per_kwh": 0.12,
+    "treatment_per_m3": 0.03,
+    "intake_per_m3_day": 150,
+    "vessel_each": 4000,
+    "membrane_each": 600,
+    "pump_each": 20000,
+    "pump_per_kw": 450,
+    "exchanger_per_m3_day": 25,
+    "membrane_life_years": 5,
+    "plant_life_years": 25,
+    "interest_percent": 6,
+    "running_days": 355
   }
 }

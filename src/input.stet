@@ -88,6 +88,27 @@ pub data Bounds {
   where min_recovery_percent <= max_recovery_percent,
     "has min_recovery_percent above max_recovery_percent"
 
+pub type Price = F64 where 0.0 <= it <= 1e12, "must be 0 to 1000000000000"
+pub type Years = F64 where 1.0 <= it <= 100.0, "must be 1 to 100 years"
+pub type Interest = F64 where 0.0 <= it <= 100.0, "must be a percentage from 0 to 100"
+pub type Days = F64 where 1.0 <= it <= 366.0, "must be 1 to 366 days"
+
+// Prices, in any one currency.
+pub data Costs {
+  electricity_per_kwh: Price,
+  treatment_per_m3: Price,       // paid on all the feed
+  intake_per_m3_day: Price,      // paid once, on the daily feed
+  exchanger_per_m3_day: Price?,  // paid once, on the daily brine
+  vessel_each: Price,
+  membrane_each: Price,
+  pump_each: Price,
+  pump_per_kw: Price,
+  membrane_life_years: Years,
+  plant_life_years: Years,
+  interest_percent: Interest,
+  running_days: Days,  // a year, at full output
+}
+
 pub data Plant {
   feed: Feed,
   product: Product,
@@ -97,7 +118,12 @@ pub data Plant {
   pumps: Pumps,
   site: Site,
   search: Bounds = Bounds {},
+  costs: Costs? = none,
 }
+  where pumps.pressure_exchanger_percent is none
+      or costs is none
+      or costs?.exchanger_per_m3_day is not none,
+    "costs.exchanger_per_m3_day is needed, since there's a pressure exchanger"
 
 Plant is Json
 

@@ -1,15 +1,16 @@
-import ./samples { town, town_file }
+import ./samples { town, priced_town_file }
 
 // The message for the example file with one piece of it replaced.
 fn refusal(from: Str, to: Str) -> Text {
-  _ = parse(town_file.replace(from, to)) catch e { return "{e}" }
+  _ = parse(priced_town_file.replace(from, to)) catch e { return "{e}" }
   "accepted"
 }
 
 test "the example is read" {
   expect town().feed == Feed { salinity_mg_l: 36_000.0, coldest_c: 12.0, warmest_c: 28.0 }
   expect town().pumps.pressure_exchanger_percent == 95.0
-  expect town().search.max_membranes is none
+  expect town().search.max_membranes is none and town().costs is none
+  expect samples.priced_town().costs?.electricity_per_kwh == 0.12
 }
 
 test "each kind of mistake is refused by name" {
@@ -71,12 +72,24 @@ const ranges: List<(Text, Text, Text, Text, Text)> = [
   ("search.min_recovery_percent", "0.9", "1", "70", "99.1"),
   ("search.max_recovery_percent", "0.9", "20", "99", "99.1"),
   ("search.max_boost_bar", "-0.1", "0", "120", "120.1"),
+  ("costs.electricity_per_kwh", "-0.1", "0", "1e12", "1000000000000.1"),
+  ("costs.treatment_per_m3", "-0.1", "0", "1e12", "1000000000000.1"),
+  ("costs.intake_per_m3_day", "-0.1", "0", "1e12", "1000000000000.1"),
+  ("costs.vessel_each", "-0.1", "0", "1e12", "1000000000000.1"),
+  ("costs.membrane_each", "-0.1", "0", "1e12", "1000000000000.1"),
+  ("costs.pump_each", "-0.1", "0", "1e12", "1000000000000.1"),
+  ("costs.pump_per_kw", "-0.1", "0", "1e12", "1000000000000.1"),
+  ("costs.exchanger_per_m3_day", "-0.1", "0", "1e12", "1000000000000.1"),
+  ("costs.membrane_life_years", "0.9", "1", "100", "100.1"),
+  ("costs.plant_life_years", "0.9", "1", "100", "100.1"),
+  ("costs.interest_percent", "-0.1", "0", "100", "100.1"),
+  ("costs.running_days", "0.9", "1", "366", "366.1"),
 ]
 
 // The section, and the entry that the example file has for this number, such as `"area_m2": 37`.
 fn entry_of(path: Str) -> (Text, Text) {
   (section, some(name)) = path.cut('.') else panic("expected a section and a name")
-  line = (town_file.cut_text("\"{section}\": ").1 else "").lines()
+  line = (priced_town_file.cut_text("\"{section}\": ").1 else "").lines()
       .first_where(line => line.contains("\"{name}\":"))
     else panic("the example has no {path}")
   (section, line.trim().trim_suffix(","))
@@ -84,13 +97,13 @@ fn entry_of(path: Str) -> (Text, Text) {
 
 // The message for the example file with this in place of one of its entries.
 fn refusal_in(section: Str, entry: Str, replacement: Str) -> Text {
-  (before, some(after)) = town_file.cut_text("\"{section}\": ") else panic("no {section}")
+  (before, some(after)) = priced_town_file.cut_text("\"{section}\": ") else panic("no {section}")
   (start, some(end)) = after.cut_text(entry) else panic("no {entry}")
-  refusal(town_file, "{before}\"{section}\": {start}{replacement}{end}")
+  refusal(priced_town_file, "{before}\"{section}\": {start}{replacement}{end}")
 }
 
 test "every number is refused by name if it's out of range, misspelled or given twice" {
-  expect ranges.size == town_file.lines().count(line => line.starts_with("    \""))
+  expect ranges.size == priced_town_file.lines().count(line => line.starts_with("    \""))
 
   for (path, below, low, high, above) in ranges {
     (section, entry) = entry_of(path)
@@ -129,4 +142,23 @@ test "the energy ceiling is optional, and from 0.001 to 1000" {
     } else {
       `"search.max_energy_kwh_m3": must be 0.001 to 1000 kWh/m³`
     }
+}
+
+test "every number in costs is needed, and may have a fraction" {
+  for (path, _, low, _, _) in ranges.filter(range => range.0.starts_with("costs.")) {
+    (section, entry) = entry_of(path)
+    expect refusal_in(section, entry, "{entry.cut(':').0}: {low}.5") == "accepted"
+
+    without = priced_town_file.replace("{entry},", "").replace(",\n    {entry}", "")
+    message = refusal(priced_town_file, without)
+    expect message.contains(path) and message.contains("is needed")
+  }
+}
+
+test "the exchanger's price is needed only if there's an exchanger" {
+  no_exchanger = priced_town_file.replace(",\n    \"pressure_exchanger_percent\": 95", "")
+  expect parse(no_exchanger).pumps.pressure_exchanger_percent is none
+  expect parse(no_exchanger.replace(`"exchanger_per_m3_day": 25,`, "")).costs is not none
+  expect refusal(`"exchanger_per_m3_day": 25`, `"exchanger_per_m3_day": null`)
+    == "costs.exchanger_per_m3_day is needed, since there's a pressure exchanger"
 }

@@ -12,7 +12,7 @@ fn with_town(scene: fn()) {
 
 test "example prints a plant file" with scenarios {
   with_town(() => {
-    expect run_command("example") == CommandResult { stdout: town_file }
+    expect run_command("example") == CommandResult { stdout: samples.priced_town_file }
   })
 }
 

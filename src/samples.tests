@@ -3,10 +3,17 @@ import random { Rng }
 import ./input { Boost, Count, PerVessel, Plant, Recovery }
 import ./train { Arrangement, Stage }
 
-pub const town_file: Str = embed "../examples/town.json"
+pub const priced_town_file: Str = embed "../examples/town.json"
+
+// The example without its prices, which come last.
+pub const town_file: Text = priced_town_file.cut_text(",\n  \"costs\"").0 + "\n}\n"
 
 pub fn town() -> Plant {
   input.parse(town_file) catch e { panic("{e}") }
+}
+
+pub fn priced_town() -> Plant {
+  input.parse(priced_town_file) catch e { panic("{e}") }
 }
 
 // The town with boosters that are far better than its high-pressure pump, so that it pays to hold
