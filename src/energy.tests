@@ -89,3 +89,9 @@ test "a feed that the boost leaves under suction doesn't drive its pump as a tur
   expect run.feed.bar < 0.0 and power(plant, run).high_pressure_kw == 0.0
   expect power(plant, run).total_kw() >= least_kw(plant, run)
 }
+
+test "each pump is sized for its own hardest condition" {
+  runs = [by_hand(10.0, 50.0), by_hand(20.0, 58.0)]
+  expect is_close(Pump.booster(1).size_kw(town(), runs), 7.5 * 20.0 / 0.8, 1e-12)
+  expect is_close(Pump.exchanger_booster.size_kw(town(), runs), 6.0 * (60.0 - 47.5) / 0.8, 1e-12)
+}

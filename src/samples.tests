@@ -16,6 +16,8 @@ pub fn priced_town() -> Plant {
   input.parse(priced_town_file) catch e { panic("{e}") }
 }
 
+pub fn town_costs() -> input.Costs { priced_town().costs else panic("the example has prices") }
+
 // The town with boosters that are far better than its high-pressure pump, so that it pays to hold
 // the first stage at as low a pressure as is allowed.
 pub fn town_with_poor_pump() -> Plant {
@@ -149,4 +151,26 @@ pub fn odd_plant(seed: u64) -> Plant {
       permeate_bar: odd_value(edit rng, 0.0, 0.0, 120.0),
     },
   }
+}
+
+// The example's prices, each moved by up to `spread` times either way, and now and then to 0.
+pub fn any_costs(edit rng: Rng, spread: F64) -> input.Costs {
+  input.Costs {
+    electricity_per_kwh: any_price(edit rng, 0.12, spread),
+    treatment_per_m3: any_price(edit rng, 0.03, spread),
+    intake_per_m3_day: any_price(edit rng, 150.0, spread),
+    exchanger_per_m3_day: any_price(edit rng, 25.0, spread),
+    vessel_each: any_price(edit rng, 4000.0, spread),
+    membrane_each: any_price(edit rng, 600.0, spread),
+    pump_each: any_price(edit rng, 20_000.0, spread),
+    pump_per_kw: any_price(edit rng, 450.0, spread),
+    membrane_life_years: between(edit rng, 1.0, 10.0),
+    plant_life_years: between(edit rng, 10.0, 100.0),
+    interest_percent: if rng.chance(0.2) { 0.0 } else { between(edit rng, 0.1, 100.0) },
+    running_days: between(edit rng, 100.0, 366.0),
+  }
+}
+
+fn any_price(edit rng: Rng, usual: F64, spread: F64) -> F64 {
+  if rng.chance(0.1) { 0.0 } else { usual * between(edit rng, 1.0 / spread, spread) }
 }
