@@ -197,11 +197,15 @@ test "a near miss that turns out to pass is reported as passing" {
   expect not reply.text.contains("BROKEN")
 }
 
-// Checks an arrangement for this plant, and compares the whole report with one in test/golden.
-fn expect_report(name: Str, plant: Plant, settings: Str, exit_code: u8) {
+// Runs a command on this plant, and compares the whole report with one in test/golden.
+fn expect_output(name: Str, plant: Plant, command: Str, exit_code: u8) {
   (_, stdout) = golden.first_where(file => file.0 == "{name}.txt") else panic("no report {name}")
-  expect run_command("check - {settings}", input: json.encode(plant))
+  expect run_command(command, input: json.encode(plant))
     == CommandResult { stdout: stdout.utf8_lossy(), exit_code }
+}
+
+fn expect_report(name: Str, plant: Plant, settings: Str, exit_code: u8) {
+  expect_output(name, plant, "check - {settings}", exit_code)
 }
 
 test "check reports each stage's driving pressure, and rejects an idle one" with scenarios {
@@ -254,5 +258,56 @@ test "if the energy ceiling is out of reach, design shows its row, and exits wit
       and reply.stdout.starts_with("No arrangement was found that passes.")
     expect reply.stdout.lines()
       .any(line => line.starts_with("mean energy") and line.contains("BROKEN"))
+  })
+}
+
+test "with prices, check reports the cost of water and a table of costs" with scenarios {
+  with_town(() => {
+    best = "--vessels 126 --vessels 99 --boost 3.2 --per-vessel 3 --recovery 36.2"
+    expect_report("priced-town-best", samples.priced_town(), best, exit_code: 0)
+
+    var plain = samples.priced_town()
+    plain.pumps.pressure_exchanger_percent = none
+    plain.costs = input.Costs {
+      ..samples.town_costs(),
+      exchanger_per_m3_day: none,
+      membrane_life_years: 4.5,
+      interest_percent: 0.0,
+      running_days: 365.0,
+    }
+
+    one = "--vessels 60 --per-vessel 7 --recovery 42 --detail"
+    expect_report("priced-no-exchanger", plain, one, exit_code: 0)
+  })
+}
+
+// Its second stage buys no booster, and its exchanger buys one that draws nothing.
+test "a rejected arrangement is priced too" with scenarios {
+  with_town(() => {
+    var plant = samples.priced_town()
+    plant.search.max_energy_kwh_m3 = 2.3
+    three = "--vessels 52 --vessels 38 --vessels 26 --per-vessel 4 --recovery 52"
+    expect_report("priced-over-ceiling", plant, "{three} --boost 0 --boost 12.0", exit_code: 1)
+  })
+}
+
+// The priced town at a village's size, with up to two stages and just one recovery.
+fn priced_village(m3_day: input.Amount, recovery: Recovery) -> Plant {
+  var plant = samples.priced_town()
+  plant.product.flow_m3_day = m3_day
+  plant.search = input.Bounds {
+    max_stages: 2,
+    min_recovery_percent: recovery,
+    max_recovery_percent: recovery,
+  }
+
+  plant
+}
+
+test "plain design lists the costs, but still seeks the least energy" with scenarios {
+  with_town(() => {
+    var plant = priced_village(300.0, 45.0)
+    plant.search.max_boost_bar = 0.0
+    expect_output("priced-village", plant, "design -", exit_code: 0)
   })
 }

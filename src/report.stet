@@ -1,5 +1,6 @@
 // Writes an arrangement's results for a person to read.
 import unicode
+import ./cost { Bill, Item }
 import ./energy
 import ./input { Plant }
 import ./margins
@@ -15,13 +16,15 @@ pub fn describe(plant: Plant, arrangement: Arrangement, each_membrane: Bool) -> 
   claim result.contains(margins.describe(plant, arrangement))
 
   runs = train.operate_all(plant, arrangement.sketch())
+  bill = plant.costs.map(costs => Bill(plant, costs, arrangement.sketch(), runs))
   var sections: List<Text> = [
     layout(arrangement, runs[0]),
-    summary(plant, runs),
+    summary(plant, runs, bill),
     performance(plant, runs),
     margins.describe(plant, arrangement),
   ]
 
+  if bill is some(priced) { sections.push(charges(priced)) }
   if each_membrane { sections.append(runs.map(run => membranes(plant, run))) }
   sections.join("\n")
 }
@@ -31,19 +34,26 @@ pub fn compare(plant: Plant, arrangements: [Arrangement]) -> Text {
   var rows: List<List<Text>> = [
     ["vessels", "per vessel", "boosts, bar", "recovery, %", "membranes", "kWh/m³"],
   ]
+  if plant.costs is not none { rows[0].push("cost per m³") }
+
   for arrangement in arrangements {
     boosts = arrangement.stages[1..].map(stage => "{stage.boost_bar}")
-    rows.push([
+    var cells: List<Text> = [
       arrangement.stages.map(stage => "{stage.vessels}").join(" + "),
       "{arrangement.per_vessel}",
       if boosts.is_empty() { "none" } else { boosts.join(", ") },
       "{arrangement.recovery_percent}",
       "{arrangement.membranes()}",
       energy.rate(plant, arrangement).to_fixed(3),
-    ])
+    ]
+    if plant.costs is some(costs) {
+      cells.push(cost.bill(plant, costs, arrangement).per_m3().to_fixed(4))
+    }
+
+    rows.push(cells)
   }
 
-  grid = unicode.format_table(rows, [:left, :right, :right, :right, :right, :right])
+  grid = unicode.format_table(rows, [:left, :right, :right, :right, :right, :right, :right])
   "The best that passes for each number of stages\n{grid}"
 }
 
@@ -67,7 +77,7 @@ fn layout(arrangement: Arrangement, run: Run) -> Text {
   text
 }
 
-fn summary(plant: Plant, runs: [Run]) -> Text {
+fn summary(plant: Plant, runs: [Run], bill: Bill?) -> Text {
   var text = ""
   for (label, is_aged) in [("New membranes: ", false), ("Aged membranes:", true)] {
     of_age = runs.filter(run => run.condition.is_aged == is_aged)
@@ -78,6 +88,10 @@ fn summary(plant: Plant, runs: [Run]) -> Text {
   }
 
   text.add("Mean energy:    {energy.mean_kwh_m3(plant, runs).to_fixed(3)} kWh/m³\n")
+  if bill is some(priced) {
+    text.add("Cost of water:  {priced.per_m3().to_fixed(4)} per m³\n")
+  }
+
   text
 }
 
@@ -107,6 +121,45 @@ fn performance(plant: Plant, runs: [Run]) -> Text {
     row("high-pressure pump, kW", runs, 1, run => energy.power(plant, run).high_pressure_kw),
     row("booster pumps, kW", runs, 1, run => energy.power(plant, run).boosters_kw),
     row("energy, kWh/m³", runs, 3, run => energy.kwh_m3(plant, run)),
+  ])
+  unicode.format_table(rows, [:left, :right, :right, :right, :right])
+}
+
+// An item's name in the table of costs, and the decimal places of its amount.
+fn label_of(item: Item) -> (Text, u8) {
+  match item {
+    :electricity => ("electricity, kWh/year", 0)
+    :treatment => ("treatment, m³/year", 0)
+    :intake => ("intake, m³/day", 1)
+    :vessels => ("vessels", 0)
+    :membranes => ("membranes", 0)
+    :pump(:intake) => ("intake pump, kW", 1)
+    :pump(:high_pressure) => ("high-pressure pump, kW", 1)
+    :pump(:booster(s)) => ("stage {s + 1} booster, kW", 1)
+    :pump(:exchanger_booster) => ("exchanger booster, kW", 1)
+    :exchanger => ("exchanger, m³/day", 1)
+  }
+}
+
+fn charges(bill: Bill) -> Text {
+  var rows: List<List<Text>> = [["", "amount", "to buy", "a year", "per m³"]]
+  for charge in bill.charges {
+    (label, places) = label_of(charge.item)
+    rows.push([
+      label,
+      charge.amount.to_fixed(places),
+      charge.to_buy.map(price => price.to_fixed(0)) else "",
+      charge.a_year.to_fixed(0),
+      (charge.a_year / bill.yearly_product_m3).to_fixed(4),
+    ])
+  }
+
+  rows.push([
+    "total",
+    "",
+    bill.to_buy().to_fixed(0),
+    bill.a_year().to_fixed(0),
+    bill.per_m3().to_fixed(4),
   ])
   unicode.format_table(rows, [:left, :right, :right, :right, :right])
 }
