@@ -5,7 +5,7 @@ import system
 import ./input { Boost, Count, PerVessel, Plant, Recovery }
 import ./limits
 import ./report
-import ./search
+import ./search { Goal }
 import ./train { Arrangement, Stage }
 
 const example_file: Str = embed "../examples/town.json"
@@ -13,11 +13,12 @@ const example_file: Str = embed "../examples/town.json"
 // Sizes a reverse osmosis plant for drinking water.
 type Command =
   | example                               // print a plant file to start from
-  | design(file: cli.FileOrDash, Design)  // find the arrangement with the least energy
+  | design(file: cli.FileOrDash, Design)  // find the arrangement with the least energy or cost
   | check(file: cli.FileOrDash, Check)    // solve one arrangement, and check its limits
 
 data Design {
-  detail: Bool,  // list every membrane
+  cheapest: Bool,  // seek the least cost of water, and not the least energy
+  detail: Bool,    // list every membrane
 }
 
 data Check {
@@ -52,6 +53,25 @@ fn Check.arrangement(self) -> Arrangement {
   }
 
   Arrangement { stages, per_vessel: @per_vessel, recovery_percent: @recovery }
+}
+
+data NoCosts {}
+
+NoCosts is Shown {
+  fn text(self) -> LogLine { "--cheapest needs the section \"costs\" in the plant file" }
+}
+
+fn Design.goal(self, plant: Plant) -> Goal {
+  claim fails == (@cheapest and plant.costs is none)
+  claim if succeeds {
+    match result {
+      :least_energy => not @cheapest
+      :least_cost(costs) => @cheapest and identical(plant.costs, some(costs))
+    }
+  }
+
+  if not @cheapest { return :least_energy }
+  :least_cost(plant.costs else fail NoCosts {})
 }
 
 data Answer { text: Text, is_accepted: Bool }
@@ -100,29 +120,41 @@ fn explain_failure(plant: Plant, detail: Bool) -> Answer {
 }
 
 // Whether the answer recommends the first of these, and lists them all.
-spec fn recommends(answer: Answer, plant: Plant, ranked: [Arrangement], detail: Bool) -> Bool {
+spec fn recommends(
+  answer: Answer,
+  plant: Plant,
+  goal: Goal,
+  ranked: [Arrangement],
+  detail: Bool,
+) -> Bool {
+  merit = if goal is :least_energy { "with the least energy" } else { "at the least cost" }
   ranked.first() is some(best)
     and answer.is_accepted
     and answer.text
-      == "This arrangement passes with the least energy.\n\n{report.describe(plant, best, detail)}\n{report.compare(plant, ranked)}"
+      == "This arrangement passes {merit}.\n\n{report.describe(plant, best, detail)}\n{report.compare(plant, ranked)}"
 }
 
-fn design(plant: Plant, detail: Bool) -> Answer {
-  spec found = search.best_by_stages(plant)
+fn design(plant: Plant, goal: Goal, detail: Bool) -> Answer {
+  spec found = search.best_by_stages(plant, goal)
   claim if found.is_empty() {
     result == explain_failure(plant, detail)
   } else {
-    recommends(result, plant, found, detail) and every shown in found {
+    recommends(result, plant, goal, found, detail) and every shown in found {
       limits.accepts(plant, shown) and search.keeps_to(plant.search, shown)
     }
   }
 
-  ranked = search.best_by_stages(plant)
+  ranked = search.best_by_stages(plant, goal)
   best = ranked.first() else return explain_failure(plant, detail)
   description = report.describe(plant, best, detail)
   comparison = report.compare(plant, ranked)
+  merit = match goal {
+    :least_energy => "with the least energy"
+    :least_cost(_) => "at the least cost"
+  }
+
   Answer {
-    text: "This arrangement passes with the least energy.\n\n{description}\n{comparison}",
+    text: "This arrangement passes {merit}.\n\n{description}\n{comparison}",
     is_accepted: true,
   }
 }
@@ -140,7 +172,7 @@ fn answer(command: Command) -> Answer {
     match command {
       :example => result.is_accepted and result.text == example_file
       :design(file, options) => any read_plant(named) returned plant {
-        identical(named, file) and result == design(plant, options.detail)
+        identical(named, file) and result == design(plant, options.goal(plant), options.detail)
       }
       :check(file, options) => any read_plant(named) returned plant {
         identical(named, file) and result == check_one(plant, options.arrangement(), options.detail)
@@ -150,7 +182,10 @@ fn answer(command: Command) -> Answer {
 
   match command {
     :example => Answer { text: example_file, is_accepted: true }
-    :design(file, options) => design(read_plant(file), options.detail)
+    :design(file, options) => {
+      plant = read_plant(file)
+      design(plant, options.goal(plant), options.detail)
+    }
     :check(file, options) => check_one(read_plant(file), options.arrangement(), options.detail)
   }
 }
@@ -175,6 +210,9 @@ fn main() -> u8 {
 
   // A plant file that's refused is never turned into a design.
   claim if input.parse failed _ { result == 2 and io.printed() == "".bytes }
+
+  // Nor is one without prices, when the cheapest is asked for.
+  claim if Design.goal failed _ { result == 2 and io.printed() == "".bytes }
 
   command = cli.read<Command>("desal", reject_repeats: true) catch e { return cli.report(e) }
   reply = answer(command) catch e { return io.report(2, "desal: {system.unquoted_line("{e}")}") }

@@ -311,3 +311,38 @@ test "plain design lists the costs, but still seeks the least energy" with scena
     expect_output("priced-village", plant, "design -", exit_code: 0)
   })
 }
+
+test "design --cheapest recommends the least cost, and lists the cheapest first" with scenarios {
+  with_town(() => {
+    expect_output(
+      "cheapest-village",
+      priced_village(300.0, 45.0),
+      "design - --cheapest",
+      exit_code: 0,
+    )
+  })
+}
+
+test "design --cheapest keeps under the energy ceiling" with scenarios {
+  with_town(() => {
+    var plant = priced_village(350.0, 48.0)
+    plant.search.max_energy_kwh_m3 = 2.31
+    expect_output("cheapest-under-ceiling", plant, "design - --cheapest", exit_code: 0)
+  })
+}
+
+test "design --cheapest is refused without prices" with scenarios {
+  with_town(() => { expect is_refused("design town.json --cheapest", "costs") })
+}
+
+test "design --cheapest shows the same near miss as design, with its costs" with scenarios {
+  var plant = priced_village(300.0, 45.0)
+  plant.search.max_energy_kwh_m3 = 1.9
+  with_town(() => {
+    reply = run_command("design - --cheapest --detail", input: json.encode(plant))
+    expect reply == run_command("design - --detail", input: json.encode(plant))
+    expect reply.exit_code == 1
+      and reply.stdout.starts_with("No arrangement was found that passes.")
+    expect reply.stdout.contains("Cost of water:") and reply.stdout.contains("One vessel of each")
+  })
+}

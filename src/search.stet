@@ -1,9 +1,10 @@
-// Searches for the arrangement that passes with the least energy. The search only proposes, and
-// `limits.accepts` decides.
+// Searches for the arrangement that passes with the least energy, or at the least cost. The search
+// only proposes, and `limits.accepts` decides.
 import parallel
+import ./cost { Bill }
 import ./ellipsoid { Found, Probe }
 import ./energy
-import ./input { Boost, Bounds, PerVessel, Plant, Recovery, StageCount, Tenths }
+import ./input { Boost, Bounds, Costs, PerVessel, Plant, Recovery, StageCount, Tenths }
 import ./lattice { Axis }
 import ./limits { Limit, StageLimit }
 import ./seawater
@@ -18,9 +19,48 @@ pub spec fn keeps_to(bounds: Bounds, arrangement: Arrangement) -> Bool {
     and every stage in arrangement.stages { stage.boost_bar <= bounds.max_boost_bar }
 }
 
+pub type Goal = least_energy | least_cost(Costs)
+
+// What the goal makes least, for each m³ of product.
+fn Goal.measure(self, plant: Plant, sketch: Sketch, runs: [Run]) -> F64 {
+  match self {
+    :least_energy => energy.mean_kwh_m3(plant, runs)
+    :least_cost(costs) => Bill(plant, costs, sketch, runs).per_m3()
+  }
+}
+
+pub fn Goal.rate(self, plant: Plant, arrangement: Arrangement) -> F64 {
+  match self {
+    :least_energy => energy.rate(plant, arrangement)
+    :least_cost(costs) => cost.bill(plant, costs, arrangement).per_m3()
+  }
+}
+
 // A family of arrangements. Each member is a point, with these coordinates: the recovery in tenths
 // of a percent, each stage's vessels, and each later stage's boost in tenths of a bar.
-data Family { stages: StageCount, per_vessel: PerVessel }
+data Family {
+  stages: StageCount,
+  per_vessel: PerVessel,
+  boosters: u8? = none,  // a bit for each later stage that has one, or none to leave that open
+}
+
+// The least boost buys a whole booster, and no slope leads across that jump in cost. So each choice
+// of boosters is then a family of its own.
+fn families(bounds: Bounds, stages: StageCount, goal: Goal) -> List<Family> {
+  claim every family in result {
+    family.stages == stages and family.per_vessel <= bounds.max_per_vessel
+  }
+
+  choices: List<u8?> = if goal is :least_cost(_) and bounds.max_boost_bar > 0.0 {
+    List.filled_by(1 << (stages - 1), bits => some(u8(bits)))
+  } else {
+    [none]
+  }
+
+  choices.flat_map(boosters => {
+    List.filled_by(bounds.max_per_vessel, i => Family { stages, per_vessel: i + 1, boosters })
+  })
+}
 
 fn Family.axes(self, plant: Plant) -> List<Axis> {
   claim @spans(plant.search, result)
@@ -43,17 +83,32 @@ fn Family.axes(self, plant: Plant) -> List<Axis> {
 
   // A boost matters as a share of the pressure that it's added to, which we guess roughly.
   usual_bar = 3.0 + 2.0 * seawater.osmotic_bar(plant.feed.salinity_mg_l, seawater.standard_c)
-  boost = Axis { low: 0, high: bounds.max_boost_bar.units, offset: usual_bar * 10.0 }
-  List.filled(1, recovery) + List.filled(@stages, vessels) + List.filled(@stages - 1, boost)
+  any_boost = Axis { low: 0, high: bounds.max_boost_bar.units, offset: usual_bar * 10.0 }
+  boosts = List.filled_by(@stages - 1, i => {
+    bits = @boosters else return any_boost
+    if ((bits >> i) & 1) == 1 {
+      Axis { ..any_boost, low: 1 }
+    } else {
+      Axis { ..any_boost, high: 0 }
+    }
+  })
+
+  List.filled(1, recovery) + List.filled(@stages, vessels) + boosts
 }
 
-// Whether these axes have the engineer's bounds on the recovery and on each boost.
+// Whether these axes have the engineer's bounds on the recovery and on each boost, or the part of
+// them that the family's boosters leave.
 spec fn Family.spans(self, bounds: Bounds, axes: [Axis]) -> Bool {
   axes.size == 2 * @stages
     and axes[0].low == bounds.min_recovery_percent.units
     and axes[0].high == bounds.max_recovery_percent.units
     and every i in @stages + 1..axes.size {
-      axes[i].low == 0 and axes[i].high == bounds.max_boost_bar.units
+      if @boosters is none {
+        axes[i].low == 0 and axes[i].high == bounds.max_boost_bar.units
+      } else {
+        (axes[i].low == 0 and axes[i].high == 0)
+          or (axes[i].low == 1 and axes[i].high == bounds.max_boost_bar.units)
+      }
     }
 }
 
@@ -158,7 +213,7 @@ fn misfit(plant: Plant, sketch: Sketch) -> F64 {
 // Far from any sensible plant, the worst breach points the wrong way. A stage that's much too small
 // takes absurd pressures, and while a stage is idle, less boost changes no flow. The search would
 // give up in such places, so there we steer by the misfit or the boost instead.
-fn probe(plant: Plant, sketch: Sketch) -> Probe {
+fn probe(plant: Plant, sketch: Sketch, goal: Goal = :least_energy) -> Probe {
   // The best plants often just fit. The margin keeps this jump away from the slopes taken there.
   unfit = misfit(plant, sketch)
   if unfit > 0.02 { return Probe { cost: F64.infinity(), excess: unfit } }
@@ -167,7 +222,7 @@ fn probe(plant: Plant, sketch: Sketch) -> Probe {
   breach = excess(plant, sketch, runs)
   overboost = overboost_bar(plant, runs)
   Probe {
-    cost: energy.mean_kwh_m3(plant, runs),
+    cost: goal.measure(plant, sketch, runs),
     excess: if breach > 0.0 and overboost > 0.0 { overboost } else { breach },
   }
 }
@@ -189,14 +244,15 @@ fn Family.other_boosts(self, plant: Plant, point: [F64]) -> List<List<Axis>> {
 
     // A boost that doesn't make up for the pipes still leaves its stage coasting.
     above = max(point[i] * 1.5 + 10.0, plant.site.piping_bar * 10.0)
+    least = axes[i].low
     most = axes[i].high
-    for (low, high) in [(0.0, below), (above, F64(most))] {
+    for (low, high) in [(F64(least), below), (above, F64(most))] {
       if high - low < 1.0 { continue }
       var part = copy axes
       part[i] = Axis {
         ..axes[i],
-        low: low.to_int_clamped(0, most),
-        high: high.to_int_clamped(0, most),
+        low: low.to_int_clamped(least, most),
+        high: high.to_int_clamped(least, most),
       }
 
       parts.push(part)
@@ -206,23 +262,28 @@ fn Family.other_boosts(self, plant: Plant, point: [F64]) -> List<List<Axis>> {
   parts
 }
 
-// The best fractions in one valley of a family's energy.
+// The best fractions in one valley of a family's energy or cost.
 data Valley { family: Family, floor: Found }
 
-fn Family.first_valley(self, plant: Plant) -> Valley? {
-  floor = try lattice.relax(@axes(plant), F64.infinity(), point => probe(plant, @sketch(point)))
+fn Family.first_valley(self, plant: Plant, goal: Goal) -> Valley? {
+  floor =
+    try lattice.relax(@axes(plant), F64.infinity(), point => probe(plant, @sketch(point), goal))
   Valley { family: self, floor }
 }
 
 // Near its osmotic pressure, a stage gains little from its first few bar. So it can have one valley
 // where it coasts, and another where it's boosted hard. Returns a deeper one, if it finds any.
-fn Valley.deeper(self, plant: Plant) -> Valley? {
+fn Valley.deeper(self, plant: Plant, goal: Goal = :least_energy) -> Valley? {
   axes = @family.axes(plant)
   var deepest: Found? = none
   for part in @family.other_boosts(plant, @floor.point) {
     ceiling = (deepest?.cost else @floor.cost) * (1.0 - lattice.tolerance)
-    deepest = lattice.relax_from(axes, part, ceiling, point => probe(plant, @family.sketch(point)))
-      else deepest
+    deepest = lattice.relax_from(
+      axes,
+      part,
+      ceiling,
+      point => probe(plant, @family.sketch(point), goal),
+    ) else deepest
   }
 
   deepest.map(floor => Valley { family: @family, floor })
@@ -231,38 +292,37 @@ fn Valley.deeper(self, plant: Plant) -> Valley? {
 // In trials, no family's second valley was more than 4% deeper than its first.
 const within_reach = 1.05
 
-// The valleys of every length of vessel, with the deepest first.
-fn valleys(plant: Plant, stages: StageCount) -> List<Valley> {
+// The valleys of every family, with the deepest first.
+fn valleys(plant: Plant, stages: StageCount, goal: Goal) -> List<Valley> {
   claim every valley in result {
     valley.family.stages == stages and valley.family.per_vessel <= plant.search.max_per_vessel
   }
 
-  by_length = parallel.filled_by(plant.search.max_per_vessel, i => {
-    Family { stages, per_vessel: i + 1 }.first_valley(plant)
-  })
-
-  firsts = by_length.filter_map(valley => valley)
+  all = families(plant.search, stages, goal)
+  by_family = parallel.filled_by(all.size, i => all[i].first_valley(plant, goal))
+  firsts = by_family.filter_map(valley => valley)
   least = firsts.map(valley => valley.floor.cost).min() else return []
   close = firsts.filter(valley => valley.floor.cost < least * within_reach)
-  seconds = parallel.filled_by(close.size, i => close[i].deeper(plant)).filter_map(valley => valley)
+  seconds =
+    parallel.filled_by(close.size, i => close[i].deeper(plant, goal)).filter_map(valley => valley)
   (firsts + seconds).sorted_by(valley => valley.floor.cost)
 }
 
-// The cheapest arrangement of this many stages that passes. The valley that does best in fractions
+// The best arrangement of this many stages that passes. The valley that does best in fractions
 // goes first, and usually rules out the others.
-fn cheapest(plant: Plant, stages: StageCount) -> Arrangement? {
+fn best_with(plant: Plant, stages: StageCount, goal: Goal = :least_energy) -> Arrangement? {
   claim if result is some(best) {
     best.stages.size == stages
       and if stages <= plant.search.max_stages { keeps_to(plant.search, best) }
   }
 
   var best: Arrangement? = none, ceiling = F64.infinity()
-  for Valley { family, floor } in valleys(plant, stages) {
+  for Valley { family, floor } in valleys(plant, stages, goal) {
     found = lattice.minimize(
       family.axes(plant),
       floor,
       ceiling,
-      point => probe(plant, family.sketch(point)),
+      point => probe(plant, family.sketch(point), goal),
     ) else continue
     best = family.arrangement(found.values)
     ceiling = found.cost
@@ -271,17 +331,21 @@ fn cheapest(plant: Plant, stages: StageCount) -> Arrangement? {
   best
 }
 
-// The best arrangement for each number of stages that has one, with the least energy first.
-pub fn best_by_stages(plant: Plant) -> List<Arrangement> {
+// The best arrangement for each number of stages that has one, with the best of them first.
+pub fn best_by_stages(plant: Plant, goal: Goal = :least_energy) -> List<Arrangement> {
   claim every arrangement in result { limits.accepts(plant, arrangement) }
   claim every arrangement in result { keeps_to(plant.search, arrangement) }
   claim every arrangement in result {
-    not (energy.rate(plant, arrangement) < energy.rate(plant, result[0]))
+    match goal {
+      :least_energy => not (energy.rate(plant, arrangement) < energy.rate(plant, result[0]))
+      :least_cost(costs) => not (cost.bill(plant, costs, arrangement).per_m3()
+        < cost.bill(plant, costs, result[0]).per_m3())
+    }
   }
 
-  proposals = parallel.filled_by(plant.search.max_stages, i => cheapest(plant, i + 1))
+  proposals = parallel.filled_by(plant.search.max_stages, i => best_with(plant, i + 1, goal))
   ranked =
-    proposals.filter_map(proposal => proposal).sorted_by(proposal => energy.rate(plant, proposal))
+    proposals.filter_map(proposal => proposal).sorted_by(proposal => goal.rate(plant, proposal))
   if not ranked.all(proposal => limits.accepts(plant, proposal)) {
     panic("the search proposed an arrangement that breaks a limit")
   }

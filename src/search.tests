@@ -98,7 +98,7 @@ fn compare_with_all(seed: Int, bounds: Bounds, stages: StageCount) -> Bool {
     }
   }
 
-  found = cheapest(plant, stages).map(best => energy.rate(plant, best)) else F64.infinity()
+  found = best_with(plant, stages).map(best => energy.rate(plant, best)) else F64.infinity()
   expect least <= found <= least * 1.001
   least.is_finite()
 }
@@ -209,7 +209,7 @@ test "brackish water, where most boosts leave a stage idle" {
 
   known = arrange(6, [(4, 1.3), (3, 0.9)], 8, 67.2)
   expect limits.accepts(plant, known)
-  expect cheapest(plant, 3) is some(best)
+  expect best_with(plant, 3) is some(best)
     and energy.rate(plant, best) <= energy.rate(plant, known) * 1.001
 }
 
@@ -286,7 +286,7 @@ test "a lightly loaded plant gets its longest vessels if they save energy" {
 
   known = arrange(1, [(1, 2.8)], 8, 65.3)
   expect limits.accepts(plant, known)
-  expect cheapest(plant, 2) is some(best)
+  expect best_with(plant, 2) is some(best)
     and energy.rate(plant, best) <= energy.rate(plant, known) * 1.001
 }
 
@@ -386,7 +386,7 @@ test "a budget that's barely enough is still shared well between the stages" {
   var known = arrange(8638, [], 1, 41.1)
   known.stages.push(Stage { vessels: 3576, boost_bar: 6.1 })
   expect limits.accepts(plant, known)
-  expect cheapest(plant, 2) is some(best)
+  expect best_with(plant, 2) is some(best)
     and energy.rate(plant, best) <= energy.rate(plant, known) * 1.001
 }
 
@@ -423,7 +423,7 @@ test "a plant with no real salt target or least brine is still designed in good 
   var plant = town()
   plant.product = input.Product { flow_m3_day: 1e7, max_salinity_mg_l: 1e7 }
   plant.limits = samples.odd_plant(0).limits
-  expect cheapest(plant, 2) is not none
+  expect best_with(plant, 2) is not none
 }
 
 // Vessels of 6 and of 7 membranes differ here by a millionth of the energy.
@@ -460,7 +460,7 @@ test "a plant where two lengths of vessel tie is still designed in good time" {
 
   plant.site = input.Site { intake_bar: 1.72, piping_bar: 0.13, permeate_bar: 1.78 }
   plant.search = Bounds { max_membranes: 48_693 }
-  expect cheapest(plant, 3) is some(best) and energy.rate(plant, best) < 4.24
+  expect best_with(plant, 3) is some(best) and energy.rate(plant, best) < 4.24
 }
 
 test "with a poor high-pressure pump, the answer is the best in which every stage works" {
@@ -559,7 +559,7 @@ test "no fixed recovery beats the answer, whichever valley is the deeper" {
   plant.product.flow_m3_day = 100_000.0  // Whole vessels then cost next to nothing.
   plant.site.piping_bar = between(edit rng, 4.0, 6.0)
   plant.site.intake_bar = between(edit rng, 2.0, 3.0)
-  best = cheapest(plant, 2) else panic("expected an answer")
+  best = best_with(plant, 2) else panic("expected an answer")
 
   for tenths in 540..=740 by 40 {
     plant.search.max_recovery_percent = Tenths.units(tenths)

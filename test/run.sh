@@ -42,6 +42,11 @@ expect_text out 'Stage 1: 126 vessels of 3 membranes'
 expect_text out 'Stage 2: 99 vessels of 3 membranes, after a boost of 3.2 bar'
 expect_text out 'Mean energy:    2.077 kWh/m³'
 
+# The engineer found 0.4708 by hand.
+expect_exit 0 "$PROGRAM" design town.json --cheapest
+expect_text out 'This arrangement passes at the least cost.'
+expect_text out 'Cost of water:  0.470'
+
 # The most water that may be asked for takes the same energy for each m³.
 sed 's/"flow_m3_day": 5000/"flow_m3_day": 10000000/' town.json > vast.json
 expect_exit 0 "$PROGRAM" design vast.json
