@@ -41,11 +41,24 @@ pub fn relax(axes: [Axis], ceiling: F64, probe: fn([F64]) -> Probe) -> Found? {
 }
 
 // The same, in a valley that reaches into `part` of the axes. Its bottom may lie outside that part.
-//
+pub fn relax_from(axes: [Axis], part: [Axis], ceiling: F64, probe: fn([F64]) -> Probe) -> Found? {
+  settle(axes, try relax_once(part, ceiling, probe), probe)
+}
+
+// The same, in the valley that had its bottom at `before` until some of these axes were pinned.
+pub fn relax_around(
+  axes: [Axis],
+  before: [F64],
+  ceiling: F64,
+  probe: fn([F64]) -> Probe,
+) -> Found? {
+  settle(axes, try relax_near(axes, before, ceiling, probe), probe)
+}
+
 // The limits aren't convex, so a cut that's made far away can lose the bottom of the valley. We
 // look again around each answer, until that saves nothing.
-pub fn relax_from(axes: [Axis], part: [Axis], ceiling: F64, probe: fn([F64]) -> Probe) -> Found? {
-  var best = try relax_once(part, ceiling, probe)
+fn settle(axes: [Axis], take start: Found, probe: fn([F64]) -> Probe) -> Found {
+  var best = start
   loop {
     best = relax_near(axes, best.point, best.cost * (1.0 - tolerance / 2.0), probe) else return best
   }

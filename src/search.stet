@@ -41,25 +41,7 @@ pub fn Goal.rate(self, plant: Plant, arrangement: Arrangement) -> F64 {
 data Family {
   stages: StageCount,
   per_vessel: PerVessel,
-  boosters: u8? = none,  // a bit for each later stage that has one, or none to leave that open
-}
-
-// The least boost buys a whole booster, and no slope leads across that jump in cost. So each choice
-// of boosters is then a family of its own.
-fn families(bounds: Bounds, stages: StageCount, goal: Goal) -> List<Family> {
-  claim every family in result {
-    family.stages == stages and family.per_vessel <= bounds.max_per_vessel
-  }
-
-  choices: List<u8?> = if goal is :least_cost(_) and bounds.max_boost_bar > 0.0 {
-    List.filled_by(1 << (stages - 1), bits => some(u8(bits)))
-  } else {
-    [none]
-  }
-
-  choices.flat_map(boosters => {
-    List.filled_by(bounds.max_per_vessel, i => Family { stages, per_vessel: i + 1, boosters })
-  })
+  unboosted: u8 = 0,  // a bit for each later stage that has to do without a boost
 }
 
 fn Family.axes(self, plant: Plant) -> List<Axis> {
@@ -83,32 +65,27 @@ fn Family.axes(self, plant: Plant) -> List<Axis> {
 
   // A boost matters as a share of the pressure that it's added to, which we guess roughly.
   usual_bar = 3.0 + 2.0 * seawater.osmotic_bar(plant.feed.salinity_mg_l, seawater.standard_c)
-  any_boost = Axis { low: 0, high: bounds.max_boost_bar.units, offset: usual_bar * 10.0 }
-  boosts = List.filled_by(@stages - 1, i => {
-    bits = @boosters else return any_boost
-    if ((bits >> i) & 1) == 1 {
-      Axis { ..any_boost, low: 1 }
-    } else {
-      Axis { ..any_boost, high: 0 }
-    }
+  boosts = List.filled_by(@stages - 1, i => Axis {
+    low: 0,
+    high: if @is_unboosted(i) { 0 } else { bounds.max_boost_bar.units },
+    offset: usual_bar * 10.0,
   })
 
   List.filled(1, recovery) + List.filled(@stages, vessels) + boosts
 }
 
-// Whether these axes have the engineer's bounds on the recovery and on each boost, or the part of
-// them that the family's boosters leave.
+// The later stages count from 0.
+fn Family.is_unboosted(self, later: Int) -> Bool { ((@unboosted >> later) & 1) == 1 }
+
+// Whether these axes have the engineer's bounds on the recovery and on each boost that's allowed.
 spec fn Family.spans(self, bounds: Bounds, axes: [Axis]) -> Bool {
   axes.size == 2 * @stages
     and axes[0].low == bounds.min_recovery_percent.units
     and axes[0].high == bounds.max_recovery_percent.units
     and every i in @stages + 1..axes.size {
-      if @boosters is none {
-        axes[i].low == 0 and axes[i].high == bounds.max_boost_bar.units
-      } else {
-        (axes[i].low == 0 and axes[i].high == 0)
-          or (axes[i].low == 1 and axes[i].high == bounds.max_boost_bar.units)
-      }
+      axes[i].low == 0
+        and axes[i].high
+          == if @is_unboosted(i - @stages - 1) { 0 } else { bounds.max_boost_bar.units }
     }
 }
 
@@ -244,15 +221,14 @@ fn Family.other_boosts(self, plant: Plant, point: [F64]) -> List<List<Axis>> {
 
     // A boost that doesn't make up for the pipes still leaves its stage coasting.
     above = max(point[i] * 1.5 + 10.0, plant.site.piping_bar * 10.0)
-    least = axes[i].low
     most = axes[i].high
-    for (low, high) in [(F64(least), below), (above, F64(most))] {
+    for (low, high) in [(0.0, below), (above, F64(most))] {
       if high - low < 1.0 { continue }
       var part = copy axes
       part[i] = Axis {
         ..axes[i],
-        low: low.to_int_clamped(least, most),
-        high: high.to_int_clamped(least, most),
+        low: low.to_int_clamped(0, most),
+        high: high.to_int_clamped(0, most),
       }
 
       parts.push(part)
@@ -292,20 +268,54 @@ fn Valley.deeper(self, plant: Plant, goal: Goal = :least_energy) -> Valley? {
 // In trials, no family's second valley was more than 4% deeper than its first.
 const within_reach = 1.05
 
-// The valleys of every family, with the deepest first.
+// The valleys of every length of vessel, with the deepest first.
 fn valleys(plant: Plant, stages: StageCount, goal: Goal) -> List<Valley> {
   claim every valley in result {
     valley.family.stages == stages and valley.family.per_vessel <= plant.search.max_per_vessel
   }
 
-  all = families(plant.search, stages, goal)
-  by_family = parallel.filled_by(all.size, i => all[i].first_valley(plant, goal))
-  firsts = by_family.filter_map(valley => valley)
+  by_length = parallel.filled_by(plant.search.max_per_vessel, i => {
+    Family { stages, per_vessel: i + 1 }.first_valley(plant, goal)
+  })
+
+  firsts = by_length.filter_map(valley => valley)
   least = firsts.map(valley => valley.floor.cost).min() else return []
   close = firsts.filter(valley => valley.floor.cost < least * within_reach)
   seconds =
     parallel.filled_by(close.size, i => close[i].deeper(plant, goal)).filter_map(valley => valley)
   (firsts + seconds).sorted_by(valley => valley.floor.cost)
+}
+
+// The least boost buys a whole booster, and no slope leads across that jump in cost. So this
+// returns the valley as it is for each choice of boosters that might beat `to_beat`, deepest first.
+fn Valley.by_boosters(self, plant: Plant, goal: Goal, to_beat: F64) -> List<Valley> {
+  claim every valley in result {
+    valley.family.stages == @family.stages and valley.family.per_vessel == @family.per_vessel
+  }
+
+  :least_cost(costs) = goal else return [self]
+  if plant.search.max_boost_bar == 0.0 { return [self] }
+
+  ceiling = to_beat * (1.0 - lattice.tolerance)
+  by_choice = parallel.filled_by(1 << (@family.stages - 1), bits => {
+    if bits == 0 { return some(self) }
+
+    // The floor pays for every booster, and doing without one saves at most its fixed price.
+    family = Family { ..@family, unboosted: u8(bits) }
+    saving = F64(family.unboosted.count_ones()) * cost.least_pump_per_m3(plant, costs)
+    if @floor.cost - saving >= ceiling { return none }
+
+    lattice
+      .relax_around(
+        family.axes(plant),
+        @floor.point,
+        ceiling,
+        point => probe(plant, family.sketch(point), goal),
+      )
+      .map(floor => Valley { family, floor })
+  })
+
+  by_choice.filter_map(valley => valley).sorted_by(valley => valley.floor.cost)
 }
 
 // The best arrangement of this many stages that passes. The valley that does best in fractions
@@ -317,15 +327,17 @@ fn best_with(plant: Plant, stages: StageCount, goal: Goal = :least_energy) -> Ar
   }
 
   var best: Arrangement? = none, ceiling = F64.infinity()
-  for Valley { family, floor } in valleys(plant, stages, goal) {
-    found = lattice.minimize(
-      family.axes(plant),
-      floor,
-      ceiling,
-      point => probe(plant, family.sketch(point), goal),
-    ) else continue
-    best = family.arrangement(found.values)
-    ceiling = found.cost
+  for valley in valleys(plant, stages, goal) {
+    for Valley { family, floor } in valley.by_boosters(plant, goal, ceiling) {
+      found = lattice.minimize(
+        family.axes(plant),
+        floor,
+        ceiling,
+        point => probe(plant, family.sketch(point), goal),
+      ) else continue
+      best = family.arrangement(found.values)
+      ceiling = found.cost
+    }
   }
 
   best

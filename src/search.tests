@@ -59,12 +59,12 @@ test "the search agrees with trying every arrangement" {
   }
 }
 
-// The least energy of all the arrangements that add `more` stages to `start`, within the plant's
-// bounds on boosts. No stage can have more vessels than the whole feed could give their least
-// brine.
-fn least_after(plant: Plant, start: Arrangement, more: Int) -> F64 {
+// The least energy or cost of all the arrangements that add `more` stages to `start`, within the
+// plant's bounds on boosts. No stage can have more vessels than the whole feed could give their
+// least brine.
+fn least_after(plant: Plant, goal: Goal, start: Arrangement, more: Int) -> F64 {
   if more == 0 {
-    return if limits.accepts(plant, start) { energy.rate(plant, start) } else { F64.infinity() }
+    return if limits.accepts(plant, start) { goal.rate(plant, start) } else { F64.infinity() }
   }
 
   var least = F64.infinity()
@@ -72,7 +72,7 @@ fn least_after(plant: Plant, start: Arrangement, more: Int) -> F64 {
     for tenths in 0..=plant.search.max_boost_bar.units {
       var longer = copy start
       longer.stages.push(Stage { vessels, boost_bar: Tenths.units(tenths) })
-      least = min(least, least_after(plant, longer, more - 1))
+      least = min(least, least_after(plant, goal, longer, more - 1))
     }
   }
 
@@ -86,19 +86,25 @@ fn most_vessels(plant: Plant, recovery: Recovery) -> Int {
 
 // Compares the search with trying every arrangement of this many stages that the bounds allow.
 // Returns whether any passes.
-fn compare_with_all(seed: Int, bounds: Bounds, stages: StageCount) -> Bool {
+fn compare_with_all(
+  seed: Int,
+  bounds: Bounds,
+  stages: StageCount,
+  goal: Goal = :least_energy,
+) -> Bool {
   var plant = village(u64(seed)), least = F64.infinity()
   plant.search = Bounds { ..bounds, max_membranes: plant.search.max_membranes }
   for tenths in bounds.min_recovery_percent.units..=bounds.max_recovery_percent.units {
     recovery: Recovery = Tenths.units(tenths)
     for per_vessel in 1..=bounds.max_per_vessel {
       for first in 1..=most_vessels(plant, recovery) {
-        least = min(least, least_after(plant, arrange(first, [], per_vessel, recovery), stages - 1))
+        least =
+          min(least, least_after(plant, goal, arrange(first, [], per_vessel, recovery), stages - 1))
       }
     }
   }
 
-  found = best_with(plant, stages).map(best => energy.rate(plant, best)) else F64.infinity()
+  found = best_with(plant, stages, goal).map(best => goal.rate(plant, best)) else F64.infinity()
   expect least <= found <= least * 1.001
   least.is_finite()
 }
@@ -594,4 +600,31 @@ test "a number of stages that can't meet the energy ceiling is left out" {
   var plant = town()
   plant.search.max_energy_kwh_m3 = 2.09
   expect best_by_stages(plant).map(best => best.stages.size) == [2, 1]
+}
+
+// A village's pumps are cheap enough here that a booster pays in some plants and not in others.
+fn cheapest_for_village(seed: Int) -> Goal {
+  var rng = random.new(u64(seed)), costs = samples.any_costs(edit rng, 10.0)
+  costs.pump_each /= 100.0
+  :least_cost(costs)
+}
+
+test "the cheapest water is the cheapest of every arrangement, in bands of recoveries" {
+  set_time_limit(120s)
+  band = Bounds { max_per_vessel: 4, min_recovery_percent: 39.9, max_recovery_percent: 40.1 }
+  (stages, bounds) = each(
+    (1, Bounds {}),
+    (2, Bounds { ..band, max_boost_bar: 10.0 }),
+    (3, Bounds { ..band, max_boost_bar: 0.3 }),
+  )
+
+  passed = List.filled_by(8, i => compare_with_all(60 + i, bounds, stages, cheapest_for_village(i)))
+  expect passed.count(it => it) >= 3
+}
+
+test "a booster is bought only if it saves more than it costs" {
+  set_time_limit(120s)
+  (pump_each, is_bought) = each((20_000.0, true), (1_000_000.0, false))
+  goal = Goal.least_cost(Costs { ..samples.town_costs(), pump_each })
+  expect best_with(town(), 2, goal) is some(best) and (best.stages[1].boost_bar > 0.0) == is_bought
 }
