@@ -45,7 +45,7 @@ pub fn relax_from(axes: [Axis], part: [Axis], ceiling: F64, probe: fn([F64]) -> 
   settle(axes, try relax_once(part, ceiling, probe), probe)
 }
 
-// The same, in the valley that had its bottom at `before` until some of these axes were pinned.
+// The same, in the valley that had its bottom at `before` until an axis or a limit was tightened.
 pub fn relax_around(
   axes: [Axis],
   before: [F64],

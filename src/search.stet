@@ -241,10 +241,30 @@ fn Family.other_boosts(self, plant: Plant, point: [F64]) -> List<List<Axis>> {
 // The best fractions in one valley of a family's energy or cost.
 data Valley { family: Family, floor: Found }
 
+fn Family.first_floor(self, plant: Plant, goal: Goal) -> Found? {
+  lattice.relax(@axes(plant), F64.infinity(), point => probe(plant, @sketch(point), goal))
+}
+
 fn Family.first_valley(self, plant: Plant, goal: Goal) -> Valley? {
-  floor =
-    try lattice.relax(@axes(plant), F64.infinity(), point => probe(plant, @sketch(point), goal))
+  floor = try (@first_floor(plant, goal) else @floor_under_ceiling(plant, goal))
   Valley { family: self, floor }
+}
+
+// An energy ceiling can shut off a whole valley, and a search that settles there finds nothing. So
+// this lifts the ceiling to find the deepest valley of energy, and starts again from there.
+fn Family.floor_under_ceiling(self, plant: Plant, goal: Goal) -> Found? {
+  most = try plant.search.max_energy_kwh_m3
+  lifted = Plant { ..plant, search: Bounds { ..plant.search, max_energy_kwh_m3: none } }
+  first = Valley { family: self, floor: try @first_floor(lifted, :least_energy) }
+  if first.floor.cost >= most * within_reach { return none }
+
+  deepest = first.deeper(lifted, :least_energy) else first
+  lattice.relax_around(
+    @axes(plant),
+    deepest.floor.point,
+    F64.infinity(),
+    point => probe(plant, @sketch(point), goal),
+  )
 }
 
 // Near its osmotic pressure, a stage gains little from its first few bar. So it can have one valley

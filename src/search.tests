@@ -628,3 +628,22 @@ test "a booster is bought only if it saves more than it costs" {
   goal = Goal.least_cost(Costs { ..samples.town_costs(), pump_each })
   expect best_with(town(), 2, goal) is some(best) and (best.stages[1].boost_bar > 0.0) == is_bought
 }
+
+// An engineer may well take her ceiling from the answer of a plain search. With seed 3, the search
+// once settled in a valley that was wholly above the ceiling, and found nothing.
+test "a ceiling that's exactly on the least energy still leaves an answer" {
+  set_time_limit(120s)
+  var rng = random.new(u64(each(2, 3, 6, 10))), plant = plant_with_two_valleys()
+  plant.feed.salinity_mg_l = between(edit rng, 4500.0, 5500.0)
+  plant.site.piping_bar = between(edit rng, 4.0, 6.0)
+  plant.site.intake_bar = between(edit rng, 2.0, 3.0)
+  if rng.chance(0.5) { plant = village(u64(rng.below(100))) }
+  known = best_with(plant, 2) else return
+
+  plant.search.max_energy_kwh_m3 = energy.rate(plant, known)
+  for goal in [Goal.least_energy, Goal.least_cost(samples.town_costs())] {
+    expect best_with(plant, 2, goal) is some(best)
+      and limits.accepts(plant, best)
+      and goal.rate(plant, best) <= goal.rate(plant, known) * 1.001
+  }
+}
