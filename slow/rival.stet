@@ -1,14 +1,15 @@
 // Compares the search with a separate, evolutionary one on random plants, and fails if that finds
-// an arrangement with noticeably less energy. The two share only the physics and the verdict.
+// an arrangement with noticeably less energy, or cheaper water. The two share only the physics, the
+// costing and the verdict.
 //
-//     stet build slow/rival.stet -o tmp/rival && tmp/rival
+//     stet build slow/rival.stet -o tmp/rival && tmp/rival && tmp/rival --cheapest
 import cli
 import parallel
 import random { Rng }
 import /src/energy
-import /src/input { Plant, Tenths }
+import /src/input { Costs, Plant, Tenths }
 import /src/limits { Limit, StageLimit }
-import /src/search
+import /src/search { Goal }
 import /src/train { Arrangement, Stage }
 
 const town_file: Str = embed "../examples/town.json"
@@ -17,6 +18,7 @@ const town_file: Str = embed "../examples/town.json"
 data Options {
   first: u32 = 0,     // the seed of the first plant
   plants: u32 = 140,  // how many plants to try
+  cheapest: Bool,     // compare the cost of water, at random prices and under some energy ceilings
 }
 
 Options is cli.Cli
@@ -71,6 +73,34 @@ fn strain_stages(edit rng: Rng, edit plant: Plant) {
 
 const first_strained_seed = 100
 
+// The example's prices, each moved by up to ten times either way, and now and then to 0.
+fn random_costs(edit rng: Rng) -> Costs {
+  Costs {
+    electricity_per_kwh: random_price(edit rng, 0.12),
+    treatment_per_m3: random_price(edit rng, 0.03),
+    intake_per_m3_day: random_price(edit rng, 150.0),
+    exchanger_per_m3_day: random_price(edit rng, 25.0),
+    vessel_each: random_price(edit rng, 4000.0),
+    membrane_each: random_price(edit rng, 600.0),
+    pump_each: random_price(edit rng, 20_000.0),
+    pump_per_kw: random_price(edit rng, 450.0),
+    membrane_life_years: between(edit rng, 2.0, 10.0),
+    plant_life_years: between(edit rng, 10.0, 40.0),
+    interest_percent: between(edit rng, 1.0, 15.0),
+    running_days: between(edit rng, 200.0, 366.0),
+  }
+}
+
+fn random_price(edit rng: Rng, usual: F64) -> F64 {
+  if rng.chance(0.1) { 0.0 } else { usual * between(edit rng, 0.1, 10.0) }
+}
+
+// A ceiling a little above the least energy, so that it usually rules out the cheapest plant.
+fn add_ceiling(edit rng: Rng, edit plant: Plant) {
+  least = search.best_by_stages(plant).first().map(best => energy.rate(plant, best)) else return
+  plant.search.max_energy_kwh_m3 = least * (1.0 + between(edit rng, 0.002, 0.2))
+}
+
 fn scaled(gene: F64, low: Int, high: Int) -> Int {
   (F64(low) + gene * F64(high - low + 1)).floor().to_int_clamped(low, high)
 }
@@ -95,11 +125,11 @@ fn decode(plant: Plant, genes: [F64]) -> Arrangement {
   Arrangement { stages, per_vessel, recovery_percent: Tenths.units(recovery) }
 }
 
-const failing = 1000.0  // far more kWh/m³ than any of these plants takes
+const failing = 1000.0  // far more than any of these plants' energy or cost for a m³
 
-// The energy of an arrangement that passes, or else `failing` plus the sum of its breaches.
-fn score(plant: Plant, arrangement: Arrangement) -> F64 {
-  if limits.accepts(plant, arrangement) { return energy.rate(plant, arrangement) }
+// The energy or cost of an arrangement that passes, or else `failing` plus the sum of its breaches.
+fn score(plant: Plant, goal: Goal, arrangement: Arrangement) -> F64 {
+  if limits.accepts(plant, arrangement) { return goal.rate(plant, arrangement) }
 
   runs = train.operate_all(plant, arrangement.sketch())
   var total = failing
@@ -117,6 +147,10 @@ fn score(plant: Plant, arrangement: Arrangement) -> F64 {
     total += max(F64(arrangement.membranes()) / F64(most) - 1.0, 0.0)
   }
 
+  if plant.search.max_energy_kwh_m3 is some(most) {
+    total += max(energy.mean_kwh_m3(plant, runs) / most - 1.0, 0.0)
+  }
+
   if total.is_nan() { F64.infinity() } else { total }
 }
 
@@ -124,12 +158,12 @@ data Member { genes: List<F64>, score: F64 }
 
 // Differential evolution: each member is crossed with the sum of one other and the gap between two
 // more.
-fn evolve(plant: Plant, stages: Int, edit rng: Rng) -> Member {
+fn evolve(plant: Plant, goal: Goal, stages: Int, edit rng: Rng) -> Member {
   var members = List<Member>()
   for _ in 0..20 + 10 * stages {
     var genes = List<F64>()
     for _ in 0..2 + 2 * stages { genes.push(rng.float()) }
-    members.push(Member { score: score(plant, decode(plant, genes)), genes })
+    members.push(Member { score: score(plant, goal, decode(plant, genes)), genes })
   }
 
   for _ in 0..150 * stages {
@@ -142,7 +176,7 @@ fn evolve(plant: Plant, stages: Int, edit rng: Rng) -> Member {
         if rng.chance(0.9) { genes[g] = moved.clamp(0.0, 1.0) }
       }
 
-      child = Member { score: score(plant, decode(plant, genes)), genes }
+      child = Member { score: score(plant, goal, decode(plant, genes)), genes }
       if child.score <= members[m].score { members[m] = child }
     }
   }
@@ -150,19 +184,22 @@ fn evolve(plant: Plant, stages: Int, edit rng: Rng) -> Member {
   members.min_by(member => member.score) else panic("there are members")
 }
 
-// The least kWh/m³ that each side found for one number of stages, or infinity if it found nothing.
+// The least that each side found for one number of stages, or infinity if it found nothing.
 data Outcome { ours: F64, rivals: F64, details: Text }
 
-fn compare(seed: u64) -> List<Outcome> {
+fn compare(seed: u64, is_priced: Bool) -> List<Outcome> {
   var rng = random.new(seed), outcomes = List<Outcome>()
   var plant = random_plant(edit rng)
   if seed >= first_strained_seed { strain_stages(edit rng, edit plant) }
-  ranked = search.best_by_stages(plant)
+  goal: Goal = if is_priced { :least_cost(random_costs(edit rng)) } else { :least_energy }
+  if is_priced and rng.chance(0.4) { add_ceiling(edit rng, edit plant) }
+
+  ranked = search.best_by_stages(plant, goal)
   for stages in 1..=plant.search.max_stages {
     found = ranked.first_where(best => best.stages.size == stages)
-    rival = evolve(plant, stages, edit rng)
+    rival = evolve(plant, goal, stages, edit rng)
     outcomes.push(Outcome {
-      ours: found.map(best => energy.rate(plant, best)) else F64.infinity(),
+      ours: found.map(best => goal.rate(plant, best)) else F64.infinity(),
       rivals: if rival.score < failing { rival.score } else { F64.infinity() },
       details: "plant {seed}, {decode(plant, rival.genes)}",
     })
@@ -175,13 +212,14 @@ const noticeably = 1.001
 
 fn main() -> u8 {
   options = cli.read<Options>("rival") catch e { return cli.report(e) }
-  by_plant = parallel.filled_by(options.plants, i => compare(u64(options.first + i)))
+  by_plant =
+    parallel.filled_by(options.plants, i => compare(u64(options.first + i), options.cheapest))
   outcomes =
     by_plant.flat_map(outcomes => outcomes).filter(it => min(it.ours, it.rivals).is_finite())
   losses = outcomes.filter(outcome => outcome.ours > outcome.rivals * noticeably)
   wins = outcomes.count(outcome => outcome.rivals > outcome.ours * noticeably)
   for loss in losses {
-    Console.print("{loss.rivals} beats {loss.ours} kWh/m³: {loss.details}")
+    Console.print("{loss.rivals} beats {loss.ours}: {loss.details}")
   }
 
   Console.print(
