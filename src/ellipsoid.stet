@@ -28,6 +28,17 @@ fn dot(a: [F64], b: [F64]) -> F64 {
   total
 }
 
+// The squares of very small numbers round to 0, but the careful way is slower.
+fn length(vector: [F64]) -> F64 {
+  var total = dot(vector, vector).sqrt()
+  if total < 1e-100 {
+    total = 0.0
+    for x in vector { total = total.hypot(x) }
+  }
+
+  total
+}
+
 // Keeps the half that is downhill along `slope`. Returns how far a plane of that slope fell from
 // the old center to the old edge. If that isn't positive, the ellipsoid is of no further use.
 fn Ellipsoid.cut(edit self, slope: [F64]) -> F64 {
@@ -36,7 +47,7 @@ fn Ellipsoid.cut(edit self, slope: [F64]) -> F64 {
     for j, x in row { direction[j] += x * slope[i] }
   }
 
-  fall = dot(direction, direction).sqrt()
+  fall = length(direction)
   for edit x in direction { x /= fall }
 
   n = F64(slope.size)

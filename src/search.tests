@@ -647,3 +647,46 @@ test "a ceiling that's exactly on the least energy still leaves an answer" {
       and goal.rate(plant, best) <= goal.rate(plant, known) * 1.001
   }
 }
+
+// The example's prices, as multiples of `unit`.
+fn costs_in(unit: F64) -> Costs {
+  Costs {
+    ..samples.town_costs(),
+    electricity_per_kwh: 0.12 * unit,
+    treatment_per_m3: 0.03 * unit,
+    intake_per_m3_day: 150.0 * unit,
+    exchanger_per_m3_day: 25.0 * unit,
+    vessel_each: 4000.0 * unit,
+    membrane_each: 600.0 * unit,
+    pump_each: 20_000.0 * unit,
+    pump_per_kw: 450.0 * unit,
+  }
+}
+
+// Prices of 1e-200 once left the search with no slope to follow.
+test "the currency doesn't change which plant is cheapest" {
+  best = best_with(town(), 1, :least_cost(costs_in(each(1.0, 5e7, 1e-200))))
+  expect best == arrange(60, [], 8, 50.4)
+}
+
+// The cost is then flat along most axes, or along all of them.
+test "with just one price, or none, the answer is still the cheapest" {
+  set_time_limit(120s)
+  free = costs_in(0.0)
+  costs = each(
+    free,
+    Costs { ..free, pump_each: 1e12 },
+    Costs { ..free, vessel_each: 1.0 },
+    Costs { ..free, treatment_per_m3: 1.0 },
+  )
+
+  bounds = Bounds {
+    max_per_vessel: 4,
+    min_recovery_percent: 39.9,
+    max_recovery_percent: 40.1,
+    max_boost_bar: 1.0,
+  }
+
+  passed = List.filled_by(6, i => compare_with_all(40 + i, bounds, 2, :least_cost(costs)))
+  expect passed.count(it => it) >= 3
+}
