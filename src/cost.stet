@@ -1,6 +1,7 @@
 // What an arrangement costs to buy and to run, and so what its water costs.
 import ./energy { Pump }
 import ./input { Costs, Interest, Plant, Years }
+import ./membrane { Condition }
 import ./train { Arrangement, Run, Sketch }
 
 pub type Item = electricity | treatment | intake | vessels | membranes | pump(Pump) | exchanger
@@ -30,6 +31,17 @@ fn items(plant: Plant, sketch: Sketch) -> List<Item> {
     :pump(:high_pressure),
   ]
   for s in 1..sketch.stages.size {
+    invariant every item: Item {
+      is_left = match item {
+        :pump(:booster(later)) => later >= s
+        :pump(:exchanger_booster) | :exchanger => true
+        else => false
+      }
+
+      needed.count(it => it == item)
+        == if is_needed(plant, sketch, item) and not is_left { 1 } else { 0 }
+    }
+
     if sketch.stages[s].boost_bar > 0.0 { needed.push(:pump(:booster(s))) }
   }
 
@@ -101,8 +113,27 @@ fn yearly_product_m3(plant: Plant, costs: Costs) -> F64 {
 
 pub data Bill { charges: List<Charge>, yearly_product_m3: F64 }
 
+spec fn charges_each_need_once(bill: Bill, plant: Plant, sketch: Sketch) -> Bool {
+  every item: Item {
+    bill.charges.count(charge => charge.item == item)
+      == if is_needed(plant, sketch, item) { 1 } else { 0 }
+  }
+}
+
+// Whether each pump on the bill is big enough for this run.
+spec fn has_pumps_for(bill: Bill, plant: Plant, run: Run) -> Bool {
+  every charge in bill.charges {
+    if charge.item is :pump(pump) {
+      charge.amount.is_nan() or pump.kw(plant, run) <= charge.amount
+    }
+  }
+}
+
 // `runs` are the sketch's, in all four conditions.
 pub fn Bill.new(plant: Plant, costs: Costs, sketch: Sketch, runs: [Run]) -> Bill {
+  claim charges_each_need_once(result, plant, sketch)
+  claim every run in runs { has_pumps_for(result, plant, run) }
+
   Bill {
     charges: items(plant, sketch)
       .map(item => item.charge(costs, item.amount(plant, costs, sketch, runs))),
@@ -115,6 +146,11 @@ pub fn Bill.a_year(self) -> F64 { @charges.sum(charge => charge.a_year) }
 pub fn Bill.per_m3(self) -> F64 { @a_year() / @yearly_product_m3 }
 
 pub fn bill(plant: Plant, costs: Costs, arrangement: Arrangement) -> Bill {
+  claim charges_each_need_once(result, plant, arrangement.sketch())
+  claim every condition: Condition {
+    has_pumps_for(result, plant, train.operate(plant, arrangement.sketch(), condition))
+  }
+
   sketch = arrangement.sketch()
   Bill(plant, costs, sketch, train.operate_all(plant, sketch))
 }

@@ -236,6 +236,16 @@ pub proof fn nothing_draws_from_a_vacuum(
   claim run.brine.bar >= 0.0
 }
 
+pub proof fn prices_never_change_the_verdict(
+  plant: Plant,
+  priced: Plant,
+  arrangement: Arrangement,
+) {
+  require identical(Plant { ..priced, costs: none }, plant)
+
+  claim accepts(priced, arrangement) == accepts(plant, arrangement)
+}
+
 // The membrane that comes nearest to a limit, or goes furthest past it. Both places count from 1.
 pub data Worst { reading: F64, condition: Condition, stage: Int, position: Int }
 

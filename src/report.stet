@@ -14,9 +14,12 @@ pub fn describe(plant: Plant, arrangement: Arrangement, each_membrane: Bool) -> 
     layout(arrangement, train.operate(plant, arrangement.sketch(), :new_cold))
   )
   claim result.contains(margins.describe(plant, arrangement))
+  claim if plant.costs is some(costs) {
+    result.contains(charges(cost.bill(plant, costs, arrangement)))
+  }
 
   runs = train.operate_all(plant, arrangement.sketch())
-  bill = plant.costs.map(costs => Bill(plant, costs, arrangement.sketch(), runs))
+  bill = plant.costs.map(costs => cost.bill(plant, costs, arrangement))
   var sections: List<Text> = [
     layout(arrangement, runs[0]),
     summary(plant, runs, bill),

@@ -385,6 +385,18 @@ pub fn best_by_stages(plant: Plant, goal: Goal = :least_energy) -> List<Arrangem
   ranked
 }
 
+// The family's nearest miss, with a score that rises with its breach.
+fn Family.nearest_miss(self, plant: Plant) -> (Arrangement, F64)? {
+  claim if result is some((miss, _)) {
+    if @stages <= plant.search.max_stages and @per_vessel <= plant.search.max_per_vessel {
+      keeps_to(plant.search, miss)
+    }
+  }
+
+  best = try lattice.round_off(@axes(plant), point => probe_miss(plant, @sketch(point)))
+  (@arrangement(best.values), best.cost)
+}
+
 // For when nothing passes: an arrangement whose worst breach is about as small as it can be. The
 // limits that it breaks are the ones in conflict. It's none if no breach is even finite.
 pub fn nearest_miss(plant: Plant) -> Arrangement? {
@@ -392,9 +404,7 @@ pub fn nearest_miss(plant: Plant) -> Arrangement? {
 
   lengths = plant.search.max_per_vessel
   misses = parallel.filled_by(plant.search.max_stages * lengths, i => {
-    family = Family { stages: i / lengths + 1, per_vessel: i % lengths + 1 }
-    found = lattice.round_off(family.axes(plant), point => probe_miss(plant, family.sketch(point)))
-    found.map(best => (family.arrangement(best.values), best.cost))
+    Family { stages: i / lengths + 1, per_vessel: i % lengths + 1 }.nearest_miss(plant)
   })
 
   misses.filter_map(miss => miss).min_by(miss => miss.1).map(miss => miss.0)
