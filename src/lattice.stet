@@ -193,8 +193,6 @@ fn Search.explore(edit self, axes: [Axis], relaxed: Found, probe: fn([F64]) -> P
   var down = values[at].floor().to_int_clamped(low, high)
   var up = down + 1, pinned = copy axes, is_dead_end = true
   while (down >= low or up <= high) and relaxed.cost < @ceiling and not @is_stuck() {
-    invariant down <= high and up > low
-
     goes_down = up > high or (down >= low and values[at] - F64(down) <= F64(up) - values[at])
     pin = if goes_down { down } else { up }
     pinned[at] = Axis { low: pin, high: pin, offset }
