@@ -53,6 +53,9 @@ expect_exit 0 "$PROGRAM" design vast.json
 expect_text out 'Makes 10000000.0 m³/day'
 expect_text out 'Mean energy:    2.07'
 
+expect_exit 0 "$PROGRAM" design vast.json --cheapest
+expect_text out 'Cost of water:  0.467'
+
 # A target that's out of reach.
 sed 's/"max_salinity_mg_l": 500/"max_salinity_mg_l": 120/' town.json > pure.json
 expect_exit 1 "$PROGRAM" design pure.json
