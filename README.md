@@ -2,17 +2,19 @@
 
 Sizes a seawater reverse osmosis plant. It solves each membrane in turn, with the salty layer at its
 surface, and searches stage layouts, recovery and pressures for the arrangement that meets a
-drinking water target with the least energy. Every membrane and every stage has to keep its limits
-in four conditions: new and aged, in the coldest and the warmest water.
+drinking water target with the least energy, or at the least cost. Every membrane and every stage
+has to keep its limits in four conditions: new and aged, in the coldest and the warmest water.
 
     stet build -o desal
     ./desal example > plant.json    # then put in your own numbers
     ./desal design plant.json
+    ./desal design plant.json --cheapest
     ./desal check plant.json --vessels 50 --vessels 35 --boost 12 --per-vessel 6 --recovery 45
 
 `design` usually takes a few seconds, and on an awkward plant a few minutes. More than three stages,
 a tight `max_membranes`, a target that's out of reach, or fresher water with pipes that lose much
-all make it slower. Its report begins:
+all make it slower, and `--cheapest` takes up to about twice as long. The report of plain `design`
+begins:
 
     This arrangement passes with the least energy.
 
@@ -23,11 +25,13 @@ all make it slower. Its report begins:
     New membranes:  2.043 kWh/m³, product up to 374.1 mg/L
     Aged membranes: 2.111 kWh/m³, product up to 499.7 mg/L
     Mean energy:    2.077 kWh/m³
+    Cost of water:  0.5395 per m³
 
 Then come the pressures, quality and power in each condition, the membrane or stage that's nearest
-to each limit, and the best arrangement for each number of stages. If nothing passes, it shows a
-near miss and what that breaks. `check` reports on an arrangement of your own. Add `--detail` to
-either to list every membrane, and give `-` as the file to read standard input.
+to each limit, a table of costs if you gave prices, and the best arrangement for each number of
+stages. If nothing passes, it shows a near miss and what that breaks. `check` reports on an
+arrangement of your own. Add `--detail` to either to list every membrane, and give `-` as the file
+to read standard input.
 
 The exit code is 0 if the arrangement passes, 1 if it doesn't or none was found, 2 for a mistake in
 the input, and 3 if the output couldn't be written.
@@ -44,7 +48,8 @@ Names end in their units, where `lmh` is liters per m² per hour. Pressures are 
 | `aging` | How much A falls, and B and the pressure drop rise, by the end of a membrane's life. |
 | `pumps` | Efficiencies, with the motors. Leave out `pressure_exchanger_percent` if the brine's energy isn't recovered. |
 | `site` | The pressure spent on intake and filters, lost in the pipes after each stage, and held on the fresh side. |
-| `search` | Optional bounds: `max_stages` (3), `max_per_vessel` (8), `min_recovery_percent` (10), `max_recovery_percent` (90), `max_boost_bar` (30) and `max_membranes` (none). |
+| `search` | Optional bounds: `max_stages` (3), `max_per_vessel` (8), `min_recovery_percent` (10), `max_recovery_percent` (90), `max_boost_bar` (30), `max_membranes` (none) and `max_energy_kwh_m3` (none). The last is a ceiling on the unrounded mean energy, and exactly on it passes. |
+| `costs` | Optional prices, which `--cheapest` needs. They're described below. |
 
 Each stage has two limits of its own, which are judged exactly:
 
@@ -54,8 +59,9 @@ Each stage has two limits of its own, which are judged exactly:
 - Its **pipe pressure** is at least 0, in the last stage too. That's its outlet pressure less
   `piping_bar`, before any boost.
 
-Only energy counts, and not cost, so the answer has many lightly loaded membranes unless you set
-`max_membranes`. It sits right at its limits, so put any margin that you want into them.
+Plain `design` counts only energy, whatever the prices, so its answer has many lightly loaded
+membranes unless you set `max_membranes`. Either kind of answer sits right at its limits, so put any
+margin that you want into them.
 
 **Limits are judged in the coldest and the warmest water alone.** A design that sits on a flow or
 recovery limit can go about 1% past it at a temperature in between.
@@ -64,15 +70,45 @@ The model is solution-diffusion with film theory, for total salt alone. It leave
 scaling, and the salt that a pressure exchanger mixes into the feed. Confirm a design with the
 membrane's maker.
 
+## The cost of water
+Prices are in any one currency, from 0 to 1,000,000,000,000. Everything in `costs` is needed, except
+the exchanger's price where there's no exchanger.
+
+| Name | Is |
+|-|-|
+| `electricity_per_kwh` | Paid on the mean energy. |
+| `treatment_per_m3` | Paid on all the feed. |
+| `intake_per_m3_day` | Paid once, on the daily feed. |
+| `exchanger_per_m3_day` | Paid once, on the daily brine, if there's a pressure exchanger. |
+| `vessel_each`, `membrane_each` | The price of one. |
+| `pump_each`, `pump_per_kw` | A pump costs the first, plus the second times its size. |
+| `membrane_life_years`, `plant_life_years` | 1 to 100. |
+| `interest_percent` | 0 to 100. |
+| `running_days` | Days a year at full output, 1 to 366. |
+
+Every plant buys an intake pump and a high-pressure pump. An exchanger always comes with its own
+booster, and a later stage buys one only if its boost is above 0. A pump's size is the most power
+that it draws in any of the four conditions.
+
+Each purchase is repaid yearly at its price × i / (1 − (1 + i)^−n), or at price / n with no interest.
+For membranes n is their life, and for everything else the plant's. The cost of water is those
+repayments and a year's electricity and treatment, over a year's product. Figures are rounded only
+for printing, so a total may differ slightly from its rows.
+
 ## What's proved, and what isn't
 The proofs are about runs that finish. They don't rule out a crash or an endless search.
 
 **Proved:**
-- **The verdict.** An arrangement is accepted exactly when it's within `max_membranes`, and in all
-  four conditions every membrane keeps every limit, no stage is idle, no stage's pipe is below
-  atmospheric pressure, and the plant makes the water required (or up to 0.01% more), no saltier
-  than the target. That's of the flows and pressures that the solver computes, with a membrane's
-  flows judged to one part in ten million. The formula for osmotic pressure is only tested.
+- **The verdict.** An arrangement is accepted exactly when it's within `max_membranes` and the
+  energy ceiling, and in all four conditions every membrane keeps every limit, no stage is idle, no
+  stage's pipe is below atmospheric pressure, and the plant makes the water required (or up to 0.01%
+  more), no saltier than the target. That's of the flows and pressures that the solver computes,
+  with a membrane's flows judged to one part in ten million. Prices never change the verdict. The
+  formulas for osmotic pressure and for the mean energy are only tested.
+- **What's paid for.** The bill has exactly one charge for each thing that the arrangement needs,
+  and no other. Each pump on it is sized for at least the power that it draws in each of the four
+  conditions, unless the solver's power isn't a number. The formula for that power, the other
+  amounts, the prices and adding them up are only tested.
 - **What's solved.** The four conditions are the coldest and the warmest water that you entered,
   each with new membranes and with ones aged by your percentages. The solver gets the arrangement's
   own vessels, boosts and recovery, and follows your seawater through every position of every stage.
@@ -84,11 +120,12 @@ The proofs are about runs that finish. They don't rule out a crash or an endless
   text, are only tested.
 - **The bounds.** Every arrangement that `design` prints, a near miss too, keeps to the bounds on
   stages, vessel length, recovery and boost. Of those that it lists, it recommends the one whose
-  computed energy is least. A near miss may break `max_membranes`, and is then rejected.
+  computed energy is least, or with `--cheapest`, whose computed cost is. A near miss may break
+  `max_membranes` or the energy ceiling, and is then rejected.
 - **The exit code.** The first lines and the exit code of `check` and `design` are the verdict on
   the arrangement that the report describes, unless the output is lost. `check` solves the
-  arrangement that its options give. If the plant file is refused, nothing is printed and the code
-  is 2.
+  arrangement that its options give. If the plant file is refused, or has no prices for
+  `--cheapest`, nothing is printed and the code is 2.
 
 **Checked on every run:** each arrangement that `design` recommends or lists goes through the
 verdict before it's printed, and the program stops if one fails. Whole vessels, one length of
@@ -103,16 +140,19 @@ vessel, no boost before the first stage and the ranges of the input are enforced
   within 1.5%. A single membrane is within 1.5% if it's the example's, and 5% with other likely
   properties. That's with a feed of 3.4 to 15 m³/h, at least 3 bar above osmotic pressure, and up to
   15% recovery.
+- **The cost of water,** against a plain model at random prices.
 - **The report's text and numbers,** including that `check` reads back the settings as they're
   printed.
 - **That a mistake in the input is refused by name,** for each number in the plant file.
-- **That the search finds the least energy,** or finds an arrangement whenever there is one. It aims
-  to be within about 0.1%, which isn't guaranteed. Energy can have more than one valley, so after
-  the first it looks for a deeper one, with each boost much lower and much higher. On small plants
-  it's compared with trying every arrangement: every recovery for one stage, and narrower bounds for
-  two or three. On 140 random plants of up to three stages, a separate, evolutionary search doesn't
-  beat it by more than 0.1%. Four and five stages aren't compared. It's also tried on plants that
-  have two valleys, and on ones that are built around an arrangement that's known to pass.
+- **That the search finds the least energy or cost,** or finds an arrangement whenever there is one.
+  It aims to be within about 0.1%, which isn't guaranteed. Energy can have more than one valley, so
+  after the first it looks for a deeper one, with each boost much lower and much higher. For cost,
+  it also tries doing without each set of boosters. On small plants it's compared with trying every
+  arrangement: every recovery for one stage, and narrower bounds for two or three. On 140 random
+  plants of up to three stages, a separate, evolutionary search doesn't beat it by more than 0.1%,
+  on energy, or on cost at random prices and energy ceilings. Four and five stages aren't compared.
+  It's also tried on plants that have two valleys, on ones that are built around an arrangement
+  that's known to pass, and with a ceiling that's exactly on the least energy.
 
   It has one known gap. When a stage has only a few vessels, rounding them can take the search out
   of the deeper valley. In trials that cost 0.7% in one row of the list for each number of stages,
@@ -121,5 +161,5 @@ vessel, no boost before the first stage and the ranges of the input are enforced
 `stet prove --thorough` and `stet test --thorough --scripts` check all of that but the last
 comparison. That and the largest search are slow, so run them by hand after changing the search:
 
-    stet build slow/rival.stet -o tmp/rival && tmp/rival
+    stet build slow/rival.stet -o tmp/rival && tmp/rival && tmp/rival --cheapest
     stet build -o desal && PROGRAM=./desal slow/largest.sh

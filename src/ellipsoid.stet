@@ -5,7 +5,7 @@
 // plant lies in a corner between several limits, where a search that walks downhill gets stuck.
 // This one doesn't, and it needs no allowed point to start from. It does assume a single valley.
 
-// A point is allowed if its `excess` isn't above zero. An allowed point's cost is positive.
+// A point is allowed if its `excess` isn't above zero. An allowed point's cost isn't negative.
 pub data Probe { cost: F64, excess: F64 }
 
 pub data Range { low: F64, high: F64 }
