@@ -1,7 +1,10 @@
 # Notes
 
 ## Open questions about the spec
-None.
+- Should `check --temperature` pass an arrangement that keeps its limits in that water, but that
+  plain `check` rejects? The ticket judges it "in water at that temperature", but rules 1, 2 and 8
+  allow no such pass, and none of the ticket's cases is like that. We kept the rules: it's rejected.
+  The report still shows that water, with every row ok, and a note under the verdict says why.
 
 ## Rules that must always hold
 1. No arrangement is accepted if even one membrane breaks a flow or pressure limit, in the coldest
@@ -19,6 +22,9 @@ None.
 7. The cost counts everything that the arrangement needs exactly once, with every pump big enough
    for all four conditions.
 8. Prices never change whether an arrangement passes, and none passes above my energy ceiling.
+9. With `check --temperature`, the two columns are my own arrangement, solved membrane by membrane
+   at exactly the temperature that I gave.
+10. Whatever breaks a limit in that water is marked BROKEN, and the arrangement is rejected.
 
 ## Other rules
 - Energy is the plain mean of four conditions: new and aged membranes, each in the coldest and the
@@ -31,7 +37,13 @@ None.
 - Costs go by the water required and the recovery that's printed, even for an arrangement that's
   rejected because it can't make that water.
 - A price for the exchanger is checked but not paid if the plant has none.
-- Limits are judged in the coldest and the warmest water alone.
+- Limits are judged in the coldest and the warmest water, and in no other unless `--temperature`
+  gives it.
+- The energy ceiling is on the year's mean, with `--temperature` too. One day's energy isn't held to
+  it.
+- With `--temperature`, a tie goes to `new`, and then to the earlier place. Membranes whose readings
+  agree to one part in ten million are tied, as new and aged are for the last membrane's brine.
+- `--temperature` is solved to every digit that's given, though `water, °C` shows one decimal place.
 - The pressure is searched through the recovery and the boosts. In each condition, the feed pressure
   is whatever then makes the water required.
 - If no pressure makes the water required to within 0.01% over, the arrangement is rejected, since it
