@@ -1,7 +1,7 @@
 // What an arrangement costs to buy and to run, and so what its water costs.
 import ./energy { Pump }
 import ./input { Costs, Interest, Plant, Years }
-import ./membrane { Condition }
+import ./membrane { Period }
 import ./train { Arrangement, Run, Sketch }
 
 pub type Item = electricity | treatment | intake | vessels | membranes | pump(Pump) | exchanger
@@ -147,7 +147,7 @@ pub fn Bill.per_m3(self) -> F64 { @a_year() / @yearly_product_m3 }
 
 pub fn bill(plant: Plant, costs: Costs, arrangement: Arrangement) -> Bill {
   claim charges_each_need_once(result, plant, arrangement.sketch())
-  claim every condition: Condition {
+  claim every condition in Period.year.conditions() {
     has_pumps_for(result, plant, train.operate(plant, arrangement.sketch(), condition))
   }
 

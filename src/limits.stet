@@ -1,7 +1,7 @@
 // Decides whether an arrangement passes, and measures how near it comes to each limit.
 import ./energy
 import ./input { Plant }
-import ./membrane { Condition, Element, Passage, Stream }
+import ./membrane { Condition, Element, Passage, Period, Stream }
 import ./seawater
 import ./train { Arrangement, Run, StageRun }
 
@@ -20,7 +20,12 @@ pub spec fn membrane_is_safe(plant: Plant, passage: Passage) -> Bool {
 
 // A stage is idle unless it has the pressure to make some water that meets the target.
 pub spec fn stage_is_driven(plant: Plant, condition: Condition, stage: StageRun) -> Bool {
-  celsius = if condition.is_warm { plant.feed.warmest_c } else { plant.feed.coldest_c }
+  celsius = match condition {
+    :new_cold | :aged_cold => plant.feed.coldest_c
+    :new_warm | :aged_warm => plant.feed.warmest_c
+    :new_at(given) | :aged_at(given) => given
+  }
+
   target_mg_l = plant.product.max_salinity_mg_l
   osmotic_bar = if stage.feed.mg_l <= target_mg_l {
     0.0
@@ -181,13 +186,13 @@ pub fn accepts(plant: Plant, arrangement: Arrangement) -> Bool {
   claim result
     == (fits_budget(plant, arrangement)
       and fits_ceiling(plant, arrangement)
-      and every condition: Condition {
+      and every condition in Period.year.conditions() {
         run_is_sound(plant, train.operate(plant, arrangement.sketch(), condition))
       })
 
   is_within_budget(plant, arrangement)
     and is_within_ceiling(plant, arrangement)
-    and Condition.all.all(condition => {
+    and Period.year.conditions().all(condition => {
       accepts_run(plant, train.operate(plant, arrangement.sketch(), condition))
     })
 }
@@ -225,7 +230,7 @@ pub proof fn nothing_draws_from_a_vacuum(
   arrangement: Arrangement,
   condition: Condition,
 ) {
-  require accepts(plant, arrangement)
+  require accepts(plant, arrangement), Period.year.conditions().has(condition)
 
   spec sketch = arrangement.sketch()
   spec run = train.operate(plant, sketch, condition)

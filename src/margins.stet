@@ -20,7 +20,7 @@ fn limit_row(plant: Plant, limit: Limit, runs: [Run]) -> Row {
     limit: "{if limit.is_minimum { "at least" } else { "at most" }} {limit.bound(plant)}",
     worst: worst.reading.to_fixed(3),
     is_met: limit.allows(plant, worst.reading),
-    place: "stage {worst.stage}, membrane {worst.position}, {worst.condition.title}",
+    place: "stage {worst.stage}, membrane {worst.position}, {worst.condition.title()}",
   }
 }
 
@@ -35,7 +35,7 @@ fn stage_row(plant: Plant, limit: StageLimit, runs: [Run]) -> Row {
     limit: "at least 0",
     worst: lowest.reading.to_fixed(3),
     is_met: lowest.reading >= 0.0,
-    place: "stage {lowest.stage}, {lowest.condition.title}",
+    place: "stage {lowest.stage}, {lowest.condition.title()}",
   }
 }
 
@@ -49,7 +49,7 @@ fn output_row(plant: Plant, runs: [Run]) -> Row {
     limit: "exactly {plant.product.flow_m3_day}",
     worst: ((miss else runs[0]).product.m3_h * 24.0).to_fixed(3),
     is_met: miss is none,
-    place: miss?.condition.title else "",
+    place: miss?.condition.title() else "",
   }
 }
 
@@ -70,7 +70,7 @@ fn salinity_row(plant: Plant, runs: [Run]) -> Row {
     limit: "at most {plant.product.max_salinity_mg_l}",
     worst: salty.product.mg_l.to_fixed(3),
     is_met: limits.is_drinkable(plant, salty),
-    place: salty.condition.title,
+    place: salty.condition.title(),
   }
 }
 

@@ -17,7 +17,7 @@ test "a product that isn't a number is broken, whichever run it's in" {
   at = each(0..4)
   runs[at].product = membrane.Stream { m3_h: F64.nan(), mg_l: F64.nan(), bar: 0.0 }
   for row in [output_row(town(), runs), salinity_row(town(), runs)] {
-    expect not row.is_met and row.place == runs[at].condition.title
+    expect not row.is_met and row.place == runs[at].condition.title()
   }
 }
 

@@ -6,20 +6,49 @@
 // The salty layer against the surface follows film theory:
 //
 //   surface − permeate = (bulk − permeate) × exp(water flux / mass transfer coefficient)
-import ./input { Plant }
+import ./input { Celsius, Plant }
 import ./roots
 import ./seawater
 
-// The four conditions that every arrangement has to work in.
-pub table Condition | is_aged: Bool | is_warm: Bool | title: Str {
-  new_cold          | false         | false         | "new, coldest"
-  new_warm          | false         | true          | "new, warmest"
-  aged_cold         | true          | false         | "aged, coldest"
-  aged_warm         | true          | true          | "aged, warmest"
-}
+// New or aged membranes, in the plant's coldest or warmest water, or in water at any temperature.
+pub type Condition =
+  | new_cold
+  | new_warm
+  | aged_cold
+  | aged_warm
+  | new_at(Celsius)
+  | aged_at(Celsius)
+
+pub fn Condition.is_aged(self) -> Bool { self is :aged_cold | :aged_warm | :aged_at(_) }
 
 pub fn Condition.celsius(self, plant: Plant) -> F64 {
-  if @is_warm { plant.feed.warmest_c } else { plant.feed.coldest_c }
+  match self {
+    :new_cold | :aged_cold => plant.feed.coldest_c
+    :new_warm | :aged_warm => plant.feed.warmest_c
+    :new_at(celsius) | :aged_at(celsius) => celsius
+  }
+}
+
+pub fn Condition.title(self) -> Str {
+  match self {
+    :new_cold => "new, coldest"
+    :new_warm => "new, warmest"
+    :aged_cold => "aged, coldest"
+    :aged_warm => "aged, warmest"
+    :new_at(_) => "new"
+    :aged_at(_) => "aged"
+  }
+}
+
+// Every arrangement has to work all year. It can also be tried in one day's water.
+pub type Period = year | day(Celsius)
+
+// A report's columns are in this order, and a tie goes to the earlier one.
+pub fn Period.conditions(self) -> List<Condition> {
+  match self {
+    :year => [:new_cold, :new_warm, :aged_cold, :aged_warm]
+    :day(celsius) => [:new_at(celsius), :aged_at(celsius)]
+  }
 }
 
 pub data Stream { m3_h: F64, mg_l: F64, bar: F64 }
@@ -73,6 +102,8 @@ pub fn Element.new(plant: Plant, condition: Condition) -> Element {
     :new_warm => is_membrane_at(result, plant, plant.feed.warmest_c, false)
     :aged_cold => is_membrane_at(result, plant, plant.feed.coldest_c, true)
     :aged_warm => is_membrane_at(result, plant, plant.feed.warmest_c, true)
+    :new_at(given) => is_membrane_at(result, plant, given, false)
+    :aged_at(given) => is_membrane_at(result, plant, given, true)
   }
 
   rated = plant.membrane
@@ -94,7 +125,7 @@ pub fn Element.new(plant: Plant, condition: Condition) -> Element {
     permeate_bar: plant.site.permeate_bar,
   }
 
-  if condition.is_aged {
+  if condition.is_aged() {
     element.water_lmh_bar *= raised_by(-plant.aging.water_loss_percent)
     element.salt_lmh *= raised_by(plant.aging.salt_gain_percent)
     element.pressure_drop_bar *= raised_by(plant.aging.pressure_drop_gain_percent)

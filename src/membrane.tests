@@ -10,7 +10,7 @@ fn at_25_c() -> Element {
 }
 
 test "a membrane agrees with a finely sliced one" {
-  element = Element(town(), each(Condition.all))
+  element = Element(town(), each(Period.year.conditions()))
   (mg_l, bar) = each((36_000.0, 45.0), (36_000.0, 55.0), (65_000.0, 60.0), (3000.0, 15.0))
   feed = Stream { m3_h: each(5.0, 14.0), mg_l, bar }
   passage = element.solve(feed)
@@ -40,7 +40,7 @@ fn errors(element: Element, m3_h: F64, mg_l: F64, driving_bar: F64) -> (F64, F64
 // Nearer than 3 bar to osmotic pressure, a membrane makes so little that a fraction of it says
 // nothing. slices.tests has such membranes, as parts of whole plants.
 test "the example's membrane is within 1.5% of a sliced one, down to the least flow" {
-  element = Element(town(), each(Condition.all))
+  element = Element(town(), each(Period.year.conditions()))
   mg_l = each(1500.0, 20_000.0, 36_000.0, 50_000.0, 70_000.0)
   for m3_h in [3.4, 4.0, 4.6, 15.0] {
     for driving_bar in [3.0, 8.0, 15.0, 25.0] {
@@ -50,16 +50,26 @@ test "the example's membrane is within 1.5% of a sliced one, down to the least f
   }
 }
 
-test "other membranes are within 5% of a sliced one, and never flattered by over 0.5%" (
-  seed: u64,
-  condition: Condition,
-) {
+fn expect_likely_membrane_within(fraction: F64, seed: u64, condition: Condition) {
   var rng = random.new(seed)
   element = Element(likely_plant(edit rng), condition)
   m3_h = between(edit rng, 3.4, 15.0)
   mg_l = 1500.0 + 78_500.0 * rng.float()
   (flow, salt, drop) = errors(element, m3_h, mg_l, between(edit rng, 3.0, 40.0)) else return
-  expect -0.05 <= flow <= 0.005 and -0.005 <= salt <= 0.05 and -0.005 <= drop <= 0.05
+  expect -fraction <= flow <= 0.005 and -0.005 <= salt <= fraction and -0.005 <= drop <= fraction
+}
+
+// A likely plant's water is from 1 to 36 °C.
+test "other membranes are within 5% of a sliced one, and never flattered by over 0.5%" (seed: u64) {
+  expect_likely_membrane_within(0.05, seed, each(Period.year.conditions()))
+}
+
+// Heat makes a membrane more permeable, and so harder to solve in one piece.
+test "at any temperature they're within 10%, and still never flattered by over 0.5%" (
+  seed: u64,
+  celsius: Celsius,
+) {
+  expect_likely_membrane_within(0.1, seed, each(Period.day(celsius).conditions()))
 }
 
 // Such a sheet gives about 28 m³/day and 99.8% rejection, at 55 bar and 8% recovery.

@@ -83,7 +83,7 @@ fn layout(arrangement: Arrangement, run: Run) -> Text {
 fn summary(plant: Plant, runs: [Run], bill: Bill?) -> Text {
   var text = ""
   for (label, is_aged) in [("New membranes: ", false), ("Aged membranes:", true)] {
-    of_age = runs.filter(run => run.condition.is_aged == is_aged)
+    of_age = runs.filter(run => run.condition.is_aged() == is_aged)
     kwh_m3 = energy.mean_kwh_m3(plant, of_age).to_fixed(3)
     text.add(
       "{label} {kwh_m3} kWh/m³, product up to {margins.saltiest(of_age).product.mg_l.to_fixed(1)} mg/L\n"
@@ -106,7 +106,7 @@ fn row(label: Str, runs: [Run], places: u8, value: fn(Run) -> F64) -> List<Text>
 
 fn performance(plant: Plant, runs: [Run]) -> Text {
   var heading: List<Text> = [""]
-  for run in runs { heading.push(run.condition.title) }
+  for run in runs { heading.push(run.condition.title()) }
 
   var rows: List<List<Text>> = [
     heading,
@@ -191,5 +191,5 @@ fn membranes(plant: Plant, run: Run) -> Text {
   }
 
   grid = unicode.format_table(rows, List.filled(rows[0].size, unicode.Align.right))
-  "One vessel of each stage ({run.condition.title})\n{grid}"
+  "One vessel of each stage ({run.condition.title()})\n{grid}"
 }

@@ -1,7 +1,7 @@
 // Solves a whole train of stages. Each stage's vessels share its feed equally, each membrane in a
 // vessel is fed the brine of the one before, and each stage is fed the brine of the one before.
 import ./input { Boost, Count, PerVessel, Plant, Recovery }
-import ./membrane { Condition, Element, Passage, Stream }
+import ./membrane { Condition, Element, Passage, Period, Stream }
 import ./roots
 import ./seawater
 
@@ -202,12 +202,12 @@ pub fn operate(plant: Plant, sketch: Sketch, condition: Condition) -> Run {
   run_with_feed(plant, sketch, condition, element, Stream { ..feed, bar })
 }
 
-// One run for each condition.
-pub fn operate_all(plant: Plant, sketch: Sketch) -> List<Run> {
-  claim result.size == 4
-  claim every condition: Condition {
-    identical(result[Int(condition)], operate(plant, sketch, condition))
+// One run for each of the period's conditions.
+pub fn operate_all(plant: Plant, sketch: Sketch, period: Period = :year) -> List<Run> {
+  claim result.size == if period is :year { 4 } else { 2 }
+  claim every c, condition in period.conditions() {
+    identical(result[c], operate(plant, sketch, condition))
   }
 
-  Condition.all.map(condition => operate(plant, sketch, condition))
+  period.conditions().map(condition => operate(plant, sketch, condition))
 }

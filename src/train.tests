@@ -55,9 +55,26 @@ test "two equal stages with no boost or pipes act as one long vessel" {
 }
 
 test "cold and age take more pressure, and warmth and age pass more salt" {
-  runs = Condition.all.map(condition => operate(town(), one_stage().sketch(), condition))
+  runs = Period.year.conditions().map(condition => operate(town(), one_stage().sketch(), condition))
   [new_cold, new_warm, aged_cold, aged_warm] = runs else panic("there are four conditions")
   expect 65.0 > aged_cold.feed.bar > new_cold.feed.bar > new_warm.feed.bar > 50.0
   expect 500.0 > aged_warm.product.mg_l > new_warm.product.mg_l > new_cold.product.mg_l > 100.0
   expect aged_warm.feed.bar > new_warm.feed.bar and aged_cold.product.mg_l > new_cold.product.mg_l
+}
+
+// This is how the engineer did it by hand.
+test "a day's water runs as a plant whose coldest and warmest are both that temperature" (
+  seed: u64,
+  sample: AnyArrangement,
+  celsius: input.Celsius,
+) {
+  plant = odd_plant(seed)
+  var edited = copy plant
+  edited.feed = input.Feed { ..plant.feed, coldest_c: celsius, warmest_c: celsius }
+
+  sketch = sample.get().sketch()
+  expect operate_all(plant, sketch, :day(celsius)) == [
+    Run { ..operate(edited, sketch, :new_warm), condition: :new_at(celsius) },
+    Run { ..operate(edited, sketch, :aged_cold), condition: :aged_at(celsius) },
+  ]
 }
