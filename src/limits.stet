@@ -181,20 +181,27 @@ fn is_within_ceiling(plant: Plant, arrangement: Arrangement) -> Bool {
   energy.rate(plant, arrangement) <= most
 }
 
-// The one gate that every verdict goes through.
-pub fn accepts(plant: Plant, arrangement: Arrangement) -> Bool {
+// Whether the arrangement keeps this period's limits, whatever it does at other times.
+pub fn holds_in(plant: Plant, arrangement: Arrangement, period: Period) -> Bool {
   claim result
     == (fits_budget(plant, arrangement)
-      and fits_ceiling(plant, arrangement)
-      and every condition in Period.year.conditions() {
+      and (if period is :year { fits_ceiling(plant, arrangement) })
+      and every condition in period.conditions() {
         run_is_sound(plant, train.operate(plant, arrangement.sketch(), condition))
       })
 
   is_within_budget(plant, arrangement)
-    and is_within_ceiling(plant, arrangement)
-    and Period.year.conditions().all(condition => {
+    and (period is :day(_) or is_within_ceiling(plant, arrangement))
+    and period.conditions().all(condition => {
       accepts_run(plant, train.operate(plant, arrangement.sketch(), condition))
     })
+}
+
+// The one gate that every verdict goes through. A mild day doesn't excuse the rest of the year.
+pub fn accepts(plant: Plant, arrangement: Arrangement, period: Period = :year) -> Bool {
+  claim result == (holds_in(plant, arrangement, :year) and holds_in(plant, arrangement, period))
+
+  holds_in(plant, arrangement, :year) and (period is :year or holds_in(plant, arrangement, period))
 }
 
 // Whether this condition stands for membranes of that age in that water, and the arrangement was

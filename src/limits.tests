@@ -199,3 +199,56 @@ test "an arrangement that's exactly on the energy ceiling passes, and one a hair
     and row.title == "mean energy, kWh/m³"
     and row.is_met == passes
 }
+
+fn broken_on(celsius: input.Celsius, plant: Plant, arrangement: Arrangement) -> List<Text> {
+  margins.rows(plant, arrangement, :day(celsius))
+    .filter(row => not row.is_met)
+    .map(row => row.title)
+}
+
+test "the worst membrane in a day's water decides each limit" {
+  limit = each(Limit.all.filter(limit => limit is not :outlet_pressure))
+  celsius: input.Celsius = each(-2.0, 19.25)
+  reading = limit.worst(train.operate_all(town(), two_stages().sketch(), :day(celsius))).reading
+  expect holds_in(with_bound(town(), limit, reading), two_stages(), :day(celsius))
+
+  tighter = with_bound(town(), limit, reading * if limit.is_minimum { 1.000001 } else { 0.999999 })
+  expect not accepts(tighter, two_stages(), :day(celsius))
+  expect broken_on(celsius, tighter, two_stages()) == ["{limit.title}, {limit.unit}"]
+}
+
+// Warmth raises the osmotic pressure, and this first stage has almost nothing to spare at 28 °C.
+test "a stage's driving pressure is judged at the day's temperature" {
+  plant = samples.town_with_poor_pump()
+  arrangement = arrange(39, [(44, 29.8), (34, 22.4)], 5, 61.4)
+  expect accepts(plant, arrangement, :day(28.0))
+  expect not accepts(plant, arrangement, :day(28.5))
+  expect broken_on(28.5, plant, arrangement).has("driving pressure, bar")
+}
+
+test "the budget holds on any day" {
+  var plant = town()
+  plant.search.max_membranes = 509
+  expect not holds_in(plant, two_stages(), :day(19.0))
+  expect broken_on(19.0, plant, two_stages()) == ["membranes in all"]
+}
+
+test "one day's energy isn't held to the ceiling, but the year's still is" {
+  var plant = town()
+  kwh_m3 = energy.rate(plant, two_stages())
+  plant.search.max_energy_kwh_m3 = kwh_m3
+  runs = train.operate_all(plant, two_stages().sketch(), :day(5.0))
+  expect runs.all(run => energy.kwh_m3(plant, run) > kwh_m3)
+  expect accepts(plant, two_stages(), :day(5.0))
+
+  plant.search.max_energy_kwh_m3 = kwh_m3.nextafter(0.0)
+  expect not accepts(plant, two_stages(), :day(5.0))
+  expect broken_on(5.0, plant, two_stages()).is_empty()
+}
+
+// Its first membrane makes too much only when it's new and at 28 °C.
+test "a mild day doesn't excuse a membrane that breaks a limit in the warmest water" {
+  arrangement = arrange(36, [], 7, 42.0)
+  expect holds_in(town(), arrangement, :day(19.0))
+  expect not accepts(town(), arrangement, :day(19.0))
+}

@@ -4,7 +4,7 @@ import unicode
 import ./energy
 import ./input { Plant }
 import ./limits { Limit, StageLimit }
-import ./membrane { Condition }
+import ./membrane { Period }
 import ./train { Arrangement, Run }
 
 pub data Row { title: Text, limit: Text, worst: Text, is_met: Bool, place: Text = "" }
@@ -94,11 +94,11 @@ fn ceiling_row(most: F64, kwh_m3: F64) -> Row {
   }
 }
 
-pub fn rows(plant: Plant, arrangement: Arrangement) -> List<Row> {
-  // A rejected arrangement always shows why, and one that passes shows nothing broken.
-  claim limits.accepts(plant, arrangement) == every row in result { row.is_met }
+pub fn rows(plant: Plant, arrangement: Arrangement, period: Period = :year) -> List<Row> {
+  // An arrangement that fails in this period always shows why, and any other shows nothing broken.
+  claim limits.holds_in(plant, arrangement, period) == every row in result { row.is_met }
 
-  runs = train.operate_all(plant, arrangement.sketch())
+  runs = train.operate_all(plant, arrangement.sketch(), period)
   by_limit = Limit.all.map(limit => limit_row(plant, limit, runs))
   by_stage = StageLimit.all.map(limit => stage_row(plant, limit, runs))
   var overall: List<Row> = [
@@ -106,7 +106,7 @@ pub fn rows(plant: Plant, arrangement: Arrangement) -> List<Row> {
     salinity_row(plant, runs),
     budget_row(plant, arrangement),
   ]
-  if plant.search.max_energy_kwh_m3 is some(most) {
+  if period is :year and plant.search.max_energy_kwh_m3 is some(most) {
     overall.push(ceiling_row(most, energy.mean_kwh_m3(plant, runs)))
   }
 
@@ -133,8 +133,8 @@ fn Row.cells(self) -> List<Text> {
   [@title, @limit, @worst, if @is_met { "ok" } else { "BROKEN" }, @place]
 }
 
-pub fn describe(plant: Plant, arrangement: Arrangement) -> Text {
+pub fn describe(plant: Plant, arrangement: Arrangement, period: Period = :year) -> Text {
   var lines: List<List<Text>> = [["", "limit", "worst", "", "where"]]
-  lines.append(rows(plant, arrangement).map(row => row.cells()))
+  lines.append(rows(plant, arrangement, period).map(row => row.cells()))
   unicode.format_table(lines, [:left, :left, :right])
 }
