@@ -2,8 +2,9 @@
 import cli
 import io
 import system
-import ./input { Boost, Count, PerVessel, Plant, Recovery }
+import ./input { Boost, Celsius, Count, PerVessel, Plant, Recovery }
 import ./limits
+import ./membrane { Period }
 import ./report
 import ./search { Goal }
 import ./train { Arrangement, Stage }
@@ -26,6 +27,7 @@ data Check {
   per_vessel: PerVessel,  // membranes in each vessel
   recovery: Recovery,     // percent of the feed that becomes product
   boost: List<Boost>,     // bar added before a later stage: once for each, or not at all
+  temperature: Celsius?,  // show it in water at this many °C, and not the coldest and warmest
   detail: Bool,           // list every membrane
 }
   where vessels.size > 0, "--vessels is needed",
@@ -38,7 +40,8 @@ Check is cli.Cli {
   vessels as "--vessels N",
   per_vessel as "--per-vessel N",
   recovery as "--recovery PERCENT",
-  boost as "--boost BAR"
+  boost as "--boost BAR",
+  temperature as "--temperature C"
 }
 
 fn Check.arrangement(self) -> Arrangement {
@@ -53,6 +56,15 @@ fn Check.arrangement(self) -> Arrangement {
   }
 
   Arrangement { stages, per_vessel: @per_vessel, recovery_percent: @recovery }
+}
+
+fn Check.period(self) -> Period {
+  claim match result {
+    :year => @temperature is none
+    :day(celsius) => identical(@temperature, some(celsius))
+  }
+
+  if @temperature is some(celsius) { :day(celsius) } else { :year }
 }
 
 data NoCosts {}
@@ -76,6 +88,12 @@ fn Design.goal(self, plant: Plant) -> Goal {
 
 data Answer { text: Text, is_accepted: Bool }
 
+// This explains a rejection when nothing in a day's table of limits is broken.
+const fails_the_year: Str = """
+  It keeps its limits in this water, but not those for the whole year.
+  Run check without --temperature to see what it breaks.
+  """
+
 // Whether the answer's words and its exit code are both the verdict on the arrangement that it
 // shows. Only a rejection may have a `preface`.
 spec fn is_verdict_on(
@@ -83,37 +101,50 @@ spec fn is_verdict_on(
   plant: Plant,
   shown: Arrangement,
   detail: Bool,
+  period: Period,
   preface: Str,
 ) -> Bool {
-  description = report.describe(plant, shown, detail)
-  if limits.accepts(plant, shown) {
+  description = report.describe(plant, shown, detail, period)
+  if limits.accepts(plant, shown, period) {
     answer.is_accepted and answer.text == "This arrangement passes.\n\n{description}"
+  } else if period is :day(_) and limits.holds_in(plant, shown, period) {
+    not answer.is_accepted
+      and answer.text
+        == "{preface}This arrangement is REJECTED.\n\n{fails_the_year}\n\n{description}"
   } else {
     not answer.is_accepted
       and answer.text == "{preface}This arrangement is REJECTED.\n\n{description}"
   }
 }
 
-fn check_one(plant: Plant, arrangement: Arrangement, detail: Bool) -> Answer {
-  claim result.is_accepted == limits.accepts(plant, arrangement)
-  claim is_verdict_on(result, plant, arrangement, detail, preface: "")
+fn check_one(plant: Plant, arrangement: Arrangement, detail: Bool, period: Period) -> Answer {
+  claim result.is_accepted == limits.accepts(plant, arrangement, period)
+  claim is_verdict_on(result, plant, arrangement, detail, period, preface: "")
 
-  is_accepted = limits.accepts(plant, arrangement)
-  verdict = if is_accepted { "This arrangement passes." } else { "This arrangement is REJECTED." }
-  Answer { text: "{verdict}\n\n{report.describe(plant, arrangement, detail)}", is_accepted }
+  is_accepted = limits.accepts(plant, arrangement, period)
+  verdict: Text = if is_accepted {
+    "This arrangement passes."
+  } else if period is :day(_) and limits.holds_in(plant, arrangement, period) {
+    "This arrangement is REJECTED.\n\n{fails_the_year}"
+  } else {
+    "This arrangement is REJECTED."
+  }
+
+  Answer { text: "{verdict}\n\n{report.describe(plant, arrangement, detail, period)}", is_accepted }
 }
 
 fn explain_failure(plant: Plant, detail: Bool) -> Answer {
   claim if search.nearest_miss(plant) is some(miss) {
     preface = "No arrangement was found that passes. Here is one of the nearest misses.\n"
-    is_verdict_on(result, plant, miss, detail, preface) and search.keeps_to(plant.search, miss)
+    is_verdict_on(result, plant, miss, detail, :year, preface)
+      and search.keeps_to(plant.search, miss)
   } else {
     not result.is_accepted and result.text == "No arrangement was found that passes.\n"
   }
 
   heading = "No arrangement was found that passes."
   miss = search.nearest_miss(plant) else return Answer { text: "{heading}\n", is_accepted: false }
-  nearest = check_one(plant, miss, detail)
+  nearest = check_one(plant, miss, detail, :year)
   if nearest.is_accepted { return nearest }  // The first search overlooked it.
 
   Answer { ..nearest, text: "{heading} Here is one of the nearest misses.\n{nearest.text}" }
@@ -175,7 +206,8 @@ fn answer(command: Command) -> Answer {
         identical(named, file) and result == design(plant, options.goal(plant), options.detail)
       }
       :check(file, options) => any read_plant(named) returned plant {
-        identical(named, file) and result == check_one(plant, options.arrangement(), options.detail)
+        identical(named, file)
+          and result == check_one(plant, options.arrangement(), options.detail, options.period())
       }
     }
   }
@@ -186,7 +218,9 @@ fn answer(command: Command) -> Answer {
       plant = read_plant(file)
       design(plant, options.goal(plant), options.detail)
     }
-    :check(file, options) => check_one(read_plant(file), options.arrangement(), options.detail)
+    :check(file, options) => {
+      check_one(read_plant(file), options.arrangement(), options.detail, options.period())
+    }
   }
 }
 

@@ -346,3 +346,84 @@ test "design --cheapest shows the same near miss as design, with its costs" with
     expect reply.stdout.contains("Cost of water:") and reply.stdout.contains("One vessel of each")
   })
 }
+
+// The cheapest arrangement for the priced town.
+const cheapest = "--per-vessel 7 --recovery 55.2 --vessels 45 --vessels 29 --boost 5.8"
+
+test "check --temperature reports that water, with no mean energy or costs" with scenarios {
+  with_town(() => {
+    expect_report("mild-day", samples.priced_town(), "{cheapest} --temperature 19", exit_code: 0)
+
+    settings = "--per-vessel 6 --recovery 50 --vessels 46 --vessels 30 --boost 8.0 --detail"
+    expect_report("freezing-day", samples.town(), "{settings} --temperature -1.5", exit_code: 0)
+  })
+}
+
+test "check --temperature rejects what breaks a limit only in that water" with scenarios {
+  with_town(() => {
+    var plant = samples.priced_town()
+    expect_report("heat-wave", plant, "{cheapest} --temperature 31", exit_code: 1)
+
+    plant = samples.town()
+    plant.limits.max_pressure_bar = 67.0
+    expect_report("cold-day-over-pressure", plant, "{cheapest} --temperature 4.5", exit_code: 1)
+  })
+}
+
+test "check --temperature doesn't hold one day's energy to the ceiling" with scenarios {
+  with_town(() => {
+    var plant = samples.priced_town()
+    plant.search.max_energy_kwh_m3 = 2.37
+    plant.search.max_membranes = 520
+    expect_report("day-above-ceiling", plant, "{cheapest} --temperature 5", exit_code: 0)
+  })
+}
+
+test "check --temperature rejects what holds that day but not all year, and says so"
+    with scenarios {
+  var plant = samples.priced_town()
+  match each(0..3) {
+    0 => plant.feed.coldest_c = -2.0
+    1 => plant.feed.warmest_c = 31.0
+    else => plant.search.max_energy_kwh_m3 = 2.36
+  }
+
+  plant.limits.max_pressure_bar = 70.0
+  with_town(() => {
+    command = "check - {cheapest} --temperature 19"
+    var same_day = samples.town()
+    same_day.limits = plant.limits
+    passed = run_command(command, input: json.encode(same_day))
+    expect passed.exit_code == 0
+
+    stdout = passed.stdout.replace(
+      "This arrangement passes.",
+      "This arrangement is REJECTED.\n\n{fails_the_year}",
+    )
+    expect run_command(command, input: json.encode(plant)) == CommandResult { stdout, exit_code: 1 }
+  })
+}
+
+test "a day's BROKEN row needs no note, even if the year fails too" with scenarios {
+  with_town(() => {
+    var plant = samples.priced_town()
+    plant.feed.warmest_c = 31.0
+    expect_report("heat-wave", plant, "{cheapest} --temperature 31", exit_code: 1)
+  })
+}
+
+test "--temperature takes both ends of its range, and every digit of a fraction" {
+  (word, celsius) = each(("-2", -2.0), ("50", 50.0), ("0", 0.0), ("19.0625", 19.0625))
+  options = cli.parse<Check>("desal", "{cheapest} --temperature {word}".words().list())
+  expect options.period() is :day(given) and given == celsius
+}
+
+test "any other --temperature is refused by name, and design takes none" with scenarios {
+  with_town(() => {
+    for word in ["50.1", "-2.01", "warm", "19C", "19,5", "nan", "inf", "", "19 --temperature 19"] {
+      expect is_refused("check town.json {cheapest} --temperature {word}", "--temperature")
+    }
+
+    expect is_refused("design town.json --temperature 19", "--temperature")
+  })
+}

@@ -133,7 +133,7 @@ fn Row.cells(self) -> List<Text> {
   [@title, @limit, @worst, if @is_met { "ok" } else { "BROKEN" }, @place]
 }
 
-pub fn describe(plant: Plant, arrangement: Arrangement, period: Period = :year) -> Text {
+pub fn describe(plant: Plant, arrangement: Arrangement, period: Period) -> Text {
   var lines: List<List<Text>> = [["", "limit", "worst", "", "where"]]
   lines.append(rows(plant, arrangement, period).map(row => row.cells()))
   unicode.format_table(lines, [:left, :left, :right])

@@ -4,27 +4,39 @@ import ./cost { Bill, Item }
 import ./energy
 import ./input { Plant }
 import ./margins
-import ./membrane { Condition, Element }
+import ./membrane { Element, Period }
 import ./train { Arrangement, Run }
 
-// With `each_membrane`, it ends with a table for each condition.
-pub fn describe(plant: Plant, arrangement: Arrangement, each_membrane: Bool) -> Text {
-  // The settings at the top and the marks further down are both this arrangement's.
+// With `each_membrane`, it ends with a table for each condition. Mean energy and costs are figures
+// for a whole year, so a day's report has neither.
+pub fn describe(
+  plant: Plant,
+  arrangement: Arrangement,
+  each_membrane: Bool,
+  period: Period = :year,
+) -> Text {
+  // The settings at the top, the columns and the marks are all this arrangement's, in this period.
   claim result.starts_with(
-    layout(arrangement, train.operate(plant, arrangement.sketch(), :new_cold))
+    layout(arrangement, train.operate(plant, arrangement.sketch(), period.conditions()[0]))
   )
-  claim result.contains(margins.describe(plant, arrangement))
-  claim if plant.costs is some(costs) {
+  claim result.contains(performance(plant, train.operate_all(plant, arrangement.sketch(), period)))
+  claim result.contains(margins.describe(plant, arrangement, period))
+  claim if period is :year and plant.costs is some(costs) {
     result.contains(charges(cost.bill(plant, costs, arrangement)))
   }
 
-  runs = train.operate_all(plant, arrangement.sketch())
-  bill = plant.costs.map(costs => cost.bill(plant, costs, arrangement))
+  runs = train.operate_all(plant, arrangement.sketch(), period)
+  bill = if period is :year {
+    plant.costs.map(costs => cost.bill(plant, costs, arrangement))
+  } else {
+    none
+  }
+
   var sections: List<Text> = [
     layout(arrangement, runs[0]),
-    summary(plant, runs, bill),
+    summary(plant, period, runs, bill),
     performance(plant, runs),
-    margins.describe(plant, arrangement),
+    margins.describe(plant, arrangement, period),
   ]
 
   if bill is some(priced) { sections.push(charges(priced)) }
@@ -80,7 +92,7 @@ fn layout(arrangement: Arrangement, run: Run) -> Text {
   text
 }
 
-fn summary(plant: Plant, runs: [Run], bill: Bill?) -> Text {
+fn summary(plant: Plant, period: Period, runs: [Run], bill: Bill?) -> Text {
   var text = ""
   for (label, is_aged) in [("New membranes: ", false), ("Aged membranes:", true)] {
     of_age = runs.filter(run => run.condition.is_aged() == is_aged)
@@ -90,7 +102,10 @@ fn summary(plant: Plant, runs: [Run], bill: Bill?) -> Text {
     )
   }
 
-  text.add("Mean energy:    {energy.mean_kwh_m3(plant, runs).to_fixed(3)} kWh/m³\n")
+  if period is :year {
+    text.add("Mean energy:    {energy.mean_kwh_m3(plant, runs).to_fixed(3)} kWh/m³\n")
+  }
+
   if bill is some(priced) {
     text.add("Cost of water:  {priced.per_m3().to_fixed(4)} per m³\n")
   }
