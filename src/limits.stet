@@ -300,6 +300,26 @@ pub fn Limit.worst(self, runs: [Run]) -> Worst {
   found else panic("a plant has at least one membrane")
 }
 
+// The first membrane that's as bad as the worst, but for the solver's rounding. That alone would
+// otherwise choose between readings that are equal on paper, as the last membrane's brine is.
+pub fn Limit.first_tied_with(self, worst: Worst, plant: Plant, runs: [Run]) -> Worst {
+  claim @allows(plant, result.reading) == @allows(plant, worst.reading)
+
+  for run in runs {
+    for s, stage in run.stages {
+      for p, passage in stage.membranes {
+        reading = @reading(passage)
+        is_tied = reading.is_near(worst.reading, 1e-7 * worst.reading.abs())
+        if is_tied and @allows(plant, reading) == @allows(plant, worst.reading) {
+          return Worst { reading, condition: run.condition, stage: s + 1, position: p + 1 }
+        }
+      }
+    }
+  }
+
+  worst  // It isn't a number, so nothing is near it.
+}
+
 // A reading that isn't a number, such as the recovery of a membrane with no feed, is worst of all.
 fn Limit.is_worse(self, reading: F64, than: F64) -> Bool {
   if reading.is_nan() { return not than.is_nan() }

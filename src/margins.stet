@@ -10,17 +10,20 @@ import ./train { Arrangement, Run }
 pub data Row { title: Text, limit: Text, worst: Text, is_met: Bool, place: Text = "" }
 
 // Each limit, beside the worst that any one membrane does in any condition.
-fn limit_row(plant: Plant, limit: Limit, runs: [Run]) -> Row {
+fn limit_row(plant: Plant, limit: Limit, period: Period, runs: [Run]) -> Row {
   claim result.is_met == limit.is_kept(plant, runs)
   claim result.worst == limit.worst(runs).reading.to_fixed(3)
 
   worst = limit.worst(runs)
+
+  // Only a day's report has a rule for near ties. The year's names the very worst.
+  named = if period is :year { worst } else { limit.first_tied_with(worst, plant, runs) }
   Row {
     title: "{limit.title}, {limit.unit}",
     limit: "{if limit.is_minimum { "at least" } else { "at most" }} {limit.bound(plant)}",
     worst: worst.reading.to_fixed(3),
     is_met: limit.allows(plant, worst.reading),
-    place: "stage {worst.stage}, membrane {worst.position}, {worst.condition.title()}",
+    place: "stage {named.stage}, membrane {named.position}, {named.condition.title()}",
   }
 }
 
@@ -99,7 +102,7 @@ pub fn rows(plant: Plant, arrangement: Arrangement, period: Period = :year) -> L
   claim limits.holds_in(plant, arrangement, period) == every row in result { row.is_met }
 
   runs = train.operate_all(plant, arrangement.sketch(), period)
-  by_limit = Limit.all.map(limit => limit_row(plant, limit, runs))
+  by_limit = Limit.all.map(limit => limit_row(plant, limit, period, runs))
   by_stage = StageLimit.all.map(limit => stage_row(plant, limit, runs))
   var overall: List<Row> = [
     output_row(plant, runs),

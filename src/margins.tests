@@ -76,3 +76,47 @@ test "a pipe pressure of exactly 0 is ok, and any less is broken" {
   expect stage_row(town(), :pipe_pressure, runs).cells()
     == ["pipe pressure, bar", "at least 0", worst, mark, "stage 2, aged, warmest"]
 }
+
+// The output and the recovery fix the last membrane's brine, so only rounding tells them apart.
+test "in a day's water, the brine that new and aged have alike is placed in new" (
+  celsius: input.Celsius,
+) {
+  brine = rows(town(), one_stage(), :day(celsius))[Int(Limit.brine_flow)]
+  expect brine.worst == "4.795" and brine.place == "stage 1, membrane 7, new"
+}
+
+test "if membranes don't age, every place in a day's water is in new" (
+  sample: samples.AnyArrangement,
+  celsius: input.Celsius,
+) {
+  var plant = town()
+  plant.aging = input.Aging {
+    water_loss_percent: 0.0,
+    salt_gain_percent: 0.0,
+    pressure_drop_gain_percent: 0.0,
+  }
+
+  expect not rows(plant, sample.get(), :day(celsius)).any(row => row.place.contains("aged"))
+}
+
+test "a tie between membranes goes to new before it goes to the earlier place" {
+  var runs = train.operate_all(town(), two_stages().sketch(), :day(19.0))
+  runs[0].stages[1].membranes[2].feed.m3_h = 14.0
+  runs[0].stages[1].membranes[4].feed.m3_h = 14.000_000_001
+  (aged_m3_h, place) = each(
+    (14.0, "stage 2, membrane 3, new"),
+    (14.000_000_002, "stage 2, membrane 3, new"),
+    (14.000_01, "stage 1, membrane 1, aged"),
+  )
+
+  runs[1].stages[0].membranes[0].feed.m3_h = aged_m3_h
+  expect limit_row(town(), :feed_flow, :day(19.0), runs).place == place
+}
+
+test "a membrane that keeps a limit isn't tied with one that breaks it" {
+  var runs = train.operate_all(town(), one_stage().sketch(), :day(19.0))
+  runs[0].stages[0].membranes[0].feed.bar = 83.0
+  runs[1].stages[0].membranes[0].feed.bar = 83.000_000_001
+  row = limit_row(town(), :feed_pressure, :day(19.0), runs)
+  expect not row.is_met and row.place == "stage 1, membrane 1, aged"
+}
