@@ -1,6 +1,6 @@
 // Decides whether an arrangement passes, and measures how near it comes to each limit.
 import ./energy
-import ./input { Plant }
+import ./input { Celsius, Plant }
 import ./membrane { Condition, Element, Passage, Period, Stream }
 import ./seawater
 import ./train { Arrangement, Run, StageRun }
@@ -221,8 +221,9 @@ spec fn is_tried_in(
 }
 
 // What an accepted arrangement has been through, in terms of the temperatures that were entered.
-pub proof fn no_season_or_age_is_left_out(plant: Plant, arrangement: Arrangement) {
-  require accepts(plant, arrangement)
+// Asking about one day's water takes nothing away from that.
+pub proof fn no_season_or_age_is_left_out(plant: Plant, arrangement: Arrangement, period: Period) {
+  require accepts(plant, arrangement, period)
 
   claim is_tried_in(plant, arrangement, :new_cold, plant.feed.coldest_c, is_aged: false)
   claim is_tried_in(plant, arrangement, :new_warm, plant.feed.warmest_c, is_aged: false)
@@ -230,14 +231,24 @@ pub proof fn no_season_or_age_is_left_out(plant: Plant, arrangement: Arrangement
   claim is_tried_in(plant, arrangement, :aged_warm, plant.feed.warmest_c, is_aged: true)
 }
 
+// And what it has been through if it's accepted in a day's water.
+pub proof fn the_day_is_tried_as_given(plant: Plant, arrangement: Arrangement, celsius: Celsius) {
+  require accepts(plant, arrangement, :day(celsius))
+
+  claim is_tried_in(plant, arrangement, :new_at(celsius), celsius, is_aged: false)
+  claim is_tried_in(plant, arrangement, :aged_at(celsius), celsius, is_aged: true)
+}
+
 // The same harm from the pumps' side: what the solver hands on from each stage, to the next booster
 // or out of the plant, is never under a vacuum.
 pub proof fn nothing_draws_from_a_vacuum(
   plant: Plant,
   arrangement: Arrangement,
+  period: Period,
   condition: Condition,
 ) {
-  require accepts(plant, arrangement), Period.year.conditions().has(condition)
+  require accepts(plant, arrangement, period)
+  require any tried in period.conditions() { identical(tried, condition) }
 
   spec sketch = arrangement.sketch()
   spec run = train.operate(plant, sketch, condition)
@@ -252,10 +263,11 @@ pub proof fn prices_never_change_the_verdict(
   plant: Plant,
   priced: Plant,
   arrangement: Arrangement,
+  period: Period,
 ) {
   require identical(Plant { ..priced, costs: none }, plant)
 
-  claim accepts(priced, arrangement) == accepts(plant, arrangement)
+  claim accepts(priced, arrangement, period) == accepts(plant, arrangement, period)
 }
 
 // The membrane that comes nearest to a limit, or goes furthest past it. Both places count from 1.

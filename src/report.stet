@@ -41,6 +41,17 @@ pub fn describe(
 
   if bill is some(priced) { sections.push(charges(priced)) }
   if each_membrane { sections.append(runs.map(run => membranes(plant, run))) }
+  prove sections[2] == performance(plant, train.operate_all(plant, arrangement.sketch(), period))
+  prove sections[3] == margins.describe(plant, arrangement, period)
+  prove if bill is some(priced) { sections[4] == charges(priced) }
+  with_gaps(sections)
+}
+
+// Puts a blank line between sections.
+fn with_gaps(sections: [Text]) -> Text {
+  claim if sections.first() is some(first) { result.starts_with(first) }
+  claim every section in sections { result.contains(section) }
+
   sections.join("\n")
 }
 

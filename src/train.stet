@@ -209,5 +209,11 @@ pub fn operate_all(plant: Plant, sketch: Sketch, period: Period = :year) -> List
     identical(result[c], operate(plant, sketch, condition))
   }
 
+  // A day's runs are new and then aged, at exactly that temperature.
+  claim if period is :day(celsius) {
+    identical(result[0], operate(plant, sketch, :new_at(celsius)))
+      and identical(result[1], operate(plant, sketch, :aged_at(celsius)))
+  }
+
   period.conditions().map(condition => operate(plant, sketch, condition))
 }
