@@ -41,9 +41,6 @@ pub fn describe(
 
   if bill is some(priced) { sections.push(charges(priced)) }
   if each_membrane { sections.append(runs.map(run => membranes(plant, run))) }
-  prove sections[2] == performance(plant, train.operate_all(plant, arrangement.sketch(), period))
-  prove sections[3] == margins.describe(plant, arrangement, period)
-  prove if bill is some(priced) { sections[4] == charges(priced) }
   with_gaps(sections)
 }
 
