@@ -30,6 +30,15 @@ expect_text out BROKEN
 expect_exit 2 "$PROGRAM" check missing --vessels 60 --per-vessel 7 --recovery 42
 expect_text err 'no such file or folder'
 
+expect_exit 0 "$PROGRAM" check town.json --vessels 60 --per-vessel 7 --recovery 42 --temperature -2
+expect_text out 'stage 1, membrane 7, new'
+
+# The most vessels, in a thousand stages, at the highest recovery and in the hottest water.
+stages=$(awk 'BEGIN { for (s = 0; s < 1000; s++) print "--vessels 1000000000000" }')
+expect_exit 1 "$PROGRAM" check town.json $stages --per-vessel 12 --recovery 99 --temperature 50 --detail
+expect_text out BROKEN
+expect_text out 'One vessel of each stage (aged)'
+
 # A report that's lost doesn't count as a pass.
 if [ -w /dev/full ]; then
   expect_exit 3 sh -c '"$PROGRAM" check town.json --vessels 60 --per-vessel 7 --recovery 42 > /dev/full'
