@@ -10,6 +10,7 @@ has to keep its limits in four conditions: new and aged, in the coldest and the 
     ./desal design plant.json
     ./desal design plant.json --cheapest
     ./desal check plant.json --vessels 50 --vessels 35 --boost 12 --per-vessel 6 --recovery 45
+    ./desal check plant.json --vessels 60 --per-vessel 7 --recovery 42 --temperature 19
 
 `design` usually takes a few seconds, and on an awkward plant a few minutes. More than three stages,
 a tight `max_membranes`, a target that's out of reach, or fresher water with pipes that lose much
@@ -35,6 +36,17 @@ to read standard input.
 
 The exit code is 0 if the arrangement passes, 1 if it doesn't or none was found, 2 for a mistake in
 the input, and 3 if the output couldn't be written.
+
+## In today's water
+`check --temperature C` solves and judges your arrangement in water at that temperature, from -2 to
+50 °C, whatever the plant file's are. Output, recovery and boosts stay as you gave them, and the feed
+pressure is whatever makes the water. The report has two columns, `new` and `aged`, and the table of
+limits gives the worst of the two. Mean energy and costs are figures for a whole year, so they're
+left out, and one day's energy isn't held to the ceiling.
+
+**A mild day doesn't excuse the rest of the year.** An arrangement that plain `check` rejects is
+rejected with `--temperature` too. If it breaks nothing in that water, every row is ok, and a note
+under the verdict says so.
 
 ## The plant file
 Names end in their units, where `lmh` is liters per m² per hour. Pressures are above atmospheric.
@@ -63,8 +75,9 @@ Plain `design` counts only energy, whatever the prices, so its answer has many l
 membranes unless you set `max_membranes`. Either kind of answer sits right at its limits, so put any
 margin that you want into them.
 
-**Limits are judged in the coldest and the warmest water alone.** A design that sits on a flow or
-recovery limit can go about 1% past it at a temperature in between.
+**Without `--temperature`, limits are judged in the coldest and the warmest water alone.** A design
+that sits on a flow or recovery limit can go about 1% past it at a temperature in between, and
+`check --temperature` then rejects it in that water.
 
 The model is solution-diffusion with film theory, for total salt alone. It leaves out boron,
 scaling, and the salt that a pressure exchanger mixes into the feed. Confirm a design with the
@@ -103,29 +116,33 @@ The proofs are about runs that finish. They don't rule out a crash or an endless
   energy ceiling, and in all four conditions every membrane keeps every limit, no stage is idle, no
   stage's pipe is below atmospheric pressure, and the plant makes the water required (or up to 0.01%
   more), no saltier than the target. That's of the flows and pressures that the solver computes,
-  with a membrane's flows judged to one part in ten million. Prices never change the verdict. The
-  formulas for osmotic pressure and for the mean energy are only tested.
+  with a membrane's flows judged to one part in ten million. With `--temperature`, it's accepted
+  exactly when all that holds, and what's asked of each condition also holds in that water, new and
+  aged. Prices never change the verdict. The formulas for osmotic pressure and for the mean energy
+  are only tested.
 - **What's paid for.** The bill has exactly one charge for each thing that the arrangement needs,
   and no other. Each pump on it is sized for at least the power that it draws in each of the four
   conditions, unless the solver's power isn't a number. The formula for that power, the other
   amounts, the prices and adding them up are only tested.
 - **What's solved.** The four conditions are the coldest and the warmest water that you entered,
-  each with new membranes and with ones aged by your percentages. The solver gets the arrangement's
-  own vessels, boosts and recovery, and follows your seawater through every position of every stage.
-  The water that a membrane doesn't pass is its brine. The proof stops at one membrane's equations,
-  and at adding up the permeates into the product, which are only tested.
+  each with new membranes and with ones aged by your percentages. With `--temperature`, the two
+  columns come from solving new and then aged membranes at exactly that temperature. The solver gets
+  the arrangement's own vessels, boosts and recovery, and follows your seawater through every
+  position of every stage. The water that a membrane doesn't pass is its brine. The proof stops at
+  one membrane's equations, and at adding up the permeates into the product, which are only tested.
 - **The marks.** Some row of the table of limits is BROKEN exactly when the arrangement is
-  rejected. The "worst" of a limit on membranes or stages is the reading of a real one, and no other
-  is worse. The proof stops at the rows. Which place is named in a tie, and laying the rows out as
-  text, are only tested.
+  rejected. With `--temperature`, some row is BROKEN exactly when it fails in that water or is over
+  `max_membranes`, and any other rejection has the note about the year. The "worst" of a limit on
+  membranes or stages is the reading of a real one, and no other is worse. The proof stops at the
+  rows. Which place a row names, and laying the rows out as text, are only tested.
 - **The bounds.** Every arrangement that `design` prints, a near miss too, keeps to the bounds on
   stages, vessel length, recovery and boost. Of those that it lists, it recommends the one whose
   computed energy is least, or with `--cheapest`, whose computed cost is. A near miss may break
   `max_membranes` or the energy ceiling, and is then rejected.
 - **The exit code.** The first lines and the exit code of `check` and `design` are the verdict on
   the arrangement that the report describes, unless the output is lost. `check` solves the
-  arrangement that its options give. If the plant file is refused, or has no prices for
-  `--cheapest`, nothing is printed and the code is 2.
+  arrangement that its options give, at any temperature that they give. If the plant file is
+  refused, or has no prices for `--cheapest`, nothing is printed and the code is 2.
 
 **Checked on every run:** each arrangement that `design` recommends or lists goes through the
 verdict before it's printed, and the program stops if one fails. Whole vessels, one length of
@@ -139,11 +156,13 @@ vessel, no boost before the first stage and the ranges of the input are enforced
   saltier water. The example's best design is within 0.2%, and the best for a dozen other plants
   within 1.5%. A single membrane is within 1.5% if it's the example's, and 5% with other likely
   properties. That's with a feed of 3.4 to 15 m³/h, at least 3 bar above osmotic pressure, and up to
-  15% recovery.
+  15% recovery. Those figures are for water up to 28 °C for the example, and 36 °C for the others.
+  The error grows with heat, and a single membrane is within 10% at any temperature up to 50 °C.
 - **The cost of water,** against a plain model at random prices.
 - **The report's text and numbers,** including that `check` reads back the settings as they're
-  printed.
-- **That a mistake in the input is refused by name,** for each number in the plant file.
+  printed, and that a day's report leaves out the year's figures.
+- **That a mistake in the input is refused by name,** for each number in the plant file, and for
+  `--temperature`.
 - **That the search finds the least energy or cost,** or finds an arrangement whenever there is one.
   It aims to be within about 0.1%, which isn't guaranteed. Energy can have more than one valley, so
   after the first it looks for a deeper one, with each boost much lower and much higher. For cost,
