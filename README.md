@@ -109,40 +109,42 @@ repayments and a year's electricity and treatment, over a year's product. Figure
 for printing, so a total may differ slightly from its rows.
 
 ## What's proved, and what isn't
-The proofs are about runs that finish. They don't rule out a crash or an endless search.
+The proofs are about the figures that the program computes, in runs that finish. They don't show
+that those figures match a real plant, or rule out a crash or an endless search. Reading your file
+and options, and writing the figures out as text, are only tested.
 
 **Proved:**
 - **The verdict.** An arrangement is accepted exactly when it's within `max_membranes` and the
-  energy ceiling, and in all four conditions every membrane keeps every limit, no stage is idle, no
-  stage's pipe is below atmospheric pressure, and the plant makes the water required (or up to 0.01%
-  more), no saltier than the target. That's of the flows and pressures that the solver computes,
-  with a membrane's flows judged to one part in ten million. With `--temperature`, it's accepted
-  exactly when all that holds, and what's asked of each condition also holds in that water, new and
-  aged. Prices never change the verdict. The formulas for osmotic pressure and for the mean energy
-  are only tested.
+  energy ceiling, and all of this holds in each of the four conditions:
+  - Every membrane keeps every limit, with its flows judged to one part in ten million.
+  - No stage is idle, and no stage's pipe is below atmospheric pressure.
+  - The plant makes the water required (or up to 0.01% more), no saltier than the target.
+
+  With `--temperature`, those three also have to hold in that water, new and aged. Prices never
+  change the verdict. The formulas for osmotic pressure and for the mean energy are only tested.
 - **What's paid for.** The bill has exactly one charge for each thing that the arrangement needs,
-  and no other. Each pump on it is sized for at least the power that it draws in each of the four
-  conditions, unless the solver's power isn't a number. The formula for that power, the other
-  amounts, the prices and adding them up are only tested.
-- **What's solved.** The four conditions are the coldest and the warmest water that you entered,
-  each with new membranes and with ones aged by your percentages. With `--temperature`, the two
-  columns come from solving new and then aged membranes at exactly that temperature. The solver gets
-  the arrangement's own vessels, boosts and recovery, and follows your seawater through every
-  position of every stage. The water that a membrane doesn't pass is its brine. The proof stops at
-  one membrane's equations, and at adding up the permeates into the product, which are only tested.
-- **The marks.** Some row of the table of limits is BROKEN exactly when the arrangement is
-  rejected. With `--temperature`, some row is BROKEN exactly when it fails in that water or is over
-  `max_membranes`, and any other rejection has the note about the year. The "worst" of a limit on
-  membranes or stages is the reading of a real one, and no other is worse. The proof stops at the
-  rows. Which place a row names, and laying the rows out as text, are only tested.
+  and no other. Each pump is big enough for the power that it draws in all four conditions, unless
+  that power can't be computed. Working out that power, the other amounts and the money is only
+  tested.
+- **What's solved.** The four conditions are your coldest and warmest water, each with new membranes
+  and with ones aged by your percentages. `--temperature` solves new and aged membranes at exactly
+  that temperature. The solver uses the arrangement's own vessels, boosts and recovery, and follows
+  your seawater through every membrane of every stage. The water that a membrane doesn't pass is its
+  brine. One membrane's equations, and adding up the permeates into the product, are only tested.
+- **The marks.** The table of limits has a BROKEN row exactly when the arrangement is rejected. With
+  `--temperature`, it has one exactly when the arrangement fails in that water or is over
+  `max_membranes`. Any other rejection then has the note about the year.
+- **The worst readings.** For a limit on membranes or stages, "worst" is the reading of one of them,
+  and no other is worse. For a stage's driving and pipe pressures, it's proved whether the reading
+  is below 0, but its size is only tested. So is the place that any row names.
 - **The bounds.** Every arrangement that `design` prints, a near miss too, keeps to the bounds on
-  stages, vessel length, recovery and boost. Of those that it lists, it recommends the one whose
-  computed energy is least, or with `--cheapest`, whose computed cost is. A near miss may break
-  `max_membranes` or the energy ceiling, and is then rejected.
-- **The exit code.** The first lines and the exit code of `check` and `design` are the verdict on
-  the arrangement that the report describes, unless the output is lost. `check` solves the
-  arrangement that its options give, at any temperature that they give. If the plant file is
-  refused, or has no prices for `--cheapest`, nothing is printed and the code is 2.
+  stages, vessel length, recovery and boost. A near miss may break `max_membranes` or the energy
+  ceiling, and is then rejected.
+- **The recommendation** is the best of those that `design` lists, by energy or, with `--cheapest`,
+  by cost. A better one may exist that the search didn't find (see below).
+- **The exit code.** The first lines and the exit code are the verdict on the arrangement in the
+  report, unless the output is lost. For `check`, that's the arrangement that you gave. If the plant
+  file is refused, or has no prices for `--cheapest`, there's no report and the code is 2.
 
 **Checked on every run:** each arrangement that `design` recommends or lists goes through the
 verdict before it's printed, and the program stops if one fails. Whole vessels, one length of
@@ -158,6 +160,8 @@ vessel, no boost before the first stage and the ranges of the input are enforced
   properties. That's with a feed of 3.4 to 15 m³/h, at least 3 bar above osmotic pressure, and up to
   15% recovery. Those figures are for water up to 28 °C for the example, and 36 °C for the others.
   The error grows with heat, and a single membrane is within 10% at any temperature up to 50 °C.
+  Less water isn't always the safe side: a membrane that's reported just within its limit on
+  permeate or recovery can be past it when sliced, by 0.7% in one trial.
 - **The cost of water,** against a plain model at random prices.
 - **The report's text and numbers,** including that `check` reads back the settings as they're
   printed, and that a day's report leaves out the year's figures.
@@ -173,9 +177,9 @@ vessel, no boost before the first stage and the ranges of the input are enforced
   It's also tried on plants that have two valleys, on ones that are built around an arrangement
   that's known to pass, and with a ceiling that's exactly on the least energy.
 
-  It has one known gap. When a stage has only a few vessels, rounding them can take the search out
-  of the deeper valley. In trials that cost 0.7% in one row of the list for each number of stages,
-  and that search took seven minutes. It wasn't seen in a recommendation, but isn't ruled out.
+  **It sometimes misses.** On a few small brackish plants, with one to three vessels in a stage,
+  `design` recommended up to 1.4% more energy than the least. REVIEWS.md has examples. A row of the
+  list for each number of stages can miss too, and one such search took seven minutes.
 
 `stet prove --thorough` and `stet test --thorough --scripts` check all of that but the last
 comparison. That and the largest search are slow, so run them by hand after changing the search:
