@@ -64,3 +64,84 @@ a brine flow 0.25% below both extremes', which is within README.md's warning.
 - Plant files that are empty, cut short, doubled, nested, linked, in UTF-16 or with a byte order
   mark, or that have repeated names, nulls and wrong types. The program piped into itself. Absurd
   arrangements.
+
+## 2027-01-09, second review, at 404b9cb
+All three bugs showed up with a `max_membranes` that's barely enough. Each plant is
+examples/town.json with the changes that are listed. Every recommendation kept its limits.
+
+### Bug 1: "the least" can be 7% more energy, or 17% more cost, than the least
+Rule 4 in NOTES.md allows about 0.1%. This goes beyond the first review's bug, and beyond the 1.4%
+that README.md owns up to: it's also in seawater, in large plants, with one stage, and with
+`--cheapest`.
+
+| | D | E | F | G |
+|-|-|-|-|-|
+| `feed.salinity_mg_l` | 10500 | 15000 | 45000 | 36000 |
+| `feed.coldest_c`, `warmest_c` | 12, 28 | 12, 28 | 20, 24 | 20, 24 |
+| `product.flow_m3_day` | 260 | 8000 | 9500 | 5500 |
+| `membrane.water_permeability_lmh_bar` | 1.25 | 1.25 | 2.4 | 1.25 |
+| `membrane.pressure_drop_bar` | 0.3 | 0.3 | 0.1 | 0.1 |
+| `limits.max_pressure_bar` | 54 | 83 | 83 | 83 |
+| `pumps.pressure_exchanger_percent` | 95 | left out | left out | left out |
+| `search.max_stages` | 1 | 2 | 2 | 3 |
+| `search.min_recovery_percent` | 10 | 20 | 20 | 20 |
+| `search.max_membranes` | 10 | 278 | 330 | 191 |
+
+The right answer is the one that `check` passes, which is within the same bounds, or one within 0.1%
+of it or better. Figures are kWh/m³, and then the cost per m³.
+
+| | `design` recommends | `check` passes | Miss |
+|-|-|-|-|
+| D | 10 vessels of 1, 13.2%: 3.010, 0.9899 | `--vessels 5 --per-vessel 2 --recovery 16.3`: 2.812, 0.8495 | 7.0% |
+| E | 153 + 125 of 1, 2.7 bar, 24.8%: 7.441, 1.2312 | `--vessels 155 --vessels 123 --boost 2.9 --per-vessel 1 --recovery 26.8`: 6.941, 1.1497 | 7.2% |
+| F | 183 + 147 of 1, 7.2 bar, 24.3%: 9.834, 1.5278 | `--vessels 186 --vessels 144 --boost 8.1 --per-vessel 1 --recovery 26.6`: 9.220, 1.4291 | 6.7% |
+| G | 107 + 84 of 1, 5.4 bar, 24.0%: 10.486, 1.6145 | `--vessels 110 --vessels 81 --boost 5.6 --per-vessel 1 --recovery 25.5`: 9.981, 1.5362 | 5.1% |
+
+In D and F, `--cheapest` recommends the same worse arrangement "at the least cost", and misses by
+16.5% and 6.9%. In E and G, `--cheapest` finds the better one, so it uses less energy than plain
+`design`'s "least". Of about 2,300 two-stage plants on the smallest budget that `design` could meet,
+12 missed by over 0.3%.
+
+### Bug 2: `design` finds nothing, though an arrangement passes
+Set `feed.salinity_mg_l` to 2000, `product.flow_m3_day` to 1360, `limits.max_pressure_bar` to 45,
+`search.min_recovery_percent` to 10 (its default) and `search.max_membranes` to 53.
+
+`check --vessels 53 --per-vessel 1 --recovery 11.4` passes, as does every recovery from 10.0 to
+11.4. So `design` should recommend an arrangement, and exit with 0. With or without `--cheapest`, it
+says "No arrangement was found that passes", shows those same vessels at 11.7% and 45.003 bar, and
+exits with 1. The engineer would conclude that her budget or her pressure limit has to give.
+
+README.md says that finding an arrangement is only tested, but names no such failure. I saw it 13
+times in about 44,000 one-stage plants that were drawn to be like this one, with the budget exact
+and the pressure limit rounded up to a whole bar.
+
+### Bug 3: `design` can recommend an arrangement that isn't the best, without a warning
+Set `feed.salinity_mg_l` to 6500, `product.flow_m3_day` to 320,
+`membrane.water_permeability_lmh_bar` to 2, `limits.max_permeate_m3_h` to 1.8,
+`limits.max_pressure_bar` to 44, `search.min_recovery_percent` to 10 and `search.max_membranes` to 9.
+
+With or without `--cheapest`, `design` prints "This arrangement passes." and exits with 0, for 9
+vessels of 1 at 10.1%: 3.263 kWh/m³, and 1.1579 per m³. But `check --vessels 9 --per-vessel 1
+--recovery 10.9` passes at 3.078 and 1.0850, so by rule 4 the answer should be at least that good.
+It misses by 6.0% on energy and 6.7% on cost. The only signs are that the first line lacks "with the
+least energy" or "at the least cost", and that there's no list for each number of stages. README.md
+doesn't describe this kind of answer.
+
+### For the owner to decide
+- **The margin for the model's error,** which the first review asked about, would have to be more
+  than its 0.7%. In a separately written sliced model, the worst of 1,057 recommendations had a
+  membrane 1.7% past its limit on permeate or recovery. That was 21 m³/day from 59,000 mg/L, and the
+  next worst plant was 1.4% past.
+
+### Tried, with nothing else found
+- Both goals on 720 random plants, including hypersaline and nearly fresh feeds, small membranes,
+  back pressure, no pressure drop, up to 12 to a vessel, the widest bounds, and prices of 0. The
+  slowest search took 79 s.
+- The 1,057 recommendations from those. `check` reprints each one exactly, and none broke a limit at
+  a whole degree between its coldest and warmest water. Each bill agrees with README.md's formula,
+  given the printed energy and pump sizes. In the sliced model, feed pressures were within 1%, and
+  no product was over its target. That model shares this one's formulas for seawater and crossflow.
+- About 5,100 plants with a budget, limits or a ceiling drawn tightly around a known arrangement.
+  One of them led to bug 1.
+- About 1,400 searches with up to six numbers at the very ends of their ranges: no panic or hang.
+- About 35 odd spellings and combinations of `--vessels`, `--per-vessel`, `--recovery` and `--boost`.
