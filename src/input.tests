@@ -37,6 +37,11 @@ test "each kind of mistake is refused by name" {
     == `"search.max_recovery_percent": must have at most 1 digits after the point`
 }
 
+test "an unknown name is shown, though it's nothing like a known one" {
+  expect refusal(": 28", `: 28, "boron_mg_l": 4.6`)
+    == `"feed": line 5: boron_mg_l isn't allowed here`
+}
+
 // Each number in the file, with the ends of its range, and a value just past each end.
 const ranges: List<(Text, Text, Text, Text, Text)> = [
   ("feed.salinity_mg_l", "99.9", "100", "120000", "120001"),

@@ -61,6 +61,18 @@ test "a mistake in the input exits with 2" with scenarios {
   })
 }
 
+test "an unknown name is refused by that name, on one line" with scenarios {
+  (name, shown) =
+    each(("boron_mg_l", "boron_mg_l"), (`a\nb`, `"a\nb"`), ("a\u{2028}b", `"a\xe2\x80\xa8b"`))
+  with_town(() => {
+    expect run_command("design -", input: town_file.replace(": 28", ": 28, \"{name}\": 4.6"))
+      == CommandResult {
+        stderr: "desal: \"feed\": line 5: {shown} isn't allowed here\n",
+        exit_code: 2,
+      }
+  })
+}
+
 // The town's file for a plant of this size, searched over one stage of any length.
 fn small_file(m3_day: Int) -> Text {
   town_file.replace("5000", "{m3_day}").replace(`"max_stages": 3`, `"max_stages": 1`)
