@@ -1,3 +1,4 @@
+import system
 import ./samples { town, priced_town_file }
 
 // The message for the example file with one piece of it replaced.
@@ -166,4 +167,45 @@ test "the exchanger's price is needed only if there's an exchanger" {
   expect parse(no_exchanger.replace(`"exchanger_per_m3_day": 25,`, "")).costs is not none
   expect refusal(`"exchanger_per_m3_day": 25`, `"exchanger_per_m3_day": null`)
     == "costs.exchanger_per_m3_day is needed, since there's a pressure exchanger"
+}
+
+// A known name is never drawn, since none of them ends in a digit after an underscore.
+test "any unknown name is refused as it's written, in any section or at the top" (
+  drawn: Text,
+  padding: u8,
+) {
+  written = json.quote("{drawn}{"long".repeat(padding)}_1")
+  for index, line in priced_town_file.lines() {
+    if not line.ends_with("\{") { continue }
+    section = if index == 0 { "" } else { "{line.trim().cut(':').0}: " }
+    (before, some(after)) = priced_town_file.cut_text("{line}\n") else panic("it has that line")
+    message = refusal(priced_town_file, "{before}{line}{written}: [1],\n{after}")
+
+    // A character that would break the line, or garble a terminal, is escaped.
+    safe: Text = "{system.unquoted_line(written)}"
+    expect [safe[..], safe.trim_chars("\"")].any(name => {
+      message.starts_with("{section}line {index + 1}: {name} isn't allowed here")
+    })
+  }
+}
+
+test "an unknown name keeps its hint, however it's written" {
+  (written, shown) = each(
+    (`"coldest"`, "coldest"),
+    (`"coldest c"`, `"coldest c"`),
+    (`"cold\u0065st_cc"`, `"cold\u0065st_cc"`),
+  )
+
+  expect refusal(`"coldest_c"`, written)
+    == "\"feed\": line 4: {shown} isn't allowed here. Did you mean coldest_c?"
+}
+
+test "an empty name, or one that looks like a path or a message, is shown too" {
+  written = each(`""`, `"boron.mg_l"`, `"a\"b\\"`, `"the name at column 3 isn't allowed here"`)
+  expect refusal(`"coldest_c"`, written) == "\"feed\": line 4: {written} isn't allowed here"
+  expect refusal(`"product"`, "{written} \t") == "line 7: {written} isn't allowed here"
+}
+
+test "a byte order mark doesn't shift the name that's shown" {
+  expect refusal(priced_town_file, "\u{feff}\{\"boron\":1}") == "line 1: boron isn't allowed here"
 }
