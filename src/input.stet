@@ -1,5 +1,6 @@
 // What the engineer enters. Each number's range is checked here, as the file is read.
 import json { Json }
+import system
 
 // These ranges are far wider than any real plant needs. They keep the arithmetic finite.
 pub type Amount = F64 where 0.001 <= it <= 10_000_000.0, "must be 0.001 to 10000000"
@@ -128,6 +129,32 @@ pub data Plant {
 Plant is Json
 
 // An unknown name is refused, since a misspelled bound would otherwise be silently dropped.
-pub fn parse(source: [u8]) -> Plant { json.decode_strict<Plant>(source) }
+pub fn parse(source: [u8]) -> Plant {
+  json.decode_strict<Plant>(source) catch e { fail with_name_shown(e, source) }
+}
+
+const not_allowed = " isn't allowed here"
+
+// The reader's messages are made for logs, so they hide an unknown name unless it's near a known
+// one. This puts the name in, as the file spells it.
+fn with_name_shown(take error: json.Error, source: [u8]) -> json.Error {
+  reason: Text = "{error.reason}"
+  [_, .., hint] = reason.split_text(not_allowed).list() else return error
+
+  // The error's path cuts a long name short, but its offset is that of the name's value.
+  name = last_string(source[..(error.offset else return error)])
+  is_word = not name.is_empty() and name.all(c => c.is_letter() or c.is_digit() or c == '_')
+  quote = if is_word { "" } else { "\"" }
+  shown = "{reason.cut(':').0}: {quote}{name.utf8_lossy()}{quote}{not_allowed}{hint}"
+  json.Error { ..error, reason: system.unquoted_line(shown) }
+}
+
+// What's between the quotes of the last string in this JSON.
+fn last_string(source: [u8]) -> [u8] {
+  end = source.find_last('"') else panic("a value follows its name")
+  var start = end
+  while source[start - 1] != '"' or source[start - 2] == '\\' { start -= 1 }
+  source[start..end]
+}
 
 pub fn Product.flow_m3_h(self) -> F64 { @flow_m3_day / 24.0 }

@@ -193,6 +193,7 @@ test "an unknown name keeps its hint, however it's written" {
   (written, shown) = each(
     (`"coldest"`, "coldest"),
     (`"coldest c"`, `"coldest c"`),
+    (`"coldest_c\n"`, `"coldest_c\n"`),
     (`"cold\u0065st_cc"`, `"cold\u0065st_cc"`),
   )
 
