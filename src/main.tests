@@ -359,6 +359,28 @@ test "design --cheapest shows the same near miss as design, with its costs" with
   })
 }
 
+test "design finds the best plant on a budget that's barely enough" with scenarios {
+  set_time_limit(120s)
+  (name, options) = each(
+    ("tight-village", " --cheapest"),
+    ("tight-brackish-city", ""),
+    ("tight-salty-city", " --cheapest"),
+    ("tight-town", ""),
+    ("tight-pressure", ""),
+  )
+
+  with_town(() => {
+    expect_output(name, samples.tight_plant(name), "design -{options}", exit_code: 0)
+  })
+}
+
+test "check passes a last stage that only just coasts" with scenarios {
+  with_town(() => {
+    settings = "--per-vessel 8 --recovery 58.7 --vessels 2 --vessels 1 --boost 0.1"
+    expect_report("coasting-hamlet", samples.brackish_hamlet(0).0, settings, exit_code: 0)
+  })
+}
+
 // The cheapest arrangement for the priced town.
 const cheapest = "--per-vessel 7 --recovery 55.2 --vessels 45 --vessels 29 --boost 5.8"
 

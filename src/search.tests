@@ -690,3 +690,31 @@ test "with just one price, or none, the answer is still the cheapest" {
   passed = List.filled_by(6, i => compare_with_all(40 + i, bounds, 2, :least_cost(costs)))
   expect passed.count(it => it) >= 3
 }
+
+// Whether what's recommended is as good as an arrangement that passes, to within 0.1%.
+fn is_matched(plant: Plant, goal: Goal, known: Arrangement) -> Bool {
+  expect limits.accepts(plant, known)
+  best_by_stages(plant, goal).first() is some(best)
+    and goal.rate(plant, best) <= goal.rate(plant, known) * 1.001
+}
+
+test "on a tight budget, either goal finds the best, and allowing more stages doesn't hide it" {
+  set_time_limit(120s)
+  (name, known) = each(
+    ("tight-village", arrange(5, [], 2, 16.3)),
+    ("tight-brackish-city", arrange(155, [(123, 2.9)], 1, 26.8)),
+    ("tight-salty-city", arrange(186, [(144, 8.1)], 1, 26.6)),
+    ("tight-town", arrange(109, [(82, 5.9)], 1, 26.0)),
+    ("tight-pressure", arrange(53, [], 1, 11.4)),
+  )
+
+  var plant = samples.tight_plant(name)
+  if each(false, true) { plant.search.max_stages = 3 }
+  expect is_matched(plant, each(Goal.least_energy, Goal.least_cost(samples.town_costs())), known)
+}
+
+test "a small brackish plant gets its least energy, however few arrangements pass near it" {
+  set_time_limit(120s)
+  (plant, known) = samples.brackish_hamlet(each(0..3))
+  expect is_matched(plant, :least_energy, known)
+}
