@@ -316,21 +316,20 @@ fn any_loading(edit rng: Rng, edit plant: Plant) -> Arrangement {
   Arrangement { stages, per_vessel: rng.between(3, 8), recovery_percent: recovery }
 }
 
-// Moves the target and each limit to between 1% and 50% clear of what the arrangement needs.
-fn fit_limits(edit rng: Rng, edit plant: Plant, known: Arrangement) {
+// Moves the target and each limit clear of what the arrangement needs, each by a factor from
+// `room`.
+fn fit_limits(edit plant: Plant, known: Arrangement, room: fn() -> F64) {
   runs = train.operate_all(plant, known.sketch())
-  plant.product.max_salinity_mg_l = margins.saltiest(runs).product.mg_l * room(edit rng)
+  plant.product.max_salinity_mg_l = margins.saltiest(runs).product.mg_l * room()
   plant.limits = input.Limits {
-    max_feed_m3_h: Limit.feed_flow.worst(runs).reading * room(edit rng),
-    min_brine_m3_h: Limit.brine_flow.worst(runs).reading / room(edit rng),
-    max_permeate_m3_h: Limit.permeate_flow.worst(runs).reading * room(edit rng),
-    max_recovery_percent: min(Limit.recovery.worst(runs).reading * room(edit rng), 100.0),
-    max_pressure_bar: min(Limit.feed_pressure.worst(runs).reading * room(edit rng), 120.0),
-    max_pressure_drop_bar: max(Limit.pressure_drop.worst(runs).reading * room(edit rng), 0.001),
+    max_feed_m3_h: Limit.feed_flow.worst(runs).reading * room(),
+    min_brine_m3_h: Limit.brine_flow.worst(runs).reading / room(),
+    max_permeate_m3_h: Limit.permeate_flow.worst(runs).reading * room(),
+    max_recovery_percent: min(Limit.recovery.worst(runs).reading * room(), 100.0),
+    max_pressure_bar: min(Limit.feed_pressure.worst(runs).reading * room(), 120.0),
+    max_pressure_drop_bar: max(Limit.pressure_drop.worst(runs).reading * room(), 0.001),
   }
 }
-
-fn room(edit rng: Rng) -> F64 { between(edit rng, 1.01, 1.5) }
 
 // A plant that's built around an arrangement, which is therefore known to pass.
 fn plant_with_answer(seed: u64) -> (Plant, Arrangement) {
@@ -339,7 +338,7 @@ fn plant_with_answer(seed: u64) -> (Plant, Arrangement) {
     var plant = likely_plant(edit rng)
     plant.search = Bounds {}
     known = any_loading(edit rng, edit plant)
-    fit_limits(edit rng, edit plant, known)
+    fit_limits(edit plant, known, () => between(edit rng, 1.01, 1.5))
     if limits.accepts(plant, known) { return (plant, known) }
   }
 }
@@ -509,7 +508,7 @@ fn plant_with_answer_on_the_edge(seed: u64) -> (Plant, Arrangement) {
     }
 
     if not 0.0 <= spare_bar(plant, known) < 0.5 { continue }
-    fit_limits(edit rng, edit plant, known)
+    fit_limits(edit plant, known, () => between(edit rng, 1.01, 1.5))
     if limits.accepts(plant, known) { return (plant, known) }
   }
 }
@@ -717,4 +716,78 @@ test "a small brackish plant gets its least energy, however few arrangements pas
   set_time_limit(120s)
   (plant, known) = samples.brackish_hamlet(each(0..3))
   expect is_matched(plant, :least_energy, known)
+}
+
+// A plant that's built around an arrangement of one to three stages of short vessels. Its budget is
+// exact, and each limit is either roomy or has no more than `spare` to spare.
+fn plant_with_little_room(edit rng: Rng, spare: F64) -> (Plant, Arrangement) {
+  loop {
+    var plant = likely_plant(edit rng)
+    per_vessel = rng.between(1, 3)
+    var vessels = between(edit rng, 1.0, 300.0), stages = List<Stage>()
+    for s in 0..rng.between(1, 3) {
+      stages.push(Stage {
+        vessels: vessels.ceil().to_int_clamped(1, 300),
+        boost_bar: Tenths.units(if s == 0 or rng.chance(0.3) { 0 } else { rng.below(100) }),
+      })
+
+      vessels *= between(edit rng, 0.6, 1.0)
+    }
+
+    recovery = 1.0 - between(edit rng, 0.86, 0.95).powi(stages.size * per_vessel)
+    known = Arrangement {
+      stages,
+      per_vessel,
+      recovery_percent: Tenths.units((recovery * 1000.0).to_int_clamped(10, 990)),
+    }
+
+    feed_m3_h = F64(known.stages[0].vessels) * between(edit rng, 4.0, 15.0)
+    plant.product.flow_m3_day = feed_m3_h * 24.0 * recovery
+    plant.search = Bounds {
+      max_per_vessel: 3,
+      min_recovery_percent: 5.0,
+      max_membranes: known.membranes(),
+    }
+
+    fit_limits(
+      edit plant,
+      known,
+      () => 1.0 + rng.float() * if rng.chance(0.7) { spare } else { 1.0 },
+    )
+    if limits.accepts(plant, known) { return (plant, known) }
+  }
+}
+
+test "whatever passes is matched, however little room the budget and the limits leave" {
+  set_time_limit(120s)
+  (spare, first_seed) = each((0.0, 0), (0.001, 100), (0.02, 200))
+  var rng = random.new(u64(first_seed + each(0..30)))
+  (plant, known) = plant_with_little_room(edit rng, spare)
+  goal: Goal = if rng.chance(0.5) {
+    :least_energy
+  } else {
+    :least_cost(samples.any_costs(edit rng, 10.0))
+  }
+
+  expect best_with(plant, known.stages.size, goal) is some(best)
+    and goal.rate(plant, best) <= goal.rate(plant, known) * 1.001
+}
+
+// With the target just over what the arrangement makes, few others near it pass.
+test "whatever passes is matched on small brackish plants, with no budget" {
+  set_time_limit(120s)
+  seed = each(0..18)
+  (hamlet, known) = samples.brackish_hamlet(seed % 3)
+  var rng = random.new(u64(seed)), plant = copy hamlet
+  loop {
+    plant.feed.salinity_mg_l = hamlet.feed.salinity_mg_l * between(edit rng, 0.9, 1.1)
+    plant.product.flow_m3_day = hamlet.product.flow_m3_day * between(edit rng, 0.95, 1.05)
+    plant.site.piping_bar = hamlet.site.piping_bar * between(edit rng, 0.8, 1.2)
+    fit_target(edit plant, known)
+    plant.product.max_salinity_mg_l *= 1.0001
+    if limits.accepts(plant, known) { break }
+  }
+
+  expect best_with(plant, 2) is some(best)
+    and energy.rate(plant, best) <= energy.rate(plant, known) * 1.001
 }
