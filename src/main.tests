@@ -374,6 +374,13 @@ test "design finds the best plant on a budget that's barely enough" with scenari
   })
 }
 
+test "design never passes an arrangement without saying that it's the best, and listing it"
+    with scenarios {
+  with_town(() => {
+    expect_output("tight-hamlet", samples.tight_plant("tight-hamlet"), "design -", exit_code: 0)
+  })
+}
+
 test "check passes a last stage that only just coasts" with scenarios {
   with_town(() => {
     settings = "--per-vessel 8 --recovery 58.7 --vessels 2 --vessels 1 --boost 0.1"

@@ -179,6 +179,7 @@ fn any_price(edit rng: Rng, usual: F64, spread: F64) -> F64 {
 pub fn tight_plant(name: Str) -> Plant {
   (mg_l, m3_day, membranes, max_bar) = match name {
     "tight-village" => (10_500.0, 260.0, 10, 54.0)
+    "tight-hamlet" => (6500.0, 320.0, 9, 44.0)
     "tight-pressure" => (2000.0, 1360.0, 53, 45.0)
     "tight-brackish-city" => (15_000.0, 8000.0, 278, 83.0)
     "tight-salty-city" => (45_000.0, 9500.0, 330, 83.0)
@@ -200,6 +201,11 @@ pub fn tight_plant(name: Str) -> Plant {
   }
 
   if name is "tight-village" { plant.search.max_stages = 1 }
+  if name is "tight-hamlet" {
+    plant.membrane.water_permeability_lmh_bar = 2.0
+    plant.limits.max_permeate_m3_h = 1.8
+  }
+
   if name is "tight-salty-city" { plant.membrane.water_permeability_lmh_bar = 2.4 }
   if name is "tight-salty-city" | "tight-town" {
     plant.feed = input.Feed { ..plant.feed, coldest_c: 20.0, warmest_c: 24.0 }

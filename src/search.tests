@@ -705,6 +705,7 @@ test "on a tight budget, either goal finds the best, and allowing more stages do
     ("tight-salty-city", arrange(186, [(144, 8.1)], 1, 26.6)),
     ("tight-town", arrange(109, [(82, 5.9)], 1, 26.0)),
     ("tight-pressure", arrange(53, [], 1, 11.4)),
+    ("tight-hamlet", arrange(9, [], 1, 10.9)),
   )
 
   var plant = samples.tight_plant(name)
