@@ -175,6 +175,9 @@ fn design(plant: Plant, goal: Goal, detail: Bool) -> Answer {
     }
   }
 
+  // Exit code 0 always comes with a recommendation and the list.
+  claim if result.is_accepted { recommends(result, plant, goal, found, detail) }
+
   ranked = search.best_by_stages(plant, goal)
   best = ranked.first() else return explain_failure(plant, detail)
   description = report.describe(plant, best, detail)
