@@ -4,6 +4,7 @@
 // is costlier or further past a limit, and wraps a smaller ellipsoid around the rest. The best
 // plant lies in a corner between several limits, where a search that walks downhill gets stuck.
 // This one doesn't, and it needs no allowed point to start from. It does assume a single valley.
+import ./polytope { dot }
 
 // A point is allowed if its `excess` isn't above zero. An allowed point's cost isn't negative.
 pub data Probe { cost: F64, excess: F64 }
@@ -20,12 +21,6 @@ fn Ellipsoid.around(box: [Range]) -> Ellipsoid {
   for i, range in box { axes[i][i] = (range.high - range.low) / 2.0 * to_corner }
 
   Ellipsoid { center: box.map(range => (range.low + range.high) / 2.0), axes }
-}
-
-fn dot(a: [F64], b: [F64]) -> F64 {
-  var total = 0.0
-  for i, x in a { total += x * b[i] }
-  total
 }
 
 // The squares of very small numbers round to 0, but the careful way is slower.
