@@ -14,14 +14,14 @@ pub data Best { values: List<Int>, cost: F64 }
 // A saving of less than this fraction isn't worth searching for.
 pub const tolerance = 1e-3
 
-fn Axis.is_free(self) -> Bool { @low < @high }
+pub fn Axis.is_free(self) -> Bool { @low < @high }
 
-fn Axis.range(self) -> Range {
+pub fn Axis.range(self) -> Range {
   Range { low: (F64(@low) + @offset).ln(), high: (F64(@high) + @offset).ln() }
 }
 
 // The value on every axis, given a point that has a logarithm for each free one.
-fn values_at(axes: [Axis], point: [F64]) -> List<F64> {
+pub fn values_at(axes: [Axis], point: [F64]) -> List<F64> {
   var values = List<F64>(), next = 0
   for axis in axes {
     if axis.is_free() {
@@ -133,7 +133,7 @@ pub fn is_inside(axes: [Axis], values: [Int]) -> Bool {
 }
 
 // Whether each of the `pinned` axes is a part of the whole one.
-spec fn narrows(pinned: [Axis], axes: [Axis]) -> Bool {
+pub spec fn narrows(pinned: [Axis], axes: [Axis]) -> Bool {
   pinned.size == axes.size and every i in 0..axes.size {
     axes[i].low <= pinned[i].low and pinned[i].high <= axes[i].high
   }
@@ -142,7 +142,7 @@ spec fn narrows(pinned: [Axis], axes: [Axis]) -> Bool {
 // Moves to cheaper neighbors until there's none. This picks up savings that are under the
 // tolerance, which a user would otherwise find by trying one more vessel. It goes only so far,
 // since on a long axis there can be millions of steps that each save next to nothing.
-fn polish(axes: [Axis], take start: Best, probe: fn([F64]) -> Probe) -> Best {
+pub fn polish(axes: [Axis], take start: Best, probe: fn([F64]) -> Probe) -> Best {
   claim if is_inside(axes, start.values) { is_inside(axes, result.values) }
 
   var best = start
