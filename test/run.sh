@@ -18,6 +18,12 @@ expect_text() {
   grep -qF -- "$2" "$1" || { echo "expected '$2' in $1, but got: $(cat "$1")"; exit 1; }
 }
 
+# Checks the settings in the three rows that end a design, without their last three figures.
+expect_rows() {
+  rows=$(tail -n 3 out | awk '{ for (i = 1; i <= NF - 3; i++) printf "%s%s", $i, i < NF - 3 ? " " : "; " }')
+  [ "$rows" = "$1" ] || { echo "expected the rows '$1', but got '$rows'"; exit 1; }
+}
+
 expect_exit 0 "$PROGRAM" example
 mv out town.json
 
@@ -50,11 +56,13 @@ expect_exit 0 "$PROGRAM" design town.json
 expect_text out 'Stage 1: 126 vessels of 3 membranes'
 expect_text out 'Stage 2: 99 vessels of 3 membranes, after a boost of 3.2 bar'
 expect_text out 'Mean energy:    2.077 kWh/m³'
+expect_rows '126 + 99 3 3.2 36.2; 112 6 none 35.3; 134 + 109 + 93 2 2.5, 1.0 36.4; '
 
 # The engineer found 0.4708 by hand.
 expect_exit 0 "$PROGRAM" design town.json --cheapest
 expect_text out 'This arrangement passes at the least cost.'
 expect_text out 'Cost of water:  0.470'
+expect_rows '45 + 29 7 5.8 55.2; 60 8 none 50.4; 51 + 30 + 22 5 6.5, 0.0 55.5; '
 
 # The most water that may be asked for takes the same energy for each m³.
 sed 's/"flow_m3_day": 5000/"flow_m3_day": 10000000/' town.json > vast.json
