@@ -26,11 +26,21 @@ pub fn Pump.kw(self, plant: Plant, run: Run) -> F64 {
     }
     :booster(s) => pump_kw(run.stages[s].feed.m3_h, run.stages[s].boost_bar, pumps.booster_percent)
     :exchanger_booster => {
-      percent = pumps.pressure_exchanger_percent else return 0.0
-      shortfall_bar = run.feed.bar - run.brine.bar * percent / 100.0
+      shortfall_bar = exchanger_shortfall_bar(plant, run) else return 0.0
       pump_kw(run.brine.m3_h, shortfall_bar, pumps.booster_percent)
     }
   }
+}
+
+fn exchanger_shortfall_bar(plant: Plant, run: Run) -> F64? {
+  percent = try plant.pumps.pressure_exchanger_percent
+  run.feed.bar - run.brine.bar * percent / 100.0
+}
+
+// What the exchanger's booster draws, but negative where there's pressure to spare.
+pub fn exchanger_lack_kw(plant: Plant, run: Run) -> F64? {
+  bar = try exchanger_shortfall_bar(plant, run)
+  bar * pump_kw(run.brine.m3_h, 1.0, plant.pumps.booster_percent)
 }
 
 // The most power that the pump draws in any of the runs.

@@ -2,12 +2,14 @@
 // only proposes, and `limits.accepts` decides.
 import parallel
 import ./cost { Bill }
+import ./descent { Sample }
 import ./ellipsoid { Found, Probe }
 import ./energy
 import ./input { Boost, Bounds, Costs, PerVessel, Plant, Recovery, StageCount, Tenths }
 import ./lattice { Axis }
 import ./limits { Limit, StageLimit }
 import ./seawater
+import ./sweep { Region }
 import ./train { Arrangement, Run, Sketch, SketchStage, Stage }
 
 // The engineer's bounds, apart from `max_membranes` and the energy ceiling, which are a part of
@@ -26,6 +28,19 @@ fn Goal.measure(self, plant: Plant, sketch: Sketch, runs: [Run]) -> F64 {
   match self {
     :least_energy => energy.mean_kwh_m3(plant, runs)
     :least_cost(costs) => Bill(plant, costs, sketch, runs).per_m3()
+  }
+}
+
+// The parts of that measure that come from an exchanger's booster: its energy in each run, and its
+// size. Each is negative where the booster isn't needed.
+fn Goal.extras(self, plant: Plant, runs: [Run]) -> List<F64> {
+  lacks_kw = runs.filter_map(run => energy.exchanger_lack_kw(plant, run))
+  most_kw = lacks_kw.max() else return []
+  kwh_m3 = lacks_kw.map(kw => kw / plant.product.flow_m3_h() / F64(runs.size))
+  match self {
+    :least_energy => kwh_m3
+    :least_cost(costs) => kwh_m3.map(kwh => kwh * costs.electricity_per_kwh)
+      + [most_kw * cost.pump_kw_per_m3(plant, costs)]
   }
 }
 
@@ -63,15 +78,19 @@ fn Family.axes(self, plant: Plant) -> List<Axis> {
 
   vessels = Axis { low: at_least_one(fewest), high: at_least_one(most) }
 
-  // A boost matters as a share of the pressure that it's added to, which we guess roughly.
-  usual_bar = 3.0 + 2.0 * seawater.osmotic_bar(plant.feed.salinity_mg_l, seawater.standard_c)
+  // A boost matters as a share of the pressure that it's added to.
   boosts = List.filled_by(@stages - 1, i => Axis {
     low: 0,
     high: if @is_unboosted(i) { 0 } else { bounds.max_boost_bar.units },
-    offset: usual_bar * 10.0,
+    offset: usual_bar(plant) * 10.0,
   })
 
   List.filled(1, recovery) + List.filled(@stages, vessels) + boosts
+}
+
+// A rough guess at the feed pressure.
+fn usual_bar(plant: Plant) -> F64 {
+  3.0 + 2.0 * seawater.osmotic_bar(plant.feed.salinity_mg_l, seawater.standard_c)
 }
 
 // The later stages count from 0.
@@ -354,9 +373,9 @@ fn Valley.by_boosters(self, plant: Plant, goal: Goal, to_beat: F64) -> List<Vall
   by_choice.filter_map(valley => valley).sorted_by(valley => valley.floor.cost)
 }
 
-// The best arrangement of this many stages that passes. The valley that does best in fractions
-// goes first, and usually rules out the others.
-fn best_with(plant: Plant, stages: StageCount, goal: Goal = :least_energy) -> Arrangement? {
+// An arrangement of this many stages that passes, and is usually the best. The valley that does
+// best in fractions goes first, and usually rules out the others.
+fn first_try(plant: Plant, stages: StageCount, goal: Goal) -> Arrangement? {
   claim if result is some(best) {
     best.stages.size == stages
       and if stages <= plant.search.max_stages { keeps_to(plant.search, best) }
@@ -377,6 +396,133 @@ fn best_with(plant: Plant, stages: StageCount, goal: Goal = :least_energy) -> Ar
   }
 
   best
+}
+
+fn sample(plant: Plant, sketch: Sketch, goal: Goal) -> Sample {
+  runs = train.operate_all(plant, sketch)
+  Sample {
+    cost: goal.measure(plant, sketch, runs),
+    excesses: excesses(plant, sketch, runs, spare_vessels: 0.0),
+    extras: goal.extras(plant, runs),
+  }
+}
+
+// The least boost buys a whole booster, and no slope leads across that jump in cost. So for cost,
+// each choice of boosters is a region of its own.
+fn Family.regions(self, plant: Plant, goal: Goal) -> List<Region> {
+  claim every region in result { lattice.narrows(region.axes, @axes(plant)) }
+
+  axes = @axes(plant)
+  var choices: List<List<Axis>> = [axes]
+  for i in @stages + 1..axes.size {
+    invariant every choice in choices { lattice.narrows(choice, axes) }
+
+    if goal is :least_energy or axes[i].high == 0 { continue }
+    choices = choices.map(choice => sweep.narrowed(choice, i, 0, 0))
+      + choices.map(choice => sweep.narrowed(choice, i, 1, axes[i].high))
+  }
+
+  choices.map(choice => Region { axes: choice, counted: (1, 1 + @stages) })
+}
+
+// Near its osmotic pressure, a stage gains little from its first few bar. So it can have one valley
+// where it coasts, and another where it's boosted this much, in tenths of a bar.
+fn hard_boost(plant: Plant) -> F64 { (plant.site.piping_bar + usual_bar(plant) / 2.0) * 10.0 }
+
+// Plants of a likely shape, at a usual recovery and a low one, that coast and that are boosted
+// hard. Each stage makes an equal share, with its flows midway between their limits.
+fn Family.starts(self, plant: Plant) -> List<List<F64>> {
+  product = plant.product.flow_m3_h()
+  middle_m3_h = (plant.limits.max_feed_m3_h * plant.limits.min_brine_m3_h).sqrt()
+  usual = min(1.0 - F64(0.9).powi(@stages * @per_vessel), 0.5) * 1000.0
+  recoveries = @axes(plant)[0]
+  var starts = List<List<F64>>()
+  for share in [1.0, 1.0 / 3.0] {
+    recovery = max(min(usual, F64(recoveries.high)) * share, F64(recoveries.low))
+    vessels = List.filled_by(@stages, s => {
+      product * (1000.0 / recovery - (F64(s) + 0.5) / F64(@stages)) / middle_m3_h
+    })
+
+    for boost in [0.0, hard_boost(plant)] {
+      starts.push_unique([recovery] + vessels + List.filled(@stages - 1, boost))
+    }
+  }
+
+  starts
+}
+
+// The point with each later stage in turn left to coast, or boosted harder.
+fn Family.other_starts(self, plant: Plant, point: [F64]) -> List<List<F64>> {
+  var starts = List<List<F64>>()
+  for i in @stages + 1..point.size {
+    for boost in [0.0, point[i] + hard_boost(plant)] {
+      var start = copy point
+      start[i] = boost
+      starts.push(start)
+    }
+  }
+
+  starts
+}
+
+fn point_of(arrangement: Arrangement) -> List<F64> {
+  [F64(arrangement.recovery_percent.units)]
+    + arrangement.stages.map(stage => F64(stage.vessels))
+    + arrangement.stages[1..].map(stage => F64(stage.boost_bar.units))
+}
+
+// The best arrangement of this many stages. That's `known`, unless another is noticeably better.
+fn improve(plant: Plant, stages: StageCount, goal: Goal, known: Arrangement?) -> Arrangement? {
+  claim if known is not none { result is not none }
+  claim if result is some(best) {
+    identical(result, known)
+      or (best.stages.size == stages
+        and if stages <= plant.search.max_stages { keeps_to(plant.search, best) })
+  }
+
+  var best = copy known
+  to_beat = known.map(it => goal.rate(plant, it)) else F64.infinity()
+  regions = List
+    .filled_by(plant.search.max_per_vessel, i => Family { stages, per_vessel: i + 1 })
+    .flat_map(family => family.regions(plant, goal).map(region => (family, region)))
+  by_region = parallel.filled_by(regions.size, i => {
+    (family, region) = regions[i]
+    var starts = family.starts(plant)
+    if known is some(it) and it.per_vessel == family.per_vessel { starts.push(point_of(it)) }
+    region
+      .floors(
+        starts,
+        to_beat,
+        point => family.other_starts(plant, point),
+        point => sample(plant, family.sketch(point), goal),
+      )
+      .map(floor => (i, floor))
+  })
+
+  var ceiling = to_beat
+  for (i, floor) in by_region.flat_map(floors => floors).sorted_by(it => it.1.cost) {
+    (family, region) = regions[i]
+    found = region.minimize(
+      floor,
+      ceiling,
+      point => family.other_starts(plant, point),
+      point => sample(plant, family.sketch(point), goal),
+    ) else continue
+    best = family.arrangement(found.values)
+    ceiling = found.cost
+  }
+
+  best
+}
+
+// The best arrangement of this many stages that passes.
+fn best_with(plant: Plant, stages: StageCount, goal: Goal = :least_energy) -> Arrangement? {
+  claim if result is some(best) {
+    best.stages.size == stages
+      and if stages <= plant.search.max_stages { keeps_to(plant.search, best) }
+  }
+
+  improve(plant, stages, goal, first_try(plant, stages, goal))
 }
 
 // The best arrangement for each number of stages that has one, with the best of them first.

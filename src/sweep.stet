@@ -92,7 +92,7 @@ fn clamped(axes: [Axis], point: [F64]) -> List<F64> {
   List.filled_by(point.size, i => point[i].clamp(F64(axes[i].low), F64(axes[i].high)))
 }
 
-fn narrowed(axes: [Axis], at: Int, low: Int, high: Int) -> List<Axis> {
+pub fn narrowed(axes: [Axis], at: Int, low: Int, high: Int) -> List<Axis> {
   var part = copy axes
   part[at] = Axis { ..axes[at], low, high }
   part
