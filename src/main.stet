@@ -133,21 +133,25 @@ fn check_one(plant: Plant, arrangement: Arrangement, detail: Bool, period: Perio
   Answer { text: "{verdict}\n\n{report.describe(plant, arrangement, detail, period)}", is_accepted }
 }
 
-fn explain_failure(plant: Plant, detail: Bool) -> Answer {
-  claim if search.nearest_miss(plant) is some(miss) {
-    preface = "No arrangement was found that passes. Here is one of the nearest misses.\n"
-    is_verdict_on(result, plant, miss, detail, :year, preface)
-      and search.keeps_to(plant.search, miss)
-  } else {
-    not result.is_accepted and result.text == "No arrangement was found that passes.\n"
-  }
+// Whether the answer says that nothing was found, and shows this near miss as rejected.
+spec fn reports_failure(answer: Answer, plant: Plant, nearest: Arrangement?, detail: Bool) -> Bool {
+  not answer.is_accepted
+    and if nearest is some(miss) {
+      preface = "No arrangement was found that passes. Here is one of the nearest misses.\n"
+      is_verdict_on(answer, plant, miss, detail, :year, preface)
+    } else {
+      answer.text == "No arrangement was found that passes.\n"
+    }
+}
+
+fn explain_failure(plant: Plant, nearest: Arrangement?, detail: Bool) -> Answer {
+  proved require if nearest is some(miss) { not limits.accepts(plant, miss) }
+  claim reports_failure(result, plant, nearest, detail)
 
   heading = "No arrangement was found that passes."
-  miss = search.nearest_miss(plant) else return Answer { text: "{heading}\n", is_accepted: false }
-  nearest = check_one(plant, miss, detail, :year)
-  if nearest.is_accepted { return nearest }  // The first search overlooked it.
-
-  Answer { ..nearest, text: "{heading} Here is one of the nearest misses.\n{nearest.text}" }
+  miss = nearest else return Answer { text: "{heading}\n", is_accepted: false }
+  shown = check_one(plant, miss, detail, :year)
+  Answer { ..shown, text: "{heading} Here is one of the nearest misses.\n{shown.text}" }
 }
 
 // Whether the answer recommends the first of these, and lists them all.
@@ -166,21 +170,21 @@ spec fn recommends(
 }
 
 fn design(plant: Plant, goal: Goal, detail: Bool) -> Answer {
-  spec found = search.best_by_stages(plant, goal)
-  claim if found.is_empty() {
-    result == explain_failure(plant, detail)
-  } else {
-    recommends(result, plant, goal, found, detail) and every shown in found {
-      limits.accepts(plant, shown) and search.keeps_to(plant.search, shown)
-    }
+  spec found = search.findings(plant, goal)
+  claim search.is_sound(found, plant, goal)
+
+  // So exit code 0 always comes with a recommendation and the list.
+  claim match found {
+    :ranked(ranked) => recommends(result, plant, goal, ranked, detail)
+    :missed(nearest) => reports_failure(result, plant, nearest, detail)
   }
 
-  // Exit code 0 always comes with a recommendation and the list.
-  claim if result.is_accepted { recommends(result, plant, goal, found, detail) }
+  ranked = match search.findings(plant, goal) {
+    :ranked(passing) => passing
+    :missed(nearest) => return explain_failure(plant, nearest, detail)
+  }
 
-  ranked = search.best_by_stages(plant, goal)
-  best = ranked.first() else return explain_failure(plant, detail)
-  description = report.describe(plant, best, detail)
+  description = report.describe(plant, ranked[0], detail)
   comparison = report.compare(plant, ranked)
   merit = match goal {
     :least_energy => "with the least energy"

@@ -203,12 +203,6 @@ test "a membrane so vast and leaky that it always runs dry gives no design" with
   })
 }
 
-test "a near miss that turns out to pass is reported as passing" {
-  reply = explain_failure(input.parse(small_file(400)), false)
-  expect reply.is_accepted and reply.text.starts_with("This arrangement passes.\n")
-  expect not reply.text.contains("BROKEN")
-}
-
 // Runs a command on this plant, and compares the whole report with one in test/golden.
 fn expect_output(name: Str, plant: Plant, command: Str, exit_code: u8) {
   (_, stdout) = golden.first_where(file => file.0 == "{name}.txt") else panic("no report {name}")

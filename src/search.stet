@@ -473,7 +473,6 @@ fn point_of(arrangement: Arrangement) -> List<F64> {
 
 // The best arrangement of this many stages. That's `known`, unless another is noticeably better.
 fn improve(plant: Plant, stages: StageCount, goal: Goal, known: Arrangement?) -> Arrangement? {
-  claim if known is not none { result is not none }
   claim if result is some(best) {
     identical(result, known)
       or (best.stages.size == stages
@@ -525,26 +524,35 @@ fn best_with(plant: Plant, stages: StageCount, goal: Goal = :least_energy) -> Ar
   improve(plant, stages, goal, first_try(plant, stages, goal))
 }
 
-// The best arrangement for each number of stages that has one, with the best of them first.
-pub fn best_by_stages(plant: Plant, goal: Goal = :least_energy) -> List<Arrangement> {
-  claim every arrangement in result { limits.accepts(plant, arrangement) }
-  claim every arrangement in result { keeps_to(plant.search, arrangement) }
-  claim every arrangement in result {
-    match goal {
-      :least_energy => not (energy.rate(plant, arrangement) < energy.rate(plant, result[0]))
+// Whether these all pass within the engineer's bounds, and none is better than the first.
+pub spec fn is_ranking(plant: Plant, goal: Goal, ranked: [Arrangement]) -> Bool {
+  every arrangement in ranked {
+    limits.accepts(plant, arrangement) and keeps_to(plant.search, arrangement) and match goal {
+      :least_energy => not (energy.rate(plant, arrangement) < energy.rate(plant, ranked[0]))
       :least_cost(costs) => not (cost.bill(plant, costs, arrangement).per_m3()
-        < cost.bill(plant, costs, result[0]).per_m3())
+        < cost.bill(plant, costs, ranked[0]).per_m3())
     }
   }
+}
 
-  proposals = parallel.filled_by(plant.search.max_stages, i => best_with(plant, i + 1, goal))
-  ranked =
-    proposals.filter_map(proposal => proposal).sorted_by(proposal => goal.rate(plant, proposal))
+fn rank(plant: Plant, goal: Goal, proposals: [Arrangement]) -> List<Arrangement> {
+  proved require every proposal in proposals { keeps_to(plant.search, proposal) }
+  claim result.size == proposals.size and is_ranking(plant, goal, result)
+
+  ranked = proposals.sorted_by(proposal => goal.rate(plant, proposal))
   if not ranked.all(proposal => limits.accepts(plant, proposal)) {
     panic("the search proposed an arrangement that breaks a limit")
   }
 
   ranked
+}
+
+// The best arrangement for each number of stages that has one, with the best of them first.
+pub fn best_by_stages(plant: Plant, goal: Goal = :least_energy) -> List<Arrangement> {
+  claim is_ranking(plant, goal, result)
+
+  proposals = parallel.filled_by(plant.search.max_stages, i => best_with(plant, i + 1, goal))
+  rank(plant, goal, proposals.filter_map(proposal => proposal))
 }
 
 // The family's nearest miss, with a score that rises with its breach.
@@ -561,7 +569,7 @@ fn Family.nearest_miss(self, plant: Plant) -> (Arrangement, F64)? {
 
 // For when nothing passes: an arrangement whose worst breach is about as small as it can be. The
 // limits that it breaks are the ones in conflict. It's none if no breach is even finite.
-pub fn nearest_miss(plant: Plant) -> Arrangement? {
+fn nearest_miss(plant: Plant) -> Arrangement? {
   claim if result is some(miss) { keeps_to(plant.search, miss) }
 
   lengths = plant.search.max_per_vessel
@@ -570,4 +578,33 @@ pub fn nearest_miss(plant: Plant) -> Arrangement? {
   })
 
   misses.filter_map(miss => miss).min_by(miss => miss.1).map(miss => miss.0)
+}
+
+pub type Findings = ranked(List<Arrangement>) | missed(Arrangement?)
+
+// Whether the findings rank some arrangements that pass, or else show none that does.
+pub spec fn is_sound(findings: Findings, plant: Plant, goal: Goal) -> Bool {
+  match findings {
+    :ranked(ranked) => ranked.size > 0 and is_ranking(plant, goal, ranked)
+    :missed(nearest) => if nearest is some(miss) {
+      not limits.accepts(plant, miss) and keeps_to(plant.search, miss)
+    }
+  }
+}
+
+// A miss that turns out to pass was chosen for its room, so it's only a place to search from.
+fn follow_up(plant: Plant, goal: Goal, miss: Arrangement) -> Findings {
+  proved require keeps_to(plant.search, miss)
+  claim is_sound(result, plant, goal)
+
+  if not limits.accepts(plant, miss) { return :missed(miss) }
+  :ranked(rank(plant, goal, [improve(plant, miss.stages.size, goal, miss) else miss]))
+}
+
+pub fn findings(plant: Plant, goal: Goal) -> Findings {
+  claim is_sound(result, plant, goal)
+
+  ranked = best_by_stages(plant, goal)
+  if not ranked.is_empty() { return :ranked(ranked) }
+  follow_up(plant, goal, nearest_miss(plant) else return :missed(none))
 }

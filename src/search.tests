@@ -805,3 +805,10 @@ test "without its extras, a measure is what it would be if the exchanger needed 
   for edit run in runs { run.brine.bar = 1000.0 }
   expect samples.is_close(smooth, goal.measure(town(), sketch, runs), 1e-9)
 }
+
+test "a near miss that turns out to pass leads to the best arrangement, and any other is only shown" {
+  plant = samples.tight_plant("tight-hamlet")
+  goal = each(Goal.least_energy, Goal.least_cost(samples.town_costs()))
+  expect follow_up(plant, goal, arrange(9, [], 1, 10.1)) == :ranked([arrange(9, [], 1, 10.9)])
+  expect follow_up(plant, goal, arrange(8, [], 1, 10.1)) == :missed(arrange(8, [], 1, 10.1))
+}
