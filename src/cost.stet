@@ -155,12 +155,6 @@ pub fn bill(plant: Plant, costs: Costs, arrangement: Arrangement) -> Bill {
   Bill(plant, costs, sketch, train.operate_all(plant, sketch))
 }
 
-// What a pump adds to the cost of water, however small it is.
-pub fn least_pump_per_m3(plant: Plant, costs: Costs) -> F64 {
-  costs.pump_each * yearly_share(costs.interest_percent, costs.plant_life_years)
-    / yearly_product_m3(plant, costs)
-}
-
 // What each kW of a pump's size adds to the cost of water.
 pub fn pump_kw_per_m3(plant: Plant, costs: Costs) -> F64 {
   costs.pump_per_kw * yearly_share(costs.interest_percent, costs.plant_life_years)

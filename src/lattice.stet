@@ -1,4 +1,4 @@
-// Finds the cheapest allowed point whose coordinates are whole numbers, by branch and bound.
+// Finds the cheapest allowed whole point in one roomy valley, by branch and bound.
 //
 // No whole point can beat the best fractional one. So we find that, pin one axis to the whole
 // number nearest to it, and search the other axes in the same way. Then we move the pin outward on
@@ -37,22 +37,7 @@ pub fn values_at(axes: [Axis], point: [F64]) -> List<F64> {
 
 // The cheapest allowed point under `ceiling`, if the free axes may take fractions.
 pub fn relax(axes: [Axis], ceiling: F64, probe: fn([F64]) -> Probe) -> Found? {
-  relax_from(axes, axes, ceiling, probe)
-}
-
-// The same, in a valley that reaches into `part` of the axes. Its bottom may lie outside that part.
-pub fn relax_from(axes: [Axis], part: [Axis], ceiling: F64, probe: fn([F64]) -> Probe) -> Found? {
-  settle(axes, try relax_once(part, ceiling, probe), probe)
-}
-
-// The same, in the valley that had its bottom at `before` until an axis or a limit was tightened.
-pub fn relax_around(
-  axes: [Axis],
-  before: [F64],
-  ceiling: F64,
-  probe: fn([F64]) -> Probe,
-) -> Found? {
-  settle(axes, try relax_near(axes, before, ceiling, probe), probe)
+  settle(axes, try relax_once(axes, ceiling, probe), probe)
 }
 
 // The limits aren't convex, so a cut that's made far away can lose the bottom of the valley. We
@@ -166,13 +151,12 @@ type Search {
   ceiling: F64,
   best: Best? = none,
   dead_ends: List<Int>,  // for each axis, how often no pin on it was any good
-  culprit: Int? = none,  // an axis to pin before the others
 }
   claim if @best is some(best) { is_inside(@all_axes, best.values) }
 
-// Whether to start again with another order. If rounding one axis is what spoils every branch, it
-// takes very long to find that out below each choice of the others.
-fn Search.is_stuck(self) -> Bool { @culprit is none and @dead_ends.any(count => count >= 30) }
+// Whether to give up. If rounding one axis is what spoils every branch, it takes very long to find
+// that out below each choice of the others.
+fn Search.is_stuck(self) -> Bool { @dead_ends.any(count => count >= 30) }
 
 // Searches these axes, whose best fractional point is `relaxed`.
 fn Search.explore(edit self, axes: [Axis], relaxed: Found, probe: fn([F64]) -> Probe) {
@@ -180,8 +164,7 @@ fn Search.explore(edit self, axes: [Axis], relaxed: Found, probe: fn([F64]) -> P
   claim identical(@all_axes, old @all_axes)
 
   values = relaxed.point
-  culprit = if @culprit is some(i) and axes[i].is_free() { @culprit } else { none }
-  at = (culprit else coarsest(axes, values)) else {
+  at = coarsest(axes, values) else {
     best = polish(@all_axes, Best { values: axes.map(axis => axis.low), cost: relaxed.cost }, probe)
     @ceiling = best.cost * (1.0 - tolerance)
     @best = best
@@ -221,11 +204,6 @@ pub fn minimize(axes: [Axis], relaxed: Found, to_beat: F64, probe: fn([F64]) -> 
 
   var search = Search { all_axes: axes, ceiling, dead_ends: List.filled(axes.size, 0) }
   search.explore(axes, relaxed, probe)
-  if search.is_stuck() {
-    search.culprit = search.dead_ends.find_max_by(count => count)
-    search.explore(axes, relaxed, probe)
-  }
-
   search.best
 }
 

@@ -68,7 +68,7 @@ test "rounding off takes the cheaper side, and not the nearer" {
   expect rounded?.values == [6, 5, 2]
 }
 
-test "an axis that spoils every branch is moved to the front" {
+test "an axis that spoils every branch doesn't hold up the search" {
   // Only the last axis matters, and it's the finest. Below each pair of the others, the search
   // would have 810,000 dead ends to visit.
   axes = [Axis { low: 1, high: 900 }, Axis { low: 1, high: 900 }, Axis { low: 1000, high: 2000 }]

@@ -1,5 +1,9 @@
 // Searches for the arrangement that passes with the least energy, or at the least cost. The search
 // only proposes, and `limits.accepts` decides.
+//
+// A first try, by `lattice`, takes each length of vessel to have one roomy valley. That's usually
+// right, and it settles which of several near ties is recommended. Then `sweep`, which takes no
+// such thing for granted, looks for anything that's noticeably better.
 import parallel
 import ./cost { Bill }
 import ./descent { Sample }
@@ -53,11 +57,7 @@ pub fn Goal.rate(self, plant: Plant, arrangement: Arrangement) -> F64 {
 
 // A family of arrangements. Each member is a point, with these coordinates: the recovery in tenths
 // of a percent, each stage's vessels, and each later stage's boost in tenths of a bar.
-data Family {
-  stages: StageCount,
-  per_vessel: PerVessel,
-  unboosted: u8 = 0,  // a bit for each later stage that has to do without a boost
-}
+data Family { stages: StageCount, per_vessel: PerVessel }
 
 fn Family.axes(self, plant: Plant) -> List<Axis> {
   claim @spans(plant.search, result)
@@ -79,13 +79,8 @@ fn Family.axes(self, plant: Plant) -> List<Axis> {
   vessels = Axis { low: at_least_one(fewest), high: at_least_one(most) }
 
   // A boost matters as a share of the pressure that it's added to.
-  boosts = List.filled_by(@stages - 1, i => Axis {
-    low: 0,
-    high: if @is_unboosted(i) { 0 } else { bounds.max_boost_bar.units },
-    offset: usual_bar(plant) * 10.0,
-  })
-
-  List.filled(1, recovery) + List.filled(@stages, vessels) + boosts
+  boost = Axis { low: 0, high: bounds.max_boost_bar.units, offset: usual_bar(plant) * 10.0 }
+  List.filled(1, recovery) + List.filled(@stages, vessels) + List.filled(@stages - 1, boost)
 }
 
 // A rough guess at the feed pressure.
@@ -93,18 +88,13 @@ fn usual_bar(plant: Plant) -> F64 {
   3.0 + 2.0 * seawater.osmotic_bar(plant.feed.salinity_mg_l, seawater.standard_c)
 }
 
-// The later stages count from 0.
-fn Family.is_unboosted(self, later: Int) -> Bool { ((@unboosted >> later) & 1) == 1 }
-
-// Whether these axes have the engineer's bounds on the recovery and on each boost that's allowed.
+// Whether these axes have the engineer's bounds on the recovery and on each boost.
 spec fn Family.spans(self, bounds: Bounds, axes: [Axis]) -> Bool {
   axes.size == 2 * @stages
     and axes[0].low == bounds.min_recovery_percent.units
     and axes[0].high == bounds.max_recovery_percent.units
     and every i in @stages + 1..axes.size {
-      axes[i].low == 0
-        and axes[i].high
-          == if @is_unboosted(i - @stages - 1) { 0 } else { bounds.max_boost_bar.units }
+      axes[i].low == 0 and axes[i].high == bounds.max_boost_bar.units
     }
 }
 
@@ -246,153 +236,54 @@ fn probe_miss(plant: Plant, sketch: Sketch) -> Probe {
   Probe { cost: 10.0 + excess(plant, sketch, runs), excess: overboost_bar(plant, runs) }
 }
 
-// The parts of the axes in which one boost is well below or well above what it is at `point`.
-// Boosts are in tenths of a bar.
-fn Family.other_boosts(self, plant: Plant, point: [F64]) -> List<List<Axis>> {
-  axes = @axes(plant)
-  var parts = List<List<Axis>>()
-  for i in @stages + 1..axes.size {
-    below = point[i] / 2.0
+// The best fractions in one valley of a family's energy or cost, and the axes that it lies within.
+data Valley { family: Family, axes: List<Axis>, floor: Found }
 
-    // A boost that doesn't make up for the pipes still leaves its stage coasting.
-    above = max(point[i] * 1.5 + 10.0, plant.site.piping_bar * 10.0)
-    most = axes[i].high
-    for (low, high) in [(0.0, below), (above, F64(most))] {
-      if high - low < 1.0 { continue }
-      var part = copy axes
-      part[i] = Axis {
-        ..axes[i],
-        low: low.to_int_clamped(0, most),
-        high: high.to_int_clamped(0, most),
-      }
-
-      parts.push(part)
-    }
-  }
-
-  parts
+// Whether every whole point of the valley has this many stages, and keeps to the engineer's bounds.
+spec fn Valley.is_within(self, plant: Plant, stages: StageCount) -> Bool {
+  @family.stages == stages
+    and @family.per_vessel <= plant.search.max_per_vessel
+    and lattice.narrows(@axes, @family.axes(plant))
 }
 
-// The best fractions in one valley of a family's energy or cost.
-data Valley { family: Family, floor: Found }
-
-fn Family.first_floor(self, plant: Plant, goal: Goal) -> Found? {
-  lattice.relax(@axes(plant), F64.infinity(), point => probe(plant, @sketch(point), goal))
-}
-
-fn Family.first_valley(self, plant: Plant, goal: Goal) -> Valley? {
-  floor = try (@first_floor(plant, goal) else @floor_under_ceiling(plant, goal))
-  Valley { family: self, floor }
-}
-
-// An energy ceiling can shut off a whole valley, and a search that settles there finds nothing. So
-// this lifts the ceiling to find the deepest valley of energy, and starts again from there.
-fn Family.floor_under_ceiling(self, plant: Plant, goal: Goal) -> Found? {
-  most = try plant.search.max_energy_kwh_m3
-  lifted = Plant { ..plant, search: Bounds { ..plant.search, max_energy_kwh_m3: none } }
-  first = Valley { family: self, floor: try @first_floor(lifted, :least_energy) }
-  if first.floor.cost >= most * within_reach { return none }
-
-  deepest = first.deeper(lifted, :least_energy) else first
-  lattice.relax_around(
-    @axes(plant),
-    deepest.floor.point,
-    F64.infinity(),
-    point => probe(plant, @sketch(point), goal),
-  )
-}
-
-// Near its osmotic pressure, a stage gains little from its first few bar. So it can have one valley
-// where it coasts, and another where it's boosted hard. Returns a deeper one, if it finds any.
-fn Valley.deeper(self, plant: Plant, goal: Goal = :least_energy) -> Valley? {
-  axes = @family.axes(plant)
-  var deepest: Found? = none
-  for part in @family.other_boosts(plant, @floor.point) {
-    ceiling = (deepest?.cost else @floor.cost) * (1.0 - lattice.tolerance)
-    deepest = lattice.relax_from(
-      axes,
-      part,
-      ceiling,
-      point => probe(plant, @family.sketch(point), goal),
-    ) else deepest
-  }
-
-  deepest.map(floor => Valley { family: @family, floor })
-}
-
-// In trials, no family's second valley was more than 4% deeper than its first.
-const within_reach = 1.05
-
-// The valleys of every length of vessel, with the deepest first.
-fn valleys(plant: Plant, stages: StageCount, goal: Goal) -> List<Valley> {
-  claim every valley in result {
-    valley.family.stages == stages and valley.family.per_vessel <= plant.search.max_per_vessel
-  }
+// One valley for each length of vessel, with the deepest first.
+fn first_valleys(plant: Plant, stages: StageCount, goal: Goal) -> List<Valley> {
+  claim every valley in result { valley.is_within(plant, stages) }
 
   by_length = parallel.filled_by(plant.search.max_per_vessel, i => {
-    Family { stages, per_vessel: i + 1 }.first_valley(plant, goal)
+    family = Family { stages, per_vessel: i + 1 }
+    axes = family.axes(plant)
+    lattice
+      .relax(axes, F64.infinity(), point => probe(plant, family.sketch(point), goal))
+      .map(floor => Valley { family, axes, floor })
   })
 
-  firsts = by_length.filter_map(valley => valley)
-  least = firsts.map(valley => valley.floor.cost).min() else return []
-  close = firsts.filter(valley => valley.floor.cost < least * within_reach)
-  seconds =
-    parallel.filled_by(close.size, i => close[i].deeper(plant, goal)).filter_map(valley => valley)
-  (firsts + seconds).sorted_by(valley => valley.floor.cost)
+  by_length.filter_map(valley => valley).sorted_by(valley => valley.floor.cost)
 }
 
-// The least boost buys a whole booster, and no slope leads across that jump in cost. So this
-// returns the valley as it is for each choice of boosters that might beat `to_beat`, deepest first.
-fn Valley.by_boosters(self, plant: Plant, goal: Goal, to_beat: F64) -> List<Valley> {
-  claim every valley in result {
-    valley.family.stages == @family.stages and valley.family.per_vessel == @family.per_vessel
+// Whether any arrangement that was found has this many stages, and keeps to the engineer's bounds.
+spec fn is_within(found: Arrangement?, plant: Plant, stages: StageCount) -> Bool {
+  if found is some(best) {
+    best.stages.size == stages
+      and if stages <= plant.search.max_stages { keeps_to(plant.search, best) }
   }
-
-  :least_cost(costs) = goal else return [self]
-  if plant.search.max_boost_bar == 0.0 { return [self] }
-
-  ceiling = to_beat * (1.0 - lattice.tolerance)
-  by_choice = parallel.filled_by(1 << (@family.stages - 1), bits => {
-    if bits == 0 { return some(self) }
-
-    // The floor pays for every booster, and doing without one saves at most its fixed price.
-    family = Family { ..@family, unboosted: u8(bits) }
-    saving = F64(family.unboosted.count_ones()) * cost.least_pump_per_m3(plant, costs)
-    if @floor.cost - saving >= ceiling { return none }
-
-    lattice
-      .relax_around(
-        family.axes(plant),
-        @floor.point,
-        ceiling,
-        point => probe(plant, family.sketch(point), goal),
-      )
-      .map(floor => Valley { family, floor })
-  })
-
-  by_choice.filter_map(valley => valley).sorted_by(valley => valley.floor.cost)
 }
 
 // An arrangement of this many stages that passes, and is usually the best. The valley that does
 // best in fractions goes first, and usually rules out the others.
 fn first_try(plant: Plant, stages: StageCount, goal: Goal) -> Arrangement? {
-  claim if result is some(best) {
-    best.stages.size == stages
-      and if stages <= plant.search.max_stages { keeps_to(plant.search, best) }
-  }
+  claim is_within(result, plant, stages)
 
   var best: Arrangement? = none, ceiling = F64.infinity()
-  for valley in valleys(plant, stages, goal) {
-    for Valley { family, floor } in valley.by_boosters(plant, goal, ceiling) {
-      found = lattice.minimize(
-        family.axes(plant),
-        floor,
-        ceiling,
-        point => probe(plant, family.sketch(point), goal),
-      ) else continue
-      best = family.arrangement(found.values)
-      ceiling = found.cost
-    }
+  for Valley { family, axes, floor } in first_valleys(plant, stages, goal) {
+    found = lattice.minimize(
+      axes,
+      floor,
+      ceiling,
+      point => probe(plant, family.sketch(point), goal),
+    ) else continue
+    best = family.arrangement(found.values)
+    ceiling = found.cost
   }
 
   best
@@ -408,9 +299,9 @@ fn sample(plant: Plant, sketch: Sketch, goal: Goal) -> Sample {
 }
 
 // The least boost buys a whole booster, and no slope leads across that jump in cost. So for cost,
-// each choice of boosters is a region of its own.
-fn Family.regions(self, plant: Plant, goal: Goal) -> List<Region> {
-  claim every region in result { lattice.narrows(region.axes, @axes(plant)) }
+// each choice of boosters has axes of its own.
+fn Family.by_boosters(self, plant: Plant, goal: Goal) -> List<List<Axis>> {
+  claim every choice in result { lattice.narrows(choice, @axes(plant)) }
 
   axes = @axes(plant)
   var choices: List<List<Axis>> = [axes]
@@ -422,8 +313,11 @@ fn Family.regions(self, plant: Plant, goal: Goal) -> List<Region> {
       + choices.map(choice => sweep.narrowed(choice, i, 1, axes[i].high))
   }
 
-  choices.map(choice => Region { axes: choice, counted: (1, 1 + @stages) })
+  choices
 }
+
+// The vessels are what's counted.
+fn Family.region(self, axes: [Axis]) -> Region { Region { axes, counted: (1, 1 + @stages) } }
 
 // Near its osmotic pressure, a stage gains little from its first few bar. So it can have one valley
 // where it coasts, and another where it's boosted this much, in tenths of a bar.
@@ -471,37 +365,53 @@ fn point_of(arrangement: Arrangement) -> List<F64> {
     + arrangement.stages[1..].map(stage => F64(stage.boost_bar.units))
 }
 
-// The best arrangement of this many stages. That's `known`, unless another is noticeably better.
-fn improve(plant: Plant, stages: StageCount, goal: Goal, known: Arrangement?) -> Arrangement? {
-  claim if result is some(best) {
-    identical(result, known)
-      or (best.stages.size == stages
-        and if stages <= plant.search.max_stages { keeps_to(plant.search, best) })
+// The valleys that might have something to beat `to_beat`. One start is at `known`, if it's of this
+// family.
+fn Family.valleys(
+  self,
+  plant: Plant,
+  goal: Goal,
+  known: Arrangement?,
+  to_beat: F64,
+) -> List<Valley> {
+  claim every valley in result {
+    valley.family == self and lattice.narrows(valley.axes, @axes(plant))
   }
 
-  var best = copy known
-  to_beat = known.map(it => goal.rate(plant, it)) else F64.infinity()
-  regions = List
-    .filled_by(plant.search.max_per_vessel, i => Family { stages, per_vessel: i + 1 })
-    .flat_map(family => family.regions(plant, goal).map(region => (family, region)))
-  by_region = parallel.filled_by(regions.size, i => {
-    (family, region) = regions[i]
-    var starts = family.starts(plant)
-    if known is some(it) and it.per_vessel == family.per_vessel { starts.push(point_of(it)) }
-    region
+  var starts = @starts(plant)
+  if known is some(it) and it.per_vessel == @per_vessel { starts.push(point_of(it)) }
+
+  choices = @by_boosters(plant, goal)
+  by_choice = parallel.filled_by(choices.size, i => {
+    @region(choices[i])
       .floors(
         starts,
         to_beat,
-        point => family.other_starts(plant, point),
-        point => sample(plant, family.sketch(point), goal),
+        point => @other_starts(plant, point),
+        point => sample(plant, @sketch(point), goal),
       )
-      .map(floor => (i, floor))
+      .map(floor => Valley { family: self, axes: choices[i], floor })
   })
 
-  var ceiling = to_beat
-  for (i, floor) in by_region.flat_map(floors => floors).sorted_by(it => it.1.cost) {
-    (family, region) = regions[i]
-    found = region.minimize(
+  by_choice.flat_map(valleys => valleys)
+}
+
+// The best arrangement of this many stages. That's `known`, unless another is noticeably better.
+fn improve(plant: Plant, stages: StageCount, goal: Goal, known: Arrangement?) -> Arrangement? {
+  proved require is_within(known, plant, stages)
+  claim is_within(result, plant, stages)
+
+  var best = copy known, ceiling = known.map(it => goal.rate(plant, it)) else F64.infinity()
+  by_length = parallel.filled_by(plant.search.max_per_vessel, i => {
+    Family { stages, per_vessel: i + 1 }.valleys(plant, goal, known, ceiling)
+  })
+
+  valleys = by_length.flat_map(found => found).sorted_by(valley => valley.floor.cost)
+  prove every valley in valleys { valley.is_within(plant, stages) }
+  for Valley { family, axes, floor } in valleys {
+    invariant is_within(best, plant, stages)
+
+    found = family.region(axes).minimize(
       floor,
       ceiling,
       point => family.other_starts(plant, point),
@@ -516,10 +426,7 @@ fn improve(plant: Plant, stages: StageCount, goal: Goal, known: Arrangement?) ->
 
 // The best arrangement of this many stages that passes.
 fn best_with(plant: Plant, stages: StageCount, goal: Goal = :least_energy) -> Arrangement? {
-  claim if result is some(best) {
-    best.stages.size == stages
-      and if stages <= plant.search.max_stages { keeps_to(plant.search, best) }
-  }
+  claim is_within(result, plant, stages)
 
   improve(plant, stages, goal, first_try(plant, stages, goal))
 }

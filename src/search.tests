@@ -576,7 +576,7 @@ test "no fixed recovery beats the answer, whichever valley is the deeper" {
 }
 
 // A cheap intake favors a low recovery, and so the valley in which the last stage coasts.
-test "from either valley, the other is found exactly when it's the deeper" {
+test "from either valley, the deeper one is found" {
   (intake_bar, is_coasting_better) = each((0.2, true), (2.6, false))
   var plant = plant_with_two_valleys()
   plant.site.intake_bar = intake_bar
@@ -584,13 +584,20 @@ test "from either valley, the other is found exactly when it's the deeper" {
   [coasting, boosted] = [(0, 10), (60, 600)].map(((low, high)) => {
     var axes = family.axes(plant)
     axes[3] = Axis { ..axes[3], low, high }
-    floor = lattice.relax(axes, F64.infinity(), at => probe(plant, family.sketch(at)))
-    Valley { family, floor: floor else panic("expected an answer") }
+    lattice.relax(axes, F64.infinity(), at => probe(plant, family.sketch(at)))
+      else panic("expected an answer")
   }) else panic("there are two")
 
   (better, worse) = if is_coasting_better { (coasting, boosted) } else { (boosted, coasting) }
-  expect better.deeper(plant) is none
-  expect worse.deeper(plant) is some(found) and found.floor.cost <= better.floor.cost * 1.001
+  expect better.cost < worse.cost
+  floors = family.region(family.axes(plant)).floors(
+    [each(better.point, worse.point)],
+    F64.infinity(),
+    at => family.other_starts(plant, at),
+    at => sample(plant, family.sketch(at), :least_energy),
+  )
+
+  expect samples.is_close(floors[0].cost, better.cost, 0.001)
 }
 
 // The town's least for one, two and three stages is 2.083, 2.077 and 2.100 kWh/m³.
