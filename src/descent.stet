@@ -224,6 +224,10 @@ fn Walk.attempt(edit self, planned: Step, sample: fn([F64]) -> Sample) {
 // A breach this small is taken for rounding.
 const slack = 1e-9
 
+// The slopes are this far out, so where limits leave no width, any step seems to break one a
+// little.
+const slope_error = 1e-5
+
 // A saving of less than this isn't worth a step. Far from the aim, a small one changes nothing.
 fn Walk.least_gain(self) -> F64 {
   max(1e-6 * @worth + 1e-10 * @fine, 1e-3 * (@score(@at.here) - @aim))
@@ -237,7 +241,8 @@ fn Walk.settle(edit self, sample: fn([F64]) -> Sample) {
     step = @plan(here.terms(here.cost)) else return
 
     // No saving is worth leaving the allowed points for, since there may be no way back.
-    if @worth > 0.0 and step.breach > max(slack, here.breach() / 2.0) and @fine < 1e6 {
+    is_leaving = step.breach > slack + slope_error * step.length() + here.breach() / 2.0
+    if @worth > 0.0 and is_leaving and @fine < 1e5 {
       @fine *= 10.0
       continue
     }
