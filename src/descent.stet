@@ -264,9 +264,10 @@ fn Walk.finish(edit self, sample: fn([F64]) -> Sample) {
   }
 }
 
-// Returns the cheapest allowed point of the valley that `start` leads to, if that costs less than
-// `ceiling`. It may be past a limit by a rounding error.
-pub fn minimize(box: [Range], start: [F64], ceiling: F64, sample: fn([F64]) -> Sample) -> Found? {
+// Returns the cheapest allowed point of the valley that `start` leads to, which may be past a limit
+// by a rounding error. It's only rough if it's far above `ceiling`. If it reaches no allowed point,
+// it returns the nearest miss, with an infinite cost.
+pub fn minimize(box: [Range], start: [F64], ceiling: F64, sample: fn([F64]) -> Sample) -> Found {
   first = inside(box, start)
   at = Survey(first, sample(first), sample)
 
@@ -274,10 +275,11 @@ pub fn minimize(box: [Range], start: [F64], ceiling: F64, sample: fn([F64]) -> S
   metric = Metric(box.size)
   var way_in = Walk { box, at, metric, worth: 0.0, fine: 1.0, aim: 0.0 }
   way_in.finish(sample)
-  if not (way_in.at.here.breach() <= 10.0 * slack) { return none }
+  if not (way_in.at.here.breach() <= 10.0 * slack and way_in.at.here.cost.is_finite()) {
+    return Found { point: way_in.at.point, cost: F64.infinity() }
+  }
 
   var way_down = Walk { box, at: way_in.at, metric, worth: 1.0, fine: 30.0, aim: level(ceiling) }
   way_down.finish(sample)
-  Survey { point, here, .. } = way_down.at
-  if here.cost < ceiling { Found { point, cost: here.cost } } else { none }
+  Found { point: way_down.at.point, cost: way_down.at.here.cost }
 }

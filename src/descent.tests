@@ -12,7 +12,7 @@ test "it finds the bottom of a bowl, or the nearest corner of the box" {
     excesses: [],
   })
 
-  expect found is some(floor) and floor.cost.is_near(least, 1e-5)
+  expect found.cost.is_near(least, 1e-5)
 }
 
 // Two discs of radius 5, whose centers are `gap` either side of (2, 0).
@@ -29,19 +29,23 @@ test "from anywhere, it finds the corner between two limits, even if they only t
 ) {
   gap = each(3.0, 4.9999, 5.0)
   found = minimize(cube(2), [F64(x), F64(y)], no_ceiling, at => lens(at, gap))
-    else panic("nothing was found")
   expect found.cost.is_near(20.0 - (25.0 - gap * gap).sqrt(), 1e-3)
   expect lens(found.point, gap).breach() < 1e-7
 }
 
-test "it finds nothing if nothing is allowed, or nothing is under the ceiling" {
+test "if nothing is allowed, it ends at the nearest miss, with an infinite cost" {
   start = [7.0, 7.0]
-  expect minimize(cube(2), start, no_ceiling, at => lens(at, 5.000_001)) is none
-  expect minimize(cube(2), start, 15.999, at => lens(at, 3.0)) is none
-  expect minimize(cube(2), start, 16.001, at => lens(at, 3.0)) is not none
-  expect minimize(cube(2), start, no_ceiling, _ => Sample { cost: F64.nan(), excesses: [] }) is none
-  expect minimize(cube(2), start, no_ceiling, _ => Sample { cost: 1.0, excesses: [F64.infinity()] })
-    is none
+  miss = minimize(cube(2), start, no_ceiling, at => lens(at, 5.000_001))
+  expect miss.cost == no_ceiling and lens(miss.point, 5.000_001).breach() < 2e-6
+
+  (cost, excess) = each((F64.nan(), 0.0), (1.0, F64.infinity()))
+  expect minimize(cube(2), start, no_ceiling, _ => Sample { cost, excesses: [excess] }).cost
+    == no_ceiling
+}
+
+test "it gets under a ceiling exactly if the valley does" {
+  (ceiling, is_under) = each((15.999, false), (16.001, true))
+  expect (minimize(cube(2), [7.0, 7.0], ceiling, at => lens(at, 3.0)).cost < ceiling) == is_under
 }
 
 test "it follows a bent line that has no width to its cheap end" {
@@ -50,7 +54,7 @@ test "it follows a bent line that has no width to its cheap end" {
     Sample { cost: 20.0 - at[0], excesses: [off, -off, at[0] - 4.0] }
   })
 
-  expect found is some(end) and end.cost.is_near(16.0, 1e-4)
+  expect found.cost.is_near(16.0, 1e-4)
 }
 
 // An exchanger puts such a kink in the energy, where a boost stops being free.
@@ -62,7 +66,7 @@ test "it goes along a kink in the cost, in any currency" {
     extras: [unit * 20.0 * (at[0] - at[1])],
   })
 
-  expect found is some(floor) and floor.cost < unit * 50.0005
+  expect found.cost < unit * 50.0005
 }
 
 // The limit is broken by very little between the two, and the cost falls steeply across that.
@@ -72,5 +76,5 @@ test "it stays in a small allowed place, though a cheaper one is near" {
     excesses: [1e-3 * (at[0] - 1.0).powi(2) * (at[0] - 0.5) - 1e-8],
   })
 
-  expect found is some(floor) and floor.point[0].is_near(1.0, 0.01)
+  expect found.point[0].is_near(1.0, 0.01)
 }

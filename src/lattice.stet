@@ -82,7 +82,7 @@ fn relax_within(axes: [Axis], box: [Range], ceiling: F64, probe: fn([F64]) -> Pr
 
 // The free axis on which a step is the largest share of the value. Rounding costs most there, so
 // it's pinned first.
-fn coarsest(axes: [Axis], values: [F64]) -> Int? {
+pub fn coarsest(axes: [Axis], values: [F64]) -> Int? {
   claim if result is some(at) { 0 <= at < axes.size and axes[at].is_free() }
 
   free = List.filled_by(axes.size, i => i).filter(i => axes[i].is_free())

@@ -819,3 +819,55 @@ test "a near miss that turns out to pass leads to the best arrangement, and any 
   expect follow_up(plant, goal, arrange(9, [], 1, 10.1)) == :ranked([arrange(9, [], 1, 10.9)])
   expect follow_up(plant, goal, arrange(8, [], 1, 10.1)) == :missed(arrange(8, [], 1, 10.1))
 }
+
+// Each of these was once missed. The allowed fractions lead to a dead end close by, at another
+// number of vessels or another boost, or lie along a line that has no width.
+test "a hamlet's lone arrangement is found, with every limit exactly on it" {
+  set_time_limit(120s)
+  (water, m3_day, membrane, piping_bar, known) = each(
+    (
+      (2992.7, 5.49, 22.42),
+      534.5,
+      (2.527, 0.0786, 217.6, 0.2737),
+      0.94,
+      arrange(3, [(1, 17.0)], 4, 55.0),
+    ),
+    (
+      (457.0, 13.09, 24.4),
+      126.8,
+      (1.362, 0.0625, 100.4, 0.3649),
+      0.807,
+      arrange(8, [(7, 0.0)], 1, 10.3),
+    ),
+    (
+      (20_824.7, 3.56, 33.57),
+      152.2,
+      (0.986, 0.0533, 149.0, 0.1793),
+      8.776,
+      arrange(2, [(2, 0.0)], 6, 29.7),
+    ),
+    (
+      (3145.1, 3.0, 20.19),
+      148.5,
+      (2.166, 0.0933, 151.2, 0.1549),
+      0.3,
+      arrange(2, [(2, 10.5), (1, 11.0)], 2, 28.2),
+    ),
+  )
+
+  var plant = town()
+  plant.feed = input.Feed { salinity_mg_l: water.0, coldest_c: water.1, warmest_c: water.2 }
+  plant.product.flow_m3_day = m3_day
+  plant.membrane.water_permeability_lmh_bar = membrane.0
+  plant.membrane.salt_permeability_lmh = membrane.1
+  plant.membrane.mass_transfer_lmh = membrane.2
+  plant.membrane.pressure_drop_bar = membrane.3
+  plant.site.piping_bar = piping_bar
+  plant.search = Bounds { max_per_vessel: known.per_vessel, max_membranes: known.membranes() }
+  fit_limits(edit plant, known, () => 1.0)
+  expect limits.accepts(plant, known)
+
+  // With the ceiling on it too, no other length of vessel can stand in for it unless it's as good.
+  plant.search.max_energy_kwh_m3 = energy.rate(plant, known)
+  expect best_with(plant, known.stages.size) is not none
+}

@@ -26,14 +26,14 @@ fn Region.whole(self) -> List<Axis> {
   @axes + [Axis { low: counted.sum(axis => axis.low), high: counted.sum(axis => axis.high) }]
 }
 
-// The cheapest allowed fractions under `ceiling` that `start` leads to, in this part of the whole.
+// The fractions that `start` leads to in this part of the whole. See `descent.minimize`.
 fn Region.descend(
   self,
   part: [Axis],
   start: [F64],
   ceiling: F64,
   sample: fn([F64]) -> Sample,
-) -> Found? {
+) -> Found {
   axes = part[..@axes.size]
   Axis { low, high, .. } = part[@axes.size]
   var box = List<Range>(), logs = List<F64>()
@@ -43,7 +43,7 @@ fn Region.descend(
     logs.push((start[i] + axis.offset).ln())
   }
 
-  found = try descent.minimize(box, logs, ceiling, at => {
+  found = descent.minimize(box, logs, ceiling, at => {
     values = lattice.values_at(axes, at)
     total = @total(values)
     var seen = sample(values)
@@ -57,7 +57,7 @@ fn Region.descend(
 // In trials, no valley was more than 4% deeper than the deepest that the first starts led to.
 const within_reach = 1.05
 
-// The bottom of each valley that might have something to beat `to_beat`, as found from `starts` and
+// The bottom of each valley that's under `to_beat`, as found from `starts` and
 // then from the `others` of the deepest.
 pub fn Region.floors(
   self,
@@ -67,14 +67,15 @@ pub fn Region.floors(
   sample: fn([F64]) -> Sample,
 ) -> List<Found> {
   whole = @whole()
-  var found = starts.filter_map(start => @descend(whole, start, to_beat * within_reach, sample))
-  deepest = found.min_by(floor => floor.cost)?.point else return []
-  for start in elsewhere(@axes, deepest, others) {
-    if @descend(whole, start, to_beat, sample) is some(floor) { found.push(floor) }
+  var ends = starts.map(start => @descend(whole, start, to_beat * within_reach, sample))
+  deepest = ends.min_by(end => end.cost) else return []
+  if deepest.cost.is_finite() and deepest.cost >= to_beat * within_reach { return [] }
+  for start in elsewhere(@axes, deepest.point, others) {
+    ends.push(@descend(whole, start, to_beat, sample))
   }
 
   var distinct = List<Found>()
-  for floor in found.sorted_by(floor => floor.cost) {
+  for floor in ends.filter(end => end.cost < to_beat).sorted_by(end => end.cost) {
     if not distinct.any(kept => floor.cost <= kept.cost * 1.0001) { distinct.push(floor) }
   }
 
@@ -96,6 +97,40 @@ pub fn narrowed(axes: [Axis], at: Int, low: Int, high: Int) -> List<Axis> {
   var part = copy axes
   part[at] = Axis { ..axes[at], low, high }
   part
+}
+
+// Below this, one more or less of a thing can be a valley of its own.
+const few = 10.0
+
+// Some allowed fractions under `ceiling` in this part, if any start leads to them.
+fn Region.any_floor(
+  self,
+  part: [Axis],
+  near: [F64],
+  ceiling: F64,
+  others: fn([F64]) -> List<List<F64>>,
+  sample: fn([F64]) -> Sample,
+) -> Found? {
+  end = @descend(part, near, ceiling, sample)
+  if end.cost < ceiling { return end }
+
+  // Where that ended suits the part better than `near`, so the other starts are taken from there.
+  for start in elsewhere(part, end.point, others) {
+    found = @descend(part, start, ceiling, sample)
+    if found.cost < ceiling { return found }
+  }
+
+  at = try lattice.coarsest(part[..@axes.size], end.point)
+  if end.point[at] + part[at].offset >= few { return none }
+
+  Axis { low, high, .. } = part[at]
+  down = end.point[at].floor().to_int_clamped(low, high - 1)
+  for value in [down, down + 1] {
+    found = @descend(narrowed(part, at, value, value), end.point, ceiling, sample)
+    if found.cost < ceiling { return found }
+  }
+
+  none
 }
 
 // A whole number on an axis, and the least that the part costs with it.
@@ -127,8 +162,8 @@ fn Region.hardest_pin(
     var pin = Pin { axis, value: nearest, cost: if is_whole { floor.cost } else { F64.infinity() } }
     for value in [nearest, further] {
       if is_whole or pin.cost <= to_pass and pin.cost.is_finite() { break }
-      found = @descend(narrowed(part, axis, value, value), floor.point, ceiling, sample)
-      if found is some(side) and side.cost < pin.cost { pin = Pin { axis, value, cost: side.cost } }
+      side = @descend(narrowed(part, axis, value, value), floor.point, ceiling, sample)
+      if side.cost < min(pin.cost, ceiling) { pin = Pin { axis, value, cost: side.cost } }
     }
 
     if pin.cost > to_pass { hardest = pin }
@@ -160,12 +195,7 @@ pub fn Region.minimize(
     invariant every part in waiting { narrows(part.axes, @whole()) }
 
     Part { axes, near, .. } = waiting.swap_remove(next)
-    var found = @descend(axes, near, ceiling, sample)
-    for start in elsewhere(axes, near, others) {
-      if found is none { found = @descend(axes, start, ceiling, sample) }
-    }
-
-    floor = found else continue
+    floor = @any_floor(axes, near, ceiling, others, sample) else continue
     pin = @hardest_pin(axes, floor, ceiling, sample) else {
       // A descent lets a rounding error pass, and an answer mustn't.
       if sample(floor.point).breach() > 0.0 { continue }
