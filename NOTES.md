@@ -1,10 +1,7 @@
 # Notes
 
 ## Open questions about the spec
-- Should `check --temperature` pass an arrangement that keeps its limits in that water, but that
-  plain `check` rejects? The ticket judges it "in water at that temperature", but rules 1, 2 and 8
-  allow no such pass, and none of the ticket's cases is like that. We kept the rules: it's rejected.
-  The report still shows that water, with every row ok, and a note under the verdict says why.
+None.
 
 ## Rules that must always hold
 1. No arrangement is accepted if even one membrane breaks a flow or pressure limit, in the coldest
@@ -14,17 +11,23 @@
    of those four conditions.
 3. I can build what's reported: whole vessels in every stage, each with the same whole number of
    membranes, and settings that work exactly as they're printed.
-4. No other arrangement within my bounds that passes uses noticeably less energy than the one that
-   plain `design` recommends, or makes noticeably cheaper water than the one that `--cheapest` does.
+4. No arrangement within my bounds that passes is more than 0.1% better than the one recommended,
+   in energy or, with `--cheapest`, in cost.
 5. No water or salt appears or vanishes, and the plant never beats the least energy that physics
    allows.
-6. A mistake in my input is refused by name, and never turned into a design.
+6. A mistake in my input is refused by name, and never turned into a design. An unknown name in my
+   plant file is refused by that name, on one line.
 7. The cost counts everything that the arrangement needs exactly once, with every pump big enough
    for all four conditions.
 8. Prices never change whether an arrangement passes, and none passes above my energy ceiling.
 9. With `check --temperature`, the two columns are my own arrangement, solved membrane by membrane
    at exactly the temperature that I gave.
 10. Whatever breaks a limit in that water is marked BROKEN, and the arrangement is rejected.
+11. A mild day never excuses the year: `check --temperature` rejects whatever plain `check` rejects.
+12. If an arrangement within my bounds passes, `design` recommends one, however tight my budget or
+    limits.
+13. Whenever `design` exits with 0, it gives the best arrangement, with the usual first line and the
+    list for each number of stages.
 
 ## Other rules
 - Energy is the plain mean of four conditions: new and aged membranes, each in the coldest and the
@@ -59,4 +62,8 @@
 - The spec gives no ranges. We refuse what the seawater formulas don't cover (outside 100 to 120,000
   mg/L, -2 to 50 °C or 120 bar), an efficiency under 1% (probably a fraction), more than 12
   membranes to a vessel, and a search of more than 5 stages. src/input.stet has the rest.
-- An unknown name in the plant file is an error.
+- An unknown name is shown as the file spells it, escapes and all, and in quotes unless it's only
+  letters, digits and underscores. Only the first mistake in a file is reported.
+- Of arrangements within 0.1% of the best, any may be recommended. The example's two designs stay
+  as they are, though a few others are a hair better.
+- A design keeps no hidden margin for the model's error.

@@ -12,9 +12,9 @@ has to keep its limits in four conditions: new and aged, in the coldest and the 
     ./desal check plant.json --vessels 50 --vessels 35 --boost 12 --per-vessel 6 --recovery 45
     ./desal check plant.json --vessels 60 --per-vessel 7 --recovery 42 --temperature 19
 
-`design` usually takes a few seconds, and on an awkward plant a few minutes. More than three stages,
-a tight `max_membranes`, a target that's out of reach, or fresher water with pipes that lose much
-all make it slower, and `--cheapest` takes up to about twice as long. The report of plain `design`
+`design` usually takes a few seconds, and on an awkward plant a minute or two. More than three
+stages, tight limits, a target that's out of reach, or fresher water with pipes that lose much all
+make it slower, and `--cheapest` takes up to about twice as long. The report of plain `design`
 begins:
 
     This arrangement passes with the least energy.
@@ -74,6 +74,10 @@ Each stage has two limits of its own, which are judged exactly:
 Plain `design` counts only energy, whatever the prices, so its answer has many lightly loaded
 membranes unless you set `max_membranes`. Either kind of answer sits right at its limits, so put any
 margin that you want into them.
+
+**Designs keep no hidden margin for the model's error.** A membrane has been seen 1.7% past its
+limit on permeate or recovery when finely sliced, so set `max_permeate_m3_h` and
+`max_recovery_percent` 2% lower than the maker's figures.
 
 **Without `--temperature`, limits are judged in the coldest and the warmest water alone.** A design
 that sits on a flow or recovery limit can go about 1% past it at a temperature in between, and
@@ -139,9 +143,10 @@ and options, and writing the figures out as text, are only tested.
   is below 0, but its size is only tested. So is the place that any row names.
 - **The bounds.** Every arrangement that `design` prints, a near miss too, keeps to the bounds on
   stages, vessel length, recovery and boost. A near miss may break `max_membranes` or the energy
-  ceiling, and is then rejected.
+  ceiling, and is always rejected.
 - **The recommendation** is the best of those that `design` lists, by energy or, with `--cheapest`,
-  by cost. A better one may exist that the search didn't find (see below).
+  by cost. Whenever `design` exits with 0, it makes a recommendation and gives the list. That nothing
+  better exists is only tested (see below).
 - **The exit code.** The first lines and the exit code are the verdict on the arrangement in the
   report, unless the output is lost. For `check`, that's the arrangement that you gave. If the plant
   file is refused, or has no prices for `--cheapest`, there's no report and the code is 2.
@@ -161,28 +166,29 @@ vessel, no boost before the first stage and the ranges of the input are enforced
   15% recovery. Those figures are for water up to 28 °C for the example, and 36 °C for the others.
   The error grows with heat, and a single membrane is within 10% at any temperature up to 50 °C.
   Less water isn't always the safe side: a membrane that's reported just within its limit on
-  permeate or recovery can be past it when sliced, by 0.7% in one trial.
+  permeate or recovery can be past it when sliced, by 1.7% in the worst of 1,057 designs.
 - **The cost of water,** against a plain model at random prices.
 - **The report's text and numbers,** including that `check` reads back the settings as they're
   printed, and that a day's report leaves out the year's figures.
-- **That a mistake in the input is refused by name,** for each number in the plant file, and for
-  `--temperature`.
+- **That a mistake in the input is refused by name,** for each number in the plant file, for
+  any unknown name, and for `--temperature`.
 - **That the search finds the least energy or cost,** or finds an arrangement whenever there is one.
-  It aims to be within about 0.1%, which isn't guaranteed. Energy can have more than one valley, so
-  after the first it looks for a deeper one, with each boost much lower and much higher. For cost,
-  it also tries doing without each set of boosters. On small plants it's compared with trying every
-  arrangement: every recovery for one stage, and narrower bounds for two or three. On 140 random
-  plants of up to three stages, a separate, evolutionary search doesn't beat it by more than 0.1%,
-  on energy, or on cost at random prices and energy ceilings. Four and five stages aren't compared.
-  It's also tried on plants that have two valleys, on ones that are built around an arrangement
-  that's known to pass, and with a ceiling that's exactly on the least energy.
+  It aims to be within 0.1%. After a first try, it splits up all that your bounds allow, and gives up
+  a part only if several starts lead to nothing better there. On small plants it's compared with
+  trying every arrangement: every recovery for one stage, and narrower bounds for two or three. It's
+  tried on plants that have two valleys, and on ones that are built around an arrangement that's
+  known to pass, with the budget, the limits or the ceiling exactly on it. On 140 random plants of
+  up to three stages, a separate, evolutionary search doesn't beat it by more than 0.1%, on energy,
+  or on cost at random prices and energy ceilings. Four and five stages aren't compared.
 
-  **It sometimes misses.** On a few small brackish plants, with one to three vessels in a stage,
-  `design` recommended up to 1.4% more energy than the least. REVIEWS.md has examples. A row of the
-  list for each number of stages can miss too, and one such search took seven minutes.
+  **It could still miss,** since every start may lead past a small allowed place. That's likeliest
+  with under ten vessels in a stage, and several limits exactly on one arrangement. No miss of over
+  0.1% has been seen with this search, in about 9,900 plants that were built around a known
+  arrangement and 600 more, mostly small or on a tight budget, against the evolutionary search.
 
-`stet prove --thorough` and `stet test --thorough --scripts` check all of that but the last
-comparison. That and the largest search are slow, so run them by hand after changing the search:
+`stet prove --thorough` and `stet test --thorough --scripts` check all of that but those one-off
+trials and the comparison on 140 plants. That and the largest search are slow, so run them by hand
+after changing the search:
 
     stet build slow/rival.stet -o tmp/rival && tmp/rival && tmp/rival --cheapest
     stet build -o desal && PROGRAM=./desal slow/largest.sh
