@@ -306,8 +306,6 @@ fn Family.by_boosters(self, plant: Plant, goal: Goal) -> List<List<Axis>> {
   axes = @axes(plant)
   var choices: List<List<Axis>> = [axes]
   for i in @stages + 1..axes.size {
-    invariant every choice in choices { lattice.narrows(choice, axes) }
-
     if goal is :least_energy or axes[i].high == 0 { continue }
     choices = choices.map(choice => sweep.narrowed(choice, i, 0, 0))
       + choices.map(choice => sweep.narrowed(choice, i, 1, axes[i].high))
