@@ -509,6 +509,10 @@ fn follow_up(plant: Plant, goal: Goal, miss: Arrangement) -> Findings {
 pub fn findings(plant: Plant, goal: Goal) -> Findings {
   claim is_sound(result, plant, goal)
 
+  // Whatever the search finds is recommended.
+  spec found = best_by_stages(plant, goal)
+  claim if not found.is_empty() { result == :ranked(found) }
+
   ranked = best_by_stages(plant, goal)
   if not ranked.is_empty() { return :ranked(ranked) }
   follow_up(plant, goal, nearest_miss(plant) else return :missed(none))
