@@ -6,14 +6,78 @@ import ./samples { AnyArrangement, town_file }
 const two_stages_report: Str = embed "../test/golden/two-stages.txt"
 const golden = embed "../test/golden/"
 
+// The cheapest arrangement for the priced town.
+const cheapest = "--per-vessel 7 --recovery 55.2 --vessels 45 --vessels 29 --boost 5.8"
+
+// The town at another size, searched over one stage of any length.
+fn one_stage_town(m3_day: input.Amount) -> Plant {
+  var plant = samples.town()
+  plant.product.flow_m3_day = m3_day
+  plant.search.max_stages = 1
+  plant
+}
+
+// Its best arrangement has three stages, two boosts and thousands of vessels.
+fn city() -> Plant {
+  var plant = samples.town()
+  plant.product.flow_m3_day = 90_000.0
+  plant.search.max_per_vessel = 2
+  plant
+}
+
+// The priced town at a village's size, with up to two stages and just one recovery.
+fn priced_village(m3_day: input.Amount, recovery: Recovery) -> Plant {
+  var plant = samples.priced_town()
+  plant.product.flow_m3_day = m3_day
+  plant.search = input.Bounds {
+    max_stages: 2,
+    min_recovery_percent: recovery,
+    max_recovery_percent: recovery,
+  }
+
+  plant
+}
+
+// Runs a command on a machine that has no files.
+fn run_alone(command: Str, stdin: Str = "") -> CommandResult {
+  var reply = CommandResult {}
+  scenarios.run(main, autostart: false, () => { reply = run_command(command, input: stdin) })
+  reply
+}
+
+// Runs a command that reads this plant from `-`.
+fn run_on(plant: Plant, command: Str) -> CommandResult { run_alone(command, json.encode(plant)) }
+
+// Runs a scene on a machine that has the file town.json.
 fn with_town(scene: fn()) {
   scenarios.run(main, autostart: false, files: [("town.json", town_file)], scene)
 }
 
+fn is_refused(command: Str, message: Str, stdin: Str = "") -> Bool {
+  reply = run_command(command, input: stdin)
+  reply.exit_code == 2 and reply.stdout == "" and reply.stderr.contains(message)
+}
+
+// Runs a command on this plant, and compares the whole report with one in test/golden.
+fn expect_output(name: Str, plant: Plant, command: Str, exit_code: u8) {
+  (_, stdout) = golden.first_where(file => file.0 == "{name}.txt") else panic("no report {name}")
+  expect run_on(plant, command) == CommandResult { stdout: stdout.utf8_lossy(), exit_code }
+}
+
+fn expect_report(name: Str, plant: Plant, settings: Str, exit_code: u8) {
+  expect_output(name, plant, "check - {settings}", exit_code)
+}
+
+fn found_nothing(reply: CommandResult) -> Bool {
+  reply.exit_code == 1 and reply.stdout.starts_with("No arrangement was found that passes.")
+}
+
+fn shows_broken(reply: CommandResult, limit: Str) -> Bool {
+  reply.stdout.lines().any(line => line.starts_with(limit) and line.contains("BROKEN"))
+}
+
 test "example prints a plant file" with scenarios {
-  with_town(() => {
-    expect run_command("example") == CommandResult { stdout: samples.priced_town_file }
-  })
+  expect run_alone("example") == CommandResult { stdout: samples.priced_town_file }
 }
 
 test "check reports an arrangement, down to each membrane" with scenarios {
@@ -38,11 +102,6 @@ test "check names the membrane that breaks a limit, and exits with 1" with scena
   })
 }
 
-fn is_refused(command: Str, message: Str, stdin: Str = "") -> Bool {
-  reply = run_command(command, input: stdin)
-  reply.exit_code == 2 and reply.stdout == "" and reply.stderr.contains(message)
-}
-
 test "a mistake in the input exits with 2" with scenarios {
   with_town(() => {
     rest = "--per-vessel 7 --recovery 42"
@@ -50,7 +109,7 @@ test "a mistake in the input exits with 2" with scenarios {
     expect is_refused(
       "check - --vessels 60 {rest}",
       "feed.salinity_mg_l",
-      town_file.replace("36000", "36"),
+      town_file.replace(`"salinity_mg_l": 36000`, `"salinity_mg_l": 36`),
     )
     expect is_refused("check town.json {rest}", "--vessels is needed")
     expect is_refused("check town.json --vessels 60.5 {rest}", "--vessels")
@@ -64,18 +123,11 @@ test "a mistake in the input exits with 2" with scenarios {
 test "an unknown name is refused by that name, on one line" with scenarios {
   (name, shown) =
     each(("boron_mg_l", "boron_mg_l"), (`a\nb`, `"a\nb"`), ("a\u{2028}b", `"a\xe2\x80\xa8b"`))
-  with_town(() => {
-    expect run_command("design -", input: town_file.replace(": 28", ": 28, \"{name}\": 4.6"))
-      == CommandResult {
-        stderr: "desal: \"feed\": line 5: {shown} isn't allowed here\n",
-        exit_code: 2,
-      }
-  })
-}
-
-// The town's file for a plant of this size, searched over one stage of any length.
-fn small_file(m3_day: Int) -> Text {
-  town_file.replace("5000", "{m3_day}").replace(`"max_stages": 3`, `"max_stages": 1`)
+  file = town_file.replace(`"warmest_c": 28`, "\"warmest_c\": 28, \"{name}\": 4.6")
+  expect run_alone("design -", file) == CommandResult {
+    stderr: "desal: \"feed\": line 5: {shown} isn't allowed here\n",
+    exit_code: 2,
+  }
 }
 
 // The options for `check`, copied word for word from the top of a report.
@@ -133,208 +185,143 @@ test "a report prints any arrangement in words that check reads back" (
   }
 }
 
-// Its best arrangement has three stages, two boosts and thousands of vessels.
-fn city_file() -> Text {
-  town_file.replace("5000", "90000").replace(`"max_per_vessel": 8`, `"max_per_vessel": 2`)
-}
-
 test "design prints an arrangement that check passes with the same numbers" with scenarios {
   set_time_limit(120s)
-  (file, stages) = each((small_file(400), 1), (city_file(), 3))
-  with_town(() => {
-    designed = run_command("design - --detail", input: file)
-    (description, comparison) = designed.stdout.cut_text("\nThe best that passes")
-    expect description.lines().count(line => line.starts_with("Stage ")) == stages
+  (plant, stages) = each((one_stage_town(400.0), 1), (city(), 3))
+  designed = run_on(plant, "design - --detail")
+  (description, comparison) = designed.stdout.cut_text("\nThe best that passes")
+  expect description.lines().count(line => line.starts_with("Stage ")) == stages
 
-    rows = (comparison else "").lines()
-    for settings in [printed_settings(description), compared_settings(rows[2])] {
-      checked = run_command("check - --detail {settings}", input: file)
-      expect designed.exit_code == 0 and checked.exit_code == 0
-      expect description.replace(" with the least energy", "") == checked.stdout
-    }
+  rows = (comparison else "").lines()
+  for settings in [printed_settings(description), compared_settings(rows[2])] {
+    checked = run_on(plant, "check - --detail {settings}")
+    expect designed.exit_code == 0 and checked.exit_code == 0
+    expect description.replace(" with the least energy", "") == checked.stdout
+  }
 
-    expect rows.size == 2 + stages
-    for row in rows[2..] {
-      checked = run_command("check - {compared_settings(row)}", input: file)
-      expect checked.exit_code == 0
-      expect checked.stdout.contains("Mean energy:    {cells(row)[5]} kWh/m³")
-    }
-  })
+  expect rows.size == 2 + stages
+  for row in rows[2..] {
+    checked = run_on(plant, "check - {compared_settings(row)}")
+    expect checked.exit_code == 0
+    expect checked.stdout.contains("Mean energy:    {cells(row)[5]} kWh/m³")
+  }
 }
 
 test "check rejects a near miss with the same numbers" with scenarios {
-  file = small_file(90_000).replace(": 500", ": 120")
-  with_town(() => {
-    designed = run_command("design -", input: file)
-    checked = run_command("check - {printed_settings(designed.stdout)}", input: file)
-    expect designed.exit_code == 1 and checked.exit_code == 1
-    expect designed.stdout
-      == "No arrangement was found that passes. Here is one of the nearest misses.\n{checked.stdout}"
-  })
+  var plant = one_stage_town(90_000.0)
+  plant.product.max_salinity_mg_l = 120.0
+  designed = run_on(plant, "design -")
+  checked = run_on(plant, "check - {printed_settings(designed.stdout)}")
+  expect designed.exit_code == 1 and checked.exit_code == 1
+  expect designed.stdout
+    == "No arrangement was found that passes. Here is one of the nearest misses.\n{checked.stdout}"
 }
 
 test "if nothing passes, design shows what is in the way, and exits with 1" with scenarios {
-  with_town(() => {
-    reply = run_command("design -", input: small_file(400).replace(": 83", ": 25"))
-    expect reply.exit_code == 1
-      and reply.stdout.starts_with("No arrangement was found that passes.")
-    expect reply.stdout.lines()
-      .any(line => line.starts_with("feed pressure") and line.contains("BROKEN"))
-  })
+  var plant = one_stage_town(400.0)
+  plant.limits.max_pressure_bar = 25.0
+  reply = run_on(plant, "design -")
+  expect found_nothing(reply) and shows_broken(reply, "feed pressure")
 }
 
 test "if the pipes lose more than a membrane can bear, design shows their row" with scenarios {
-  with_town(() => {
-    file = small_file(400).replace(`"piping_bar": 0.3`, `"piping_bar": 90`)
-    reply = run_command("design -", input: file)
-    expect reply.exit_code == 1
-      and reply.stdout.starts_with("No arrangement was found that passes.")
-    expect reply.stdout.lines()
-      .any(line => line.starts_with("pipe pressure") and line.contains("BROKEN"))
-  })
+  var plant = one_stage_town(400.0)
+  plant.site.piping_bar = 90.0
+  reply = run_on(plant, "design -")
+  expect found_nothing(reply) and shows_broken(reply, "pipe pressure")
 }
 
 test "a membrane so vast and leaky that it always runs dry gives no design" with scenarios {
-  with_town(() => {
-    sieve = small_file(400).replace(": 37,", ": 1e7,").replace("0.055", "1e7")
-    reply = run_command("design -", input: sieve)
-    expect reply.exit_code == 1
-      and reply.stdout.starts_with("No arrangement was found that passes.")
-  })
-}
-
-// Runs a command on this plant, and compares the whole report with one in test/golden.
-fn expect_output(name: Str, plant: Plant, command: Str, exit_code: u8) {
-  (_, stdout) = golden.first_where(file => file.0 == "{name}.txt") else panic("no report {name}")
-  expect run_command(command, input: json.encode(plant))
-    == CommandResult { stdout: stdout.utf8_lossy(), exit_code }
-}
-
-fn expect_report(name: Str, plant: Plant, settings: Str, exit_code: u8) {
-  expect_output(name, plant, "check - {settings}", exit_code)
+  var plant = one_stage_town(400.0)
+  plant.membrane.area_m2 = 1e7
+  plant.membrane.salt_permeability_lmh = 1e7
+  expect found_nothing(run_on(plant, "design -"))
 }
 
 test "check reports each stage's driving pressure, and rejects an idle one" with scenarios {
-  with_town(() => {
-    best = "--vessels 126 --vessels 99 --boost 3.2 --per-vessel 3 --recovery 36.2"
-    expect_report("town-best", samples.town(), best, exit_code: 0)
+  best = "--vessels 126 --vessels 99 --boost 3.2 --per-vessel 3 --recovery 36.2"
+  expect_report("town-best", samples.town(), best, exit_code: 0)
 
-    poor = samples.town_with_poor_pump()
-    piped = "--vessels 58 --vessels 60 --vessels 42 --per-vessel 5 --recovery 58.6"
-    expect_report("stage-as-pipe", poor, "{piped} --boost 51.0 --boost 18.9", exit_code: 1)
+  poor = samples.town_with_poor_pump()
+  piped = "--vessels 58 --vessels 60 --vessels 42 --per-vessel 5 --recovery 58.6"
+  expect_report("stage-as-pipe", poor, "{piped} --boost 51.0 --boost 18.9", exit_code: 1)
 
-    sound = "--vessels 39 --vessels 44 --vessels 34 --per-vessel 5 --recovery 61.4"
-    expect_report("barely-driven", poor, "{sound} --boost 29.8 --boost 22.4", exit_code: 0)
-    expect_report("barely-idle", poor, "{sound} --boost 29.9 --boost 22.4", exit_code: 1)
+  sound = "--vessels 39 --vessels 44 --vessels 34 --per-vessel 5 --recovery 61.4"
+  expect_report("barely-driven", poor, "{sound} --boost 29.8 --boost 22.4", exit_code: 0)
+  expect_report("barely-idle", poor, "{sound} --boost 29.9 --boost 22.4", exit_code: 1)
 
-    var lossy = samples.town()
-    lossy.product.max_salinity_mg_l = 600.0
-    lossy.site.piping_bar = 8.0
-    unboosted = "--vessels 80 --vessels 30 --boost 0 --per-vessel 6 --recovery 40"
-    expect_report("idle-last-stage", lossy, unboosted, exit_code: 1)
-  })
+  var lossy = samples.town()
+  lossy.product.max_salinity_mg_l = 600.0
+  lossy.site.piping_bar = 8.0
+  unboosted = "--vessels 80 --vessels 30 --boost 0 --per-vessel 6 --recovery 40"
+  expect_report("idle-last-stage", lossy, unboosted, exit_code: 1)
 }
 
 test "check reports each pipe's pressure, and rejects a vacuum" with scenarios {
-  with_town(() => {
-    fresh = samples.town_on_fresh_water(piping_bar: 5.0)
-    two = "--vessels 51 --vessels 29 --per-vessel 8 --recovery 60"
-    expect_report("vacuum-at-booster", fresh, "{two} --boost 15.0", exit_code: 1)
-    expect_report("barely-full-pipe", fresh, "{two} --boost 11.5", exit_code: 0)
+  fresh = samples.town_on_fresh_water(piping_bar: 5.0)
+  two = "--vessels 51 --vessels 29 --per-vessel 8 --recovery 60"
+  expect_report("vacuum-at-booster", fresh, "{two} --boost 15.0", exit_code: 1)
+  expect_report("barely-full-pipe", fresh, "{two} --boost 11.5", exit_code: 0)
 
-    lossy = samples.town_on_fresh_water(piping_bar: 10.0)
-    expect_report("vacuum-at-end", lossy, "--vessels 60 --per-vessel 8 --recovery 50", exit_code: 1)
-  })
+  lossy = samples.town_on_fresh_water(piping_bar: 10.0)
+  expect_report("vacuum-at-end", lossy, "--vessels 60 --per-vessel 8 --recovery 50", exit_code: 1)
 }
 
 test "with an energy ceiling, the table of limits ends with its row" with scenarios {
-  with_town(() => {
-    var plant = samples.town()
-    plant.search.max_energy_kwh_m3 = 2.35
-    expect_report("under-ceiling", plant, "--vessels 60 --per-vessel 7 --recovery 42", exit_code: 0)
-  })
+  var plant = samples.town()
+  plant.search.max_energy_kwh_m3 = 2.35
+  expect_report("under-ceiling", plant, "--vessels 60 --per-vessel 7 --recovery 42", exit_code: 0)
 }
 
 test "if the energy ceiling is out of reach, design shows its row, and exits with 1"
     with scenarios {
-  with_town(() => {
-    file = small_file(400).replace(`"max_stages"`, `"max_energy_kwh_m3": 1.9, "max_stages"`)
-    reply = run_command("design -", input: file)
-    expect reply.exit_code == 1
-      and reply.stdout.starts_with("No arrangement was found that passes.")
-    expect reply.stdout.lines()
-      .any(line => line.starts_with("mean energy") and line.contains("BROKEN"))
-  })
+  var plant = one_stage_town(400.0)
+  plant.search.max_energy_kwh_m3 = 1.9
+  reply = run_on(plant, "design -")
+  expect found_nothing(reply) and shows_broken(reply, "mean energy")
 }
 
 test "with prices, check reports the cost of water and a table of costs" with scenarios {
-  with_town(() => {
-    best = "--vessels 126 --vessels 99 --boost 3.2 --per-vessel 3 --recovery 36.2"
-    expect_report("priced-town-best", samples.priced_town(), best, exit_code: 0)
+  best = "--vessels 126 --vessels 99 --boost 3.2 --per-vessel 3 --recovery 36.2"
+  expect_report("priced-town-best", samples.priced_town(), best, exit_code: 0)
 
-    var plain = samples.priced_town()
-    plain.pumps.pressure_exchanger_percent = none
-    plain.costs = input.Costs {
-      ..samples.town_costs(),
-      exchanger_per_m3_day: none,
-      membrane_life_years: 4.5,
-      interest_percent: 0.0,
-      running_days: 365.0,
-    }
+  var plain = samples.priced_town()
+  plain.pumps.pressure_exchanger_percent = none
+  plain.costs = input.Costs {
+    ..samples.town_costs(),
+    exchanger_per_m3_day: none,
+    membrane_life_years: 4.5,
+    interest_percent: 0.0,
+    running_days: 365.0,
+  }
 
-    one = "--vessels 60 --per-vessel 7 --recovery 42 --detail"
-    expect_report("priced-no-exchanger", plain, one, exit_code: 0)
-  })
+  one = "--vessels 60 --per-vessel 7 --recovery 42 --detail"
+  expect_report("priced-no-exchanger", plain, one, exit_code: 0)
 }
 
 // Its second stage buys no booster, and its exchanger buys one that draws nothing.
 test "a rejected arrangement is priced too" with scenarios {
-  with_town(() => {
-    var plant = samples.priced_town()
-    plant.search.max_energy_kwh_m3 = 2.3
-    three = "--vessels 52 --vessels 38 --vessels 26 --per-vessel 4 --recovery 52"
-    expect_report("priced-over-ceiling", plant, "{three} --boost 0 --boost 12.0", exit_code: 1)
-  })
-}
-
-// The priced town at a village's size, with up to two stages and just one recovery.
-fn priced_village(m3_day: input.Amount, recovery: Recovery) -> Plant {
   var plant = samples.priced_town()
-  plant.product.flow_m3_day = m3_day
-  plant.search = input.Bounds {
-    max_stages: 2,
-    min_recovery_percent: recovery,
-    max_recovery_percent: recovery,
-  }
-
-  plant
+  plant.search.max_energy_kwh_m3 = 2.3
+  three = "--vessels 52 --vessels 38 --vessels 26 --per-vessel 4 --recovery 52"
+  expect_report("priced-over-ceiling", plant, "{three} --boost 0 --boost 12.0", exit_code: 1)
 }
 
 test "plain design lists the costs, but still seeks the least energy" with scenarios {
-  with_town(() => {
-    var plant = priced_village(300.0, 45.0)
-    plant.search.max_boost_bar = 0.0
-    expect_output("priced-village", plant, "design -", exit_code: 0)
-  })
+  var plant = priced_village(300.0, 45.0)
+  plant.search.max_boost_bar = 0.0
+  expect_output("priced-village", plant, "design -", exit_code: 0)
 }
 
 test "design --cheapest recommends the least cost, and lists the cheapest first" with scenarios {
-  with_town(() => {
-    expect_output(
-      "cheapest-village",
-      priced_village(300.0, 45.0),
-      "design - --cheapest",
-      exit_code: 0,
-    )
-  })
+  plant = priced_village(300.0, 45.0)
+  expect_output("cheapest-village", plant, "design - --cheapest", exit_code: 0)
 }
 
 test "design --cheapest keeps under the energy ceiling" with scenarios {
-  with_town(() => {
-    var plant = priced_village(350.0, 48.0)
-    plant.search.max_energy_kwh_m3 = 2.31
-    expect_output("cheapest-under-ceiling", plant, "design - --cheapest", exit_code: 0)
-  })
+  var plant = priced_village(350.0, 48.0)
+  plant.search.max_energy_kwh_m3 = 2.31
+  expect_output("cheapest-under-ceiling", plant, "design - --cheapest", exit_code: 0)
 }
 
 test "design --cheapest is refused without prices" with scenarios {
@@ -344,13 +331,10 @@ test "design --cheapest is refused without prices" with scenarios {
 test "design --cheapest shows the same near miss as design, with its costs" with scenarios {
   var plant = priced_village(300.0, 45.0)
   plant.search.max_energy_kwh_m3 = 1.9
-  with_town(() => {
-    reply = run_command("design - --cheapest --detail", input: json.encode(plant))
-    expect reply == run_command("design - --detail", input: json.encode(plant))
-    expect reply.exit_code == 1
-      and reply.stdout.starts_with("No arrangement was found that passes.")
-    expect reply.stdout.contains("Cost of water:") and reply.stdout.contains("One vessel of each")
-  })
+  reply = run_on(plant, "design - --cheapest --detail")
+  expect reply == run_on(plant, "design - --detail")
+  expect found_nothing(reply)
+  expect reply.stdout.contains("Cost of water:") and reply.stdout.contains("One vessel of each")
 }
 
 test "design finds the best plant on a budget that's barely enough" with scenarios {
@@ -363,55 +347,40 @@ test "design finds the best plant on a budget that's barely enough" with scenari
     ("tight-pressure", ""),
   )
 
-  with_town(() => {
-    expect_output(name, samples.tight_plant(name), "design -{options}", exit_code: 0)
-  })
+  expect_output(name, samples.tight_plant(name), "design -{options}", exit_code: 0)
 }
 
 test "design never passes an arrangement without saying that it's the best, and listing it"
     with scenarios {
-  with_town(() => {
-    expect_output("tight-hamlet", samples.tight_plant("tight-hamlet"), "design -", exit_code: 0)
-  })
+  expect_output("tight-hamlet", samples.tight_plant("tight-hamlet"), "design -", exit_code: 0)
 }
 
 test "check passes a last stage that only just coasts" with scenarios {
-  with_town(() => {
-    settings = "--per-vessel 8 --recovery 58.7 --vessels 2 --vessels 1 --boost 0.1"
-    expect_report("coasting-hamlet", samples.brackish_hamlet(0).0, settings, exit_code: 0)
-  })
+  settings = "--per-vessel 8 --recovery 58.7 --vessels 2 --vessels 1 --boost 0.1"
+  expect_report("coasting-hamlet", samples.brackish_hamlet(0).0, settings, exit_code: 0)
 }
 
-// The cheapest arrangement for the priced town.
-const cheapest = "--per-vessel 7 --recovery 55.2 --vessels 45 --vessels 29 --boost 5.8"
-
 test "check --temperature reports that water, with no mean energy or costs" with scenarios {
-  with_town(() => {
-    expect_report("mild-day", samples.priced_town(), "{cheapest} --temperature 19", exit_code: 0)
+  expect_report("mild-day", samples.priced_town(), "{cheapest} --temperature 19", exit_code: 0)
 
-    settings = "--per-vessel 6 --recovery 50 --vessels 46 --vessels 30 --boost 8.0 --detail"
-    expect_report("freezing-day", samples.town(), "{settings} --temperature -1.5", exit_code: 0)
-  })
+  settings = "--per-vessel 6 --recovery 50 --vessels 46 --vessels 30 --boost 8.0 --detail"
+  expect_report("freezing-day", samples.town(), "{settings} --temperature -1.5", exit_code: 0)
 }
 
 test "check --temperature rejects what breaks a limit only in that water" with scenarios {
-  with_town(() => {
-    var plant = samples.priced_town()
-    expect_report("heat-wave", plant, "{cheapest} --temperature 31", exit_code: 1)
+  var plant = samples.priced_town()
+  expect_report("heat-wave", plant, "{cheapest} --temperature 31", exit_code: 1)
 
-    plant = samples.town()
-    plant.limits.max_pressure_bar = 67.0
-    expect_report("cold-day-over-pressure", plant, "{cheapest} --temperature 4.5", exit_code: 1)
-  })
+  plant = samples.town()
+  plant.limits.max_pressure_bar = 67.0
+  expect_report("cold-day-over-pressure", plant, "{cheapest} --temperature 4.5", exit_code: 1)
 }
 
 test "check --temperature doesn't hold one day's energy to the ceiling" with scenarios {
-  with_town(() => {
-    var plant = samples.priced_town()
-    plant.search.max_energy_kwh_m3 = 2.37
-    plant.search.max_membranes = 520
-    expect_report("day-above-ceiling", plant, "{cheapest} --temperature 5", exit_code: 0)
-  })
+  var plant = samples.priced_town()
+  plant.search.max_energy_kwh_m3 = 2.37
+  plant.search.max_membranes = 520
+  expect_report("day-above-ceiling", plant, "{cheapest} --temperature 5", exit_code: 0)
 }
 
 test "check --temperature rejects what holds that day but not all year, and says so"
@@ -424,27 +393,23 @@ test "check --temperature rejects what holds that day but not all year, and says
   }
 
   plant.limits.max_pressure_bar = 70.0
-  with_town(() => {
-    command = "check - {cheapest} --temperature 19"
-    var same_day = samples.town()
-    same_day.limits = plant.limits
-    passed = run_command(command, input: json.encode(same_day))
-    expect passed.exit_code == 0
+  command = "check - {cheapest} --temperature 19"
+  var same_day = samples.town()
+  same_day.limits = plant.limits
+  passed = run_on(same_day, command)
+  expect passed.exit_code == 0
 
-    stdout = passed.stdout.replace(
-      "This arrangement passes.",
-      "This arrangement is REJECTED.\n\n{fails_the_year}",
-    )
-    expect run_command(command, input: json.encode(plant)) == CommandResult { stdout, exit_code: 1 }
-  })
+  stdout = passed.stdout.replace(
+    "This arrangement passes.",
+    "This arrangement is REJECTED.\n\n{fails_the_year}",
+  )
+  expect run_on(plant, command) == CommandResult { stdout, exit_code: 1 }
 }
 
 test "a day's BROKEN row needs no note, even if the year fails too" with scenarios {
-  with_town(() => {
-    var plant = samples.priced_town()
-    plant.feed.warmest_c = 31.0
-    expect_report("heat-wave", plant, "{cheapest} --temperature 31", exit_code: 1)
-  })
+  var plant = samples.priced_town()
+  plant.feed.warmest_c = 31.0
+  expect_report("heat-wave", plant, "{cheapest} --temperature 31", exit_code: 1)
 }
 
 test "--temperature takes both ends of its range, and every digit of a fraction" {
