@@ -102,6 +102,13 @@ test "check names the membrane that breaks a limit, and exits with 1" with scena
   })
 }
 
+test "check marks every limit that's broken, and the budget too" with scenarios {
+  var plant = samples.town()
+  plant.search.max_membranes = 200
+  settings = "--per-vessel 6 --recovery 52 --vessels 24 --vessels 12 --boost 9.0"
+  expect_report("overloaded", plant, settings, exit_code: 1)
+}
+
 test "a mistake in the input exits with 2" with scenarios {
   with_town(() => {
     rest = "--per-vessel 7 --recovery 42"
@@ -117,6 +124,9 @@ test "a mistake in the input exits with 2" with scenarios {
     expect is_refused("check town.json --vessels 9223372036854775807 {rest}", "--vessels")
     expect is_refused("check town.json --vessels 60 --boost 5 {rest}", "one --boost for each")
     expect is_refused("check town.json --vessels 60 --per-vessel 7 --recovery 0.42", "--recovery")
+
+    three = "--per-vessel 4 --recovery 52 --vessels 52 --vessels 38 --vessels 26"
+    expect is_refused("check town.json {three} --boost 4.0", "one --boost for each")
   })
 }
 
@@ -128,6 +138,13 @@ test "an unknown name is refused by that name, on one line" with scenarios {
     stderr: "desal: \"feed\": line 5: {shown} isn't allowed here\n",
     exit_code: 2,
   }
+}
+
+test "a misspelled bound is refused, with the name that was meant" with scenarios {
+  file = samples.priced_town_file.replace(`"max_stages"`, `"max_membrane": 500, "max_stages"`)
+  message = "max_membrane isn't allowed here. Did you mean max_membranes?"
+  expect run_alone("design -", file)
+    == CommandResult { stderr: "desal: \"search\": line 45: {message}\n", exit_code: 2 }
 }
 
 // The options for `check`, copied word for word from the top of a report.
@@ -207,6 +224,22 @@ test "design prints an arrangement that check passes with the same numbers" with
   }
 }
 
+test "design --detail lists every membrane, and then the best for each number of stages"
+    with scenarios {
+  var plant = samples.town()
+  plant.product.flow_m3_day = 240.0
+  plant.search = input.Bounds {
+    max_stages: 2,
+    max_per_vessel: 5,
+    min_recovery_percent: 44.0,
+    max_recovery_percent: 46.0,
+    max_boost_bar: 8.0,
+    max_membranes: 24,
+  }
+
+  expect_output("village-in-detail", plant, "design - --detail", exit_code: 0)
+}
+
 test "check rejects a near miss with the same numbers" with scenarios {
   var plant = one_stage_town(90_000.0)
   plant.product.max_salinity_mg_l = 120.0
@@ -222,6 +255,13 @@ test "if nothing passes, design shows what is in the way, and exits with 1" with
   plant.limits.max_pressure_bar = 25.0
   reply = run_on(plant, "design -")
   expect found_nothing(reply) and shows_broken(reply, "feed pressure")
+}
+
+test "if the target is out of reach, design reports a near miss in full" with scenarios {
+  var plant = Plant { ..one_stage_town(400.0), costs: samples.town_costs() }
+  plant.product.max_salinity_mg_l = 120.0
+  plant.search.max_membranes = 40
+  expect_output("target-out-of-reach", plant, "design -", exit_code: 1)
 }
 
 test "if the pipes lose more than a membrane can bear, design shows their row" with scenarios {
@@ -365,6 +405,9 @@ test "check --temperature reports that water, with no mean energy or costs" with
 
   settings = "--per-vessel 6 --recovery 50 --vessels 46 --vessels 30 --boost 8.0 --detail"
   expect_report("freezing-day", samples.town(), "{settings} --temperature -1.5", exit_code: 0)
+
+  one = "--per-vessel 7 --recovery 43 --vessels 58 --temperature 21.5"
+  expect_report("mild-day-one-stage", samples.town(), one, exit_code: 0)
 }
 
 test "check --temperature rejects what breaks a limit only in that water" with scenarios {
@@ -404,6 +447,11 @@ test "check --temperature rejects what holds that day but not all year, and says
     "This arrangement is REJECTED.\n\n{fails_the_year}",
   )
   expect run_on(plant, command) == CommandResult { stdout, exit_code: 1 }
+}
+
+test "the note about the year comes under the verdict, and every row is ok" with scenarios {
+  settings = "--per-vessel 7 --recovery 56.5 --vessels 45 --vessels 29 --boost 5.8 --temperature 19"
+  expect_report("mild-day-bad-year", samples.priced_town(), settings, exit_code: 1)
 }
 
 test "a day's BROKEN row needs no note, even if the year fails too" with scenarios {
