@@ -1,6 +1,7 @@
 // These tests run the real main on a simulated machine.
 import json
 import server/scenarios { CommandResult, run_command }
+import ./hard_plants
 import ./samples { AnyArrangement, town_file }
 
 const two_stages_report: Str = embed "../test/golden/two-stages.txt"
@@ -379,25 +380,25 @@ test "design --cheapest shows the same near miss as design, with its costs" with
 
 test "design finds the best plant on a budget that's barely enough" with scenarios {
   set_time_limit(120s)
-  (name, options) = each(
-    ("tight-village", " --cheapest"),
-    ("tight-brackish-city", ""),
-    ("tight-salty-city", " --cheapest"),
-    ("tight-town", ""),
-    ("tight-pressure", ""),
+  (name, solved, options) = each(
+    ("tight-village", hard_plants.tight_village(), " --cheapest"),
+    ("tight-brackish-city", hard_plants.tight_brackish_city(), ""),
+    ("tight-salty-city", hard_plants.tight_salty_city(), " --cheapest"),
+    ("tight-town", hard_plants.tight_town(), ""),
+    ("tight-pressure", hard_plants.tight_pressure(), ""),
   )
 
-  expect_output(name, samples.tight_plant(name), "design -{options}", exit_code: 0)
+  expect_output(name, solved.plant, "design -{options}", exit_code: 0)
 }
 
 test "design never passes an arrangement without saying that it's the best, and listing it"
     with scenarios {
-  expect_output("tight-hamlet", samples.tight_plant("tight-hamlet"), "design -", exit_code: 0)
+  expect_output("tight-hamlet", hard_plants.tight_hamlet().plant, "design -", exit_code: 0)
 }
 
 test "check passes a last stage that only just coasts" with scenarios {
   settings = "--per-vessel 8 --recovery 58.7 --vessels 2 --vessels 1 --boost 0.1"
-  expect_report("coasting-hamlet", samples.brackish_hamlet(0).0, settings, exit_code: 0)
+  expect_report("coasting-hamlet", hard_plants.coasting_hamlet().plant, settings, exit_code: 0)
 }
 
 test "check --temperature reports that water, with no mean energy or costs" with scenarios {

@@ -60,6 +60,9 @@ pub fn arrange(
   Arrangement { stages, per_vessel, recovery_percent }
 }
 
+// A plant, with an arrangement that's known to pass in it.
+pub data Solved { plant: Plant, known: Arrangement }
+
 // Two arrangements that suit the town.
 pub fn one_stage() -> Arrangement { arrange(60, [], 7, 42.0) }
 pub fn two_stages() -> Arrangement { arrange(50, [(35, 12.0)], 6, 45.0) }
@@ -173,69 +176,4 @@ pub fn any_costs(edit rng: Rng, spread: F64) -> input.Costs {
 
 fn any_price(edit rng: Rng, usual: F64, spread: F64) -> F64 {
   if rng.chance(0.1) { 0.0 } else { usual * between(edit rng, 1.0 / spread, spread) }
-}
-
-// Plants whose budget is barely enough, by the names of their reports in test/golden.
-pub fn tight_plant(name: Str) -> Plant {
-  (mg_l, m3_day, membranes, max_bar) = match name {
-    "tight-village" => (10_500.0, 260.0, 10, 54.0)
-    "tight-hamlet" => (6500.0, 320.0, 9, 44.0)
-    "tight-pressure" => (2000.0, 1360.0, 53, 45.0)
-    "tight-brackish-city" => (15_000.0, 8000.0, 278, 83.0)
-    "tight-salty-city" => (45_000.0, 9500.0, 330, 83.0)
-    "tight-town" => (36_000.0, 5500.0, 191, 83.0)
-    else => panic("no plant {name}")
-  }
-
-  var plant = priced_town()
-  plant.feed.salinity_mg_l = mg_l
-  plant.product.flow_m3_day = m3_day
-  plant.search.max_stages = 2
-  plant.search.max_membranes = membranes
-  plant.limits.max_pressure_bar = max_bar
-  if name is "tight-brackish-city" | "tight-salty-city" | "tight-town" {
-    plant.pumps.pressure_exchanger_percent = none
-    plant.costs = input.Costs { ..town_costs(), running_days: 360.0 }
-  } else {
-    plant.search.min_recovery_percent = 10.0
-  }
-
-  if name is "tight-village" { plant.search.max_stages = 1 }
-  if name is "tight-hamlet" {
-    plant.membrane.water_permeability_lmh_bar = 2.0
-    plant.limits.max_permeate_m3_h = 1.8
-  }
-
-  if name is "tight-salty-city" { plant.membrane.water_permeability_lmh_bar = 2.4 }
-  if name is "tight-salty-city" | "tight-town" {
-    plant.feed = input.Feed { ..plant.feed, coldest_c: 20.0, warmest_c: 24.0 }
-    plant.membrane.pressure_drop_bar = 0.1
-  }
-
-  plant
-}
-
-// Three small brackish plants, each with the arrangement that uses its least energy.
-pub fn brackish_hamlet(index: Int) -> (Plant, Arrangement) {
-  var plant = priced_town()
-  plant.feed.salinity_mg_l = [6200.0, 7400.0, 3800.0][index]
-  plant.product.flow_m3_day = [130.0, 200.0, 160.0][index]
-  plant.product.max_salinity_mg_l = [500.0, 500.0, 1000.0][index]
-  plant.membrane.water_permeability_lmh_bar = [3.1, 4.0, 3.1][index]
-  plant.membrane.salt_permeability_lmh = [0.19, 0.28, 0.26][index]
-  plant.membrane.pressure_drop_bar = [0.3, 0.3, 0.37][index]
-  plant.limits.min_brine_m3_h = [2.0, 3.4, 1.7][index]
-  plant.pumps.high_pressure_percent = [86.0, 86.0, 82.0][index]
-  plant.pumps.booster_percent = [60.0, 70.0, 60.0][index]
-  plant.pumps.pressure_exchanger_percent = none
-  plant.site.intake_bar = [3.9, 2.5, 2.6][index]
-  plant.site.piping_bar = [0.79, 1.2, 1.1][index]
-  plant.search.max_stages = [3, 3, 2][index]
-  best = match index {
-    0 => arrange(2, [(1, 0.1)], 8, 58.7)
-    1 => arrange(2, [(1, 0.0)], 7, 56.2)
-    else => arrange(3, [(2, 2.5)], 8, 66.2)
-  }
-
-  (plant, best)
 }

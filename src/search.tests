@@ -1,6 +1,7 @@
 import random { Rng }
+import ./hard_plants
 import ./margins
-import ./samples { arrange, between, likely_plant, town }
+import ./samples { Solved, arrange, between, likely_plant, town }
 
 // A village that needs only a few vessels, with the numbers that shape the answer drawn at random.
 fn village(seed: u64) -> Plant {
@@ -706,23 +707,24 @@ fn is_matched(plant: Plant, goal: Goal, known: Arrangement) -> Bool {
 
 test "on a tight budget, either goal finds the best, and allowing more stages doesn't hide it" {
   set_time_limit(120s)
-  (name, known) = each(
-    ("tight-village", arrange(5, [], 2, 16.3)),
-    ("tight-brackish-city", arrange(155, [(123, 2.9)], 1, 26.8)),
-    ("tight-salty-city", arrange(186, [(144, 8.1)], 1, 26.6)),
-    ("tight-town", arrange(109, [(82, 5.9)], 1, 26.0)),
-    ("tight-pressure", arrange(53, [], 1, 11.4)),
-    ("tight-hamlet", arrange(9, [], 1, 10.9)),
+  solved = each(
+    hard_plants.tight_village(),
+    hard_plants.tight_brackish_city(),
+    hard_plants.tight_salty_city(),
+    hard_plants.tight_town(),
+    hard_plants.tight_pressure(),
+    hard_plants.tight_hamlet(),
   )
 
-  var plant = samples.tight_plant(name)
+  var plant = copy solved.plant
   if each(false, true) { plant.search.max_stages = 3 }
-  expect is_matched(plant, each(Goal.least_energy, Goal.least_cost(samples.town_costs())), known)
+  goal = each(Goal.least_energy, Goal.least_cost(samples.town_costs()))
+  expect is_matched(plant, goal, solved.known)
 }
 
 test "a small brackish plant gets its least energy, however few arrangements pass near it" {
   set_time_limit(120s)
-  (plant, known) = samples.brackish_hamlet(each(0..3))
+  Solved { plant, known } = each(hard_plants.brackish_hamlets())
   expect is_matched(plant, :least_energy, known)
 }
 
@@ -785,7 +787,7 @@ test "whatever passes is matched, however little room the budget and the limits 
 test "whatever passes is matched on small brackish plants, with no budget" {
   set_time_limit(120s)
   seed = each(0..18)
-  (hamlet, known) = samples.brackish_hamlet(seed % 3)
+  Solved { plant: hamlet, known } = hard_plants.brackish_hamlets()[seed % 3]
   var rng = random.new(u64(seed)), plant = copy hamlet
   loop {
     plant.feed.salinity_mg_l = hamlet.feed.salinity_mg_l * between(edit rng, 0.9, 1.1)
@@ -814,7 +816,7 @@ test "without its extras, a measure is what it would be if the exchanger needed 
 }
 
 test "a near miss that turns out to pass leads to the best arrangement, and any other is only shown" {
-  plant = samples.tight_plant("tight-hamlet")
+  plant = hard_plants.tight_hamlet().plant
   goal = each(Goal.least_energy, Goal.least_cost(samples.town_costs()))
   expect follow_up(plant, goal, arrange(9, [], 1, 10.1)) == :ranked([arrange(9, [], 1, 10.9)])
   expect follow_up(plant, goal, arrange(8, [], 1, 10.1)) == :missed(arrange(8, [], 1, 10.1))
