@@ -6,14 +6,14 @@
 // such thing for granted, looks for anything that's noticeably better.
 import parallel
 import ./cost { Bill }
-import ./descent { Sample }
-import ./ellipsoid { Found, Probe }
+import ./optimize/descent { Sample }
+import ./optimize/ellipsoid { Found, Probe }
 import ./energy
 import ./input { Boost, Bounds, Costs, PerVessel, Plant, Recovery, StageCount, Tenths }
-import ./lattice { Axis }
+import ./optimize/lattice { Axis }
 import ./limits { Limit, StageLimit }
 import ./seawater
-import ./sweep { Region }
+import ./optimize/sweep { Region }
 import ./train { Arrangement, Run, Sketch, SketchStage, Stage }
 
 // The engineer's bounds, apart from `max_membranes` and the energy ceiling, which are a part of
