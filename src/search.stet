@@ -6,14 +6,15 @@
 // such thing for granted, looks for anything that's noticeably better.
 import parallel
 import ./cost { Bill }
-import ./optimize/descent { Sample }
-import ./optimize/ellipsoid { Found, Probe }
 import ./energy
 import ./input { Boost, Bounds, Costs, PerVessel, Plant, Recovery, StageCount, Tenths }
-import ./optimize/lattice { Axis }
 import ./limits { Limit, StageLimit }
-import ./seawater
+import ./optimize/descent { Sample }
+import ./optimize/ellipsoid { Probe }
+import ./optimize/grid { Axis, Floor }
+import ./optimize/lattice
 import ./optimize/sweep { Region }
+import ./seawater
 import ./train { Arrangement, Run, Sketch, SketchStage, Stage }
 
 // The engineer's bounds, apart from `max_membranes` and the energy ceiling, which are a part of
@@ -237,13 +238,13 @@ fn probe_miss(plant: Plant, sketch: Sketch) -> Probe {
 }
 
 // The best fractions in one valley of a family's energy or cost, and the axes that it lies within.
-data Valley { family: Family, axes: List<Axis>, floor: Found }
+data Valley { family: Family, axes: List<Axis>, floor: Floor }
 
 // Whether every whole point of the valley has this many stages, and keeps to the engineer's bounds.
 spec fn Valley.is_within(self, plant: Plant, stages: StageCount) -> Bool {
   @family.stages == stages
     and @family.per_vessel <= plant.search.max_per_vessel
-    and lattice.narrows(@axes, @family.axes(plant))
+    and grid.narrows(@axes, @family.axes(plant))
 }
 
 // One valley for each length of vessel, with the deepest first.
@@ -301,14 +302,14 @@ fn sample(plant: Plant, sketch: Sketch, goal: Goal) -> Sample {
 // The least boost buys a whole booster, and no slope leads across that jump in cost. So for cost,
 // each choice of boosters has axes of its own.
 fn Family.by_boosters(self, plant: Plant, goal: Goal) -> List<List<Axis>> {
-  claim every choice in result { lattice.narrows(choice, @axes(plant)) }
+  claim every choice in result { grid.narrows(choice, @axes(plant)) }
 
   axes = @axes(plant)
   var choices: List<List<Axis>> = [axes]
   for i in @stages + 1..axes.size {
     if goal is :least_energy or axes[i].high == 0 { continue }
-    choices = choices.map(choice => sweep.narrowed(choice, i, 0, 0))
-      + choices.map(choice => sweep.narrowed(choice, i, 1, axes[i].high))
+    choices = choices.map(choice => grid.narrowed(choice, i, 0, 0))
+      + choices.map(choice => grid.narrowed(choice, i, 1, axes[i].high))
   }
 
   choices
@@ -373,7 +374,7 @@ fn Family.valleys(
   to_beat: F64,
 ) -> List<Valley> {
   claim every valley in result {
-    valley.family == self and lattice.narrows(valley.axes, @axes(plant))
+    valley.family == self and grid.narrows(valley.axes, @axes(plant))
   }
 
   var starts = @starts(plant)

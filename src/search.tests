@@ -345,7 +345,7 @@ fn plant_with_answer(seed: u64) -> (Plant, Arrangement) {
 }
 
 // The best fractions for this family, within the plant's bounds.
-fn floor_of(plant: Plant, family: Family) -> ellipsoid.Found? {
+fn floor_of(plant: Plant, family: Family) -> Floor? {
   lattice.relax(family.axes(plant), F64.infinity(), at => probe(plant, family.sketch(at)))
 }
 
@@ -417,7 +417,7 @@ test "fixing the recovery never finds less energy than leaving it free" {
   family = Family { stages: rng.between(2, 3), per_vessel: rng.between(1, 2) }
   free = floor_of(plant, family) else return
 
-  recovery: Recovery = Tenths.units(free.point[0].round().to_int_clamped(100, 900))
+  recovery: Recovery = Tenths.units(free.values[0].round().to_int_clamped(100, 900))
   plant.search.min_recovery_percent = recovery
   plant.search.max_recovery_percent = recovery
   if floor_of(plant, family) is some(fixed) { expect free.cost <= fixed.cost * 1.001 }
@@ -592,7 +592,7 @@ test "from either valley, the deeper one is found" {
   (better, worse) = if is_coasting_better { (coasting, boosted) } else { (boosted, coasting) }
   expect better.cost < worse.cost
   floors = family.region(family.axes(plant)).floors(
-    [each(better.point, worse.point)],
+    [each(better.values, worse.values)],
     F64.infinity(),
     at => family.other_starts(plant, at),
     at => sample(plant, family.sketch(at), :least_energy),

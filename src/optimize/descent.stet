@@ -4,8 +4,9 @@
 // Each step takes the slopes of the cost and of every limit, and goes where those say is best. It
 // sees all the limits at once, so it can follow a sliver of any length, or find a lone point where
 // they meet. It only ever looks nearby, so another start may lead to another valley.
-import ./ellipsoid { Found, Range }
-import ./polytope { Wall, add_times, dot }
+import ./box { Found, Range }
+import ./polytope { Wall }
+import ./vector { add_times, dot }
 
 // A point is allowed if none of its `excesses` is above zero. Its cost isn't negative, and includes
 // each of the `extras` that's above zero. Slopes would mislead at those kinks, if they weren't
@@ -19,6 +20,10 @@ pub fn Sample.breach(self) -> F64 {
   var worst = 0.0
   for excess in @excesses { worst = max(worst, excess) }
   worst
+}
+
+pub fn Sample.cost_if_allowed(self) -> F64? {
+  if @breach() <= 0.0 { @cost } else { none }
 }
 
 // Costs go by their logarithms, so that the currency doesn't matter. No float's is below -745.

@@ -4,13 +4,15 @@
 // is costlier or further past a limit, and wraps a smaller ellipsoid around the rest. The best
 // plant lies in a corner between several limits, where a search that walks downhill gets stuck.
 // This one doesn't, and it needs no allowed point to start from. It does assume a single valley.
-import ./polytope { dot }
+import ./box { Found, Range }
+import ./vector { dot }
 
 // A point is allowed if its `excess` isn't above zero. An allowed point's cost isn't negative.
 pub data Probe { cost: F64, excess: F64 }
 
-pub data Range { low: F64, high: F64 }
-pub data Found { point: List<F64>, cost: F64 }
+pub fn Probe.cost_if_allowed(self) -> F64? {
+  if @excess <= 0.0 { @cost } else { none }
+}
 
 // The points `center + axes × u`, for each vector u no longer than 1.
 type Ellipsoid { center: List<F64>, axes: List<List<F64>> }

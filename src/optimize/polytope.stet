@@ -2,22 +2,13 @@
 //
 // It starts from the given point, and lets the wall that it's furthest past push it back. The walls
 // that it already touches hold it, until one of them would have to pull.
+import ./vector { add_times, dot }
 
 // The points x for which `normal · x` is at most `limit`.
 pub data Wall { normal: List<F64>, limit: F64 }
 
 // Each wall has pushed the point back by its force times its normal.
 pub data Nearest { point: List<F64>, forces: List<F64> }
-
-pub fn dot(a: [F64], b: [F64]) -> F64 {
-  var total = 0.0
-  for i, x in a { total += x * b[i] }
-  total
-}
-
-pub fn add_times(edit total: [F64], times: F64, vector: [F64]) {
-  for i, x in vector { total[i] += times * x }
-}
 
 fn Wall.overshoot(self, point: [F64]) -> F64 { dot(@normal, point) - @limit }
 

@@ -1,12 +1,12 @@
-// Looks through all of a box for a whole point that beats a given cost, by branch and bound.
+// Looks through all of a region for a whole point that beats a given cost, by branch and bound.
 //
-// Each part of the box is split in three along one axis: the whole number that looks best, all
+// Each part of the region is split in three along one axis: the whole number that looks best, all
 // that's below it, and all that's above. So no point is lost, however oddly the allowed ones lie. A
 // part is given up only if no descent, from any of several starts, finds even fractions in it that
 // are cheap enough.
+import ./box { Range }
 import ./descent { Sample }
-import ./ellipsoid { Found, Probe, Range }
-import ./lattice { Axis, Best, is_inside, narrows }
+import ./grid { Axis, Best, Floor, is_inside, narrowed, narrows }
 
 // A saving of less than this fraction isn't searched for. The rest of 0.1% is for a descent's
 // error.
@@ -33,25 +33,25 @@ fn Region.descend(
   start: [F64],
   ceiling: F64,
   sample: fn([F64]) -> Sample,
-) -> Found {
+) -> Floor {
   axes = part[..@axes.size]
   Axis { low, high, .. } = part[@axes.size]
   var box = List<Range>(), logs = List<F64>()
   for i, axis in axes {
     if not axis.is_free() { continue }
-    box.push(axis.range())
-    logs.push((start[i] + axis.offset).ln())
+    box.push(axis.log_range())
+    logs.push(axis.log_of(start[i]))
   }
 
   found = descent.minimize(box, logs, ceiling, at => {
-    values = lattice.values_at(axes, at)
+    values = grid.values_at(axes, at)
     total = @total(values)
     var seen = sample(values)
     seen.excesses.extend([F64(low) / total - 1.0, 1.0 - F64(high) / total])
     seen
   })
 
-  Found { point: lattice.values_at(axes, found.point), cost: found.cost }
+  grid.floor_at(axes, found)
 }
 
 // In trials, no valley was more than 4% deeper than the deepest that the first starts led to.
@@ -65,16 +65,16 @@ pub fn Region.floors(
   to_beat: F64,
   others: fn([F64]) -> List<List<F64>>,
   sample: fn([F64]) -> Sample,
-) -> List<Found> {
+) -> List<Floor> {
   whole = @whole()
   var ends = starts.map(start => @descend(whole, start, to_beat * within_reach, sample))
   deepest = ends.min_by(end => end.cost) else return []
   if deepest.cost.is_finite() and deepest.cost >= to_beat * within_reach { return [] }
-  for start in elsewhere(@axes, deepest.point, others) {
+  for start in elsewhere(@axes, deepest.values, others) {
     ends.push(@descend(whole, start, to_beat, sample))
   }
 
-  var distinct = List<Found>()
+  var distinct = List<Floor>()
   for floor in ends.filter(end => end.cost < to_beat).sorted_by(end => end.cost) {
     if not distinct.any(kept => floor.cost <= kept.cost * 1.0001) { distinct.push(floor) }
   }
@@ -93,12 +93,6 @@ fn clamped(axes: [Axis], point: [F64]) -> List<F64> {
   List.filled_by(point.size, i => point[i].clamp(F64(axes[i].low), F64(axes[i].high)))
 }
 
-pub fn narrowed(axes: [Axis], at: Int, low: Int, high: Int) -> List<Axis> {
-  var part = copy axes
-  part[at] = Axis { ..axes[at], low, high }
-  part
-}
-
 // Below this, one more or less of a thing can be a valley of its own.
 const few = 10.0
 
@@ -110,23 +104,23 @@ fn Region.any_floor(
   ceiling: F64,
   others: fn([F64]) -> List<List<F64>>,
   sample: fn([F64]) -> Sample,
-) -> Found? {
+) -> Floor? {
   end = @descend(part, near, ceiling, sample)
   if end.cost < ceiling { return end }
 
   // Where that ended suits the part better than `near`, so the other starts are taken from there.
-  for start in elsewhere(part, end.point, others) {
+  for start in elsewhere(part, end.values, others) {
     found = @descend(part, start, ceiling, sample)
     if found.cost < ceiling { return found }
   }
 
-  at = try lattice.coarsest(part[..@axes.size], end.point)
-  if end.point[at] + part[at].offset >= few { return none }
+  at = try grid.coarsest(part[..@axes.size], end.values)
+  if end.values[at] + part[at].offset >= few { return none }
 
   Axis { low, high, .. } = part[at]
-  down = end.point[at].floor().to_int_clamped(low, high - 1)
+  down = end.values[at].floor().to_int_clamped(low, high - 1)
   for value in [down, down + 1] {
-    found = @descend(narrowed(part, at, value, value), end.point, ceiling, sample)
+    found = @descend(narrowed(part, at, value, value), end.values, ceiling, sample)
     if found.cost < ceiling { return found }
   }
 
@@ -141,7 +135,7 @@ data Pin { axis: Int, value: Int, cost: F64 }
 fn Region.hardest_pin(
   self,
   part: [Axis],
-  floor: Found,
+  floor: Floor,
   ceiling: F64,
   sample: fn([F64]) -> Sample,
 ) -> Pin? {
@@ -149,7 +143,7 @@ fn Region.hardest_pin(
     0 <= pin.axis < part.size and part[pin.axis].low <= pin.value <= part[pin.axis].high
   }
 
-  values = floor.point + [@total(floor.point)]
+  values = floor.values + [@total(floor.values)]
   free = List.filled_by(part.size, i => i).filter(i => part[i].is_free())
   var hardest: Pin? = none
   for axis in free.sorted_by(i => values[i] + part[i].offset) {
@@ -162,7 +156,7 @@ fn Region.hardest_pin(
     var pin = Pin { axis, value: nearest, cost: if is_whole { floor.cost } else { F64.infinity() } }
     for value in [nearest, further] {
       if is_whole or pin.cost <= to_pass and pin.cost.is_finite() { break }
-      side = @descend(narrowed(part, axis, value, value), floor.point, ceiling, sample)
+      side = @descend(narrowed(part, axis, value, value), floor.values, ceiling, sample)
       if side.cost < min(pin.cost, ceiling) { pin = Pin { axis, value, cost: side.cost } }
     }
 
@@ -180,7 +174,7 @@ data Part { axes: List<Axis>, near: List<F64>, promise: F64 }
 // search begins in the valley of `first`, and `others` gives starts that may lead to other valleys.
 pub fn Region.minimize(
   self,
-  first: Found,
+  first: Floor,
   to_beat: F64,
   others: fn([F64]) -> List<List<F64>>,
   sample: fn([F64]) -> Sample,
@@ -190,7 +184,7 @@ pub fn Region.minimize(
   var ceiling = to_beat * (1.0 - tolerance), best: Best? = none
   if first.cost >= ceiling { return none }
 
-  var waiting: List<Part> = [Part { axes: @whole(), near: first.point, promise: first.cost }]
+  var waiting: List<Part> = [Part { axes: @whole(), near: first.values, promise: first.cost }]
   while waiting.find_min_by(part => part.promise) is some(next) {
     invariant every part in waiting { narrows(part.axes, @whole()) }
 
@@ -198,13 +192,10 @@ pub fn Region.minimize(
     floor = @any_floor(axes, near, ceiling, others, sample) else continue
     pin = @hardest_pin(axes, floor, ceiling, sample) else {
       // A descent lets a rounding error pass, and an answer mustn't.
-      if sample(floor.point).breach() > 0.0 { continue }
+      if sample(floor.values).breach() > 0.0 { continue }
       values = axes[..@axes.size].map(axis => axis.low)
-      polished = lattice.polish(@axes, Best { values, cost: floor.cost }, at => {
-        seen = sample(at)
-        Probe { cost: seen.cost, excess: seen.breach() }
-      })
-
+      polished =
+        grid.polish(@axes, Best { values, cost: floor.cost }, at => sample(at).cost_if_allowed())
       ceiling = polished.cost * (1.0 - tolerance)
       best = polished
       continue
@@ -215,11 +206,11 @@ pub fn Region.minimize(
     promise = min(pin.cost, ceiling)
     for (from, to) in [(low, pin.value - 1), (pin.value + 1, high)] {
       if from > to { continue }
-      waiting.push(Part { axes: narrowed(axes, pin.axis, from, to), near: floor.point, promise })
+      waiting.push(Part { axes: narrowed(axes, pin.axis, from, to), near: floor.values, promise })
     }
 
     pinned = narrowed(axes, pin.axis, pin.value, pin.value)
-    waiting.push(Part { axes: pinned, near: floor.point, promise: -1.0 })
+    waiting.push(Part { axes: pinned, near: floor.values, promise: -1.0 })
   }
 
   best
