@@ -131,38 +131,38 @@ fn Walk.net_slope(self, survey: Survey, forces: [F64]) -> List<F64> {
 }
 
 // A part of the score that can't be negative, and what each unit of it adds.
-data Charge { amount: F64, price: F64 }
+data Penalty { amount: F64, price: F64 }
 
 // On an axis of this scale, the price rises by a tenth for each unit more.
-fn Charge.scale(self) -> F64 { (@price / 10.0).sqrt() }
+fn Penalty.scale(self) -> F64 { (@price / 10.0).sqrt() }
 
 // The best step, if the terms were these and kept their slopes. That's the point nearest to the
-// bottom of the bowl. The breach and each extra are a charge, with an axis of its own along which
-// the bowl is nearly a plane. Walls keep each charge above zero, and above its terms.
+// bottom of the bowl. The breach and each extra are a penalty, with an axis of its own along which
+// the bowl is nearly a plane. Walls keep each penalty above zero, and above its terms.
 fn Walk.plan(self, terms: [F64]) -> Step? {
   size = @box.size
   here = @at.here
-  var charges: List<Charge> = [Charge { amount: here.breach(), price: @fine }]
+  var penalties: List<Penalty> = [Penalty { amount: here.breach(), price: @fine }]
   if @worth > 0.0 {
     for extra in here.extras {
-      charges.push(Charge { amount: max(share(extra, here.cost), 0.0), price: @worth })
+      penalties.push(Penalty { amount: max(share(extra, here.cost), 0.0), price: @worth })
     }
   }
 
   var bottom = @metric.along(@at.cost_slope).map(x => -@worth * x), walls = List<Wall>()
-  no_charges = List.filled(charges.size, 0.0)
-  for c, charge in charges {
-    bottom.push(charge.amount * charge.scale() - charge.price / charge.scale())
-    walls.push(Wall { normal: List.filled(size + charges.size, 0.0), limit: 0.0 })
-    walls[c].normal[size + c] = -1.0 / charge.scale()
+  no_penalties = List.filled(penalties.size, 0.0)
+  for p, penalty in penalties {
+    bottom.push(penalty.amount * penalty.scale() - penalty.price / penalty.scale())
+    walls.push(Wall { normal: List.filled(size + penalties.size, 0.0), limit: 0.0 })
+    walls[p].normal[size + p] = -1.0 / penalty.scale()
   }
 
   var in_reach = List<Int>()
   for j, term in terms {
-    c = max(j + 1 - here.excesses.size, 0)
-    if c >= charges.size or term + @radius * @at.slopes[j].sum(x => x.abs()) < 0.0 { continue }
+    p = max(j + 1 - here.excesses.size, 0)
+    if p >= penalties.size or term + @radius * @at.slopes[j].sum(x => x.abs()) < 0.0 { continue }
     walls.push(Wall {
-      normal: @metric.along(@at.slopes[j]) + walls[c].normal[size..],
+      normal: @metric.along(@at.slopes[j]) + walls[p].normal[size..],
       limit: -term,
     })
 
@@ -171,7 +171,7 @@ fn Walk.plan(self, terms: [F64]) -> Step? {
 
   for i, range in @box {
     for (sign, room) in [(1.0, range.high - @at.point[i]), (-1.0, @at.point[i] - range.low)] {
-      normal = @metric.axes[i].map(x => sign * x) + no_charges
+      normal = @metric.axes[i].map(x => sign * x) + no_penalties
       walls.push(Wall { normal, limit: min(@radius, room) })
     }
   }
@@ -181,10 +181,10 @@ fn Walk.plan(self, terms: [F64]) -> Step? {
 
   stride = found.point[..size]
   shift = @metric.shift(stride)
-  left = List.filled_by(charges.size, c => found.point[size + c] / charges[c].scale())
+  left = List.filled_by(penalties.size, p => found.point[size + p] / penalties[p].scale())
   var gain = -@worth * dot(@at.cost_slope, shift), forces = List.filled(terms.size, 0.0)
-  for c, charge in charges { gain += charge.price * (charge.amount - left[c]) }
-  for w, j in in_reach { forces[j] = found.forces[charges.size + w] }
+  for p, penalty in penalties { gain += penalty.price * (penalty.amount - left[p]) }
+  for w, j in in_reach { forces[j] = found.forces[penalties.size + w] }
   Step { stride, shift, breach: left[0], gain, forces }
 }
 
@@ -233,6 +233,12 @@ const slack = 1e-9
 // little.
 const slope_error = 1e-5
 
+// On the way down, a breach of 1% at first weighs as much as about 30% of the cost. That's meant to
+// be more than breaking a limit could save. Where it isn't, `settle` raises the fine, until it's
+// past `ample_fine`.
+const first_fine = 30.0
+const ample_fine = 1e5
+
 // A saving of less than this isn't worth a step. Far from the aim, a small one changes nothing.
 fn Walk.least_gain(self) -> F64 {
   max(1e-6 * @worth + 1e-10 * @fine, 1e-3 * (@score(@at.here) - @aim))
@@ -247,7 +253,7 @@ fn Walk.settle(edit self, sample: fn([F64]) -> Sample) {
 
     // No saving is worth leaving the allowed points for, since there may be no way back.
     is_leaving = step.breach > slack + slope_error * step.length() + here.breach() / 2.0
-    if @worth > 0.0 and is_leaving and @fine < 1e5 {
+    if @worth > 0.0 and is_leaving and @fine < ample_fine {
       @fine *= 10.0
       continue
     }
@@ -284,7 +290,15 @@ pub fn minimize(box: [Range], start: [F64], ceiling: F64, sample: fn([F64]) -> S
     return Found { point: way_in.at.point, cost: F64.infinity() }
   }
 
-  var way_down = Walk { box, at: way_in.at, metric, worth: 1.0, fine: 30.0, aim: level(ceiling) }
+  var way_down = Walk {
+    box,
+    at: way_in.at,
+    metric,
+    worth: 1.0,
+    fine: first_fine,
+    aim: level(ceiling),
+  }
+
   way_down.finish(sample)
   Found { point: way_down.at.point, cost: way_down.at.here.cost }
 }

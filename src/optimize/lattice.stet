@@ -34,6 +34,12 @@ fn relax_once(axes: [Axis], ceiling: F64, probe: fn([F64]) -> Probe) -> Floor? {
   )
 }
 
+// How far `relax_near` looks on each axis, in logarithms. The least is about a quarter of the
+// value. When a pin moves one axis, the others may have to move several times as far to make up for
+// it.
+const least_reach = 0.25
+const reach_per_move = 5.0
+
 // Looks only around the answer `before`, where the limits are less likely to mislead the ellipsoid.
 // It looks further out if a pin has moved an axis away from that answer.
 fn relax_near(axes: [Axis], before: [F64], ceiling: F64, probe: fn([F64]) -> Probe) -> Floor? {
@@ -44,7 +50,7 @@ fn relax_near(axes: [Axis], before: [F64], ceiling: F64, probe: fn([F64]) -> Pro
     }
   }
 
-  reach = 0.25 + 5.0 * moved
+  reach = least_reach + reach_per_move * moved
   var box = List<Range>()
   for i, axis in axes {
     if not axis.is_free() { continue }
@@ -70,9 +76,11 @@ type Search {
 }
   claim if @best is some(best) { is_inside(@all_axes, best.values) }
 
-// Whether to give up. If rounding one axis is what spoils every branch, it takes very long to find
-// that out below each choice of the others.
-fn Search.is_stuck(self) -> Bool { @dead_ends.any(count => count >= 30) }
+// If rounding one axis is what spoils every branch, it takes very long to find that out below each
+// choice of the others. So the search gives up after this many dead ends on any one axis.
+const max_dead_ends = 30
+
+fn Search.is_stuck(self) -> Bool { @dead_ends.any(count => count >= max_dead_ends) }
 
 // Searches these axes, whose best fractional point is `relaxed`.
 fn Search.explore(edit self, axes: [Axis], relaxed: Floor, probe: fn([F64]) -> Probe) {

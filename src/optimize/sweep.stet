@@ -57,8 +57,12 @@ fn Region.descend(
 // In trials, no valley was more than 4% deeper than the deepest that the first starts led to.
 const within_reach = 1.05
 
-// The bottom of each valley that's under `to_beat`, as found from `starts` and
-// then from the `others` of the deepest.
+// Descents into one valley end at slightly different costs. So floors whose costs are within this
+// factor are taken for the same one, and it's searched only once.
+const same_valley = 1.0001
+
+// The bottom of each valley that's under `to_beat`, as found from `starts` and then from the
+// `others` of the deepest.
 pub fn Region.floors(
   self,
   starts: [List<F64>],
@@ -76,7 +80,7 @@ pub fn Region.floors(
 
   var distinct = List<Floor>()
   for floor in ends.filter(end => end.cost < to_beat).sorted_by(end => end.cost) {
-    if not distinct.any(kept => floor.cost <= kept.cost * 1.0001) { distinct.push(floor) }
+    if not distinct.any(kept => floor.cost <= kept.cost * same_valley) { distinct.push(floor) }
   }
 
   distinct
@@ -130,6 +134,15 @@ fn Region.any_floor(
 // A whole number on an axis, and the least that the part costs with it.
 data Pin { axis: Int, value: Int, cost: F64 }
 
+// A descent ends near a whole number, and not on it. This near counts as on it.
+const nearly_whole = 1e-4
+
+// A pin has to cost this many times another to be the harder, or a descent's error would choose.
+const clearly_harder = 1.00001
+
+// No cost is negative.
+const below_any_cost = -1.0
+
 // The better of the whole numbers on each side of `floor`, on the axis where that costs most. If
 // rounding spoils a part, this finds it out soonest. A tie goes to the coarser axis.
 fn Region.hardest_pin(
@@ -150,8 +163,8 @@ fn Region.hardest_pin(
     Axis { low, high, .. } = part[axis]
     nearest = values[axis].round().to_int_clamped(low, high)
     further = (nearest + if values[axis] < F64(nearest) { -1 } else { 1 }).clamp(low, high)
-    is_whole = values[axis].is_near(F64(nearest), 1e-4)
-    to_pass = (hardest?.cost else -1.0) * 1.00001
+    is_whole = values[axis].is_near(F64(nearest), nearly_whole)
+    to_pass = (hardest?.cost else below_any_cost) * clearly_harder
 
     var pin = Pin { axis, value: nearest, cost: if is_whole { floor.cost } else { F64.infinity() } }
     for value in [nearest, further] {
@@ -201,7 +214,6 @@ pub fn Region.minimize(
       continue
     }
 
-    // The pinned part goes next, so that whole points turn up early and lower the ceiling.
     Axis { low, high, .. } = axes[pin.axis]
     promise = min(pin.cost, ceiling)
     for (from, to) in [(low, pin.value - 1), (pin.value + 1, high)] {
@@ -209,8 +221,9 @@ pub fn Region.minimize(
       waiting.push(Part { axes: narrowed(axes, pin.axis, from, to), near: floor.values, promise })
     }
 
+    // The pinned part goes next, so that whole points turn up early and lower the ceiling.
     pinned = narrowed(axes, pin.axis, pin.value, pin.value)
-    waiting.push(Part { axes: pinned, near: floor.values, promise: -1.0 })
+    waiting.push(Part { axes: pinned, near: floor.values, promise: below_any_cost })
   }
 
   best
