@@ -9,7 +9,8 @@ import random { Rng }
 import /src/energy
 import /src/input { Costs, Plant, Tenths }
 import /src/limits { Limit, StageLimit }
-import /src/search { Goal }
+import /src/search
+import /src/search/goal { Goal }
 import /src/train { Arrangement, Stage }
 
 const town_file: Str = embed "../examples/town.json"

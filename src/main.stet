@@ -6,7 +6,8 @@ import ./input { Boost, Celsius, Count, PerVessel, Plant, Recovery }
 import ./limits
 import ./membrane { Period }
 import ./report
-import ./search { Goal }
+import ./search
+import ./search/goal { Goal }
 import ./train { Arrangement, Stage }
 
 const example_file: Str = embed "../examples/town.json"

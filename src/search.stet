@@ -5,121 +5,20 @@
 // right, and it settles which of several near ties is recommended. Then `sweep`, which takes no
 // such thing for granted, looks for anything that's noticeably better.
 import parallel
-import ./cost { Bill }
+import ./cost
 import ./energy
-import ./input { Boost, Bounds, Costs, PerVessel, Plant, Recovery, StageCount, Tenths }
+import ./input { Boost, Bounds, Costs, Plant, Recovery, StageCount, Tenths }
 import ./limits { Limit, StageLimit }
 import ./optimize/descent { Sample }
 import ./optimize/ellipsoid { Probe }
 import ./optimize/grid { Axis, Floor }
 import ./optimize/lattice
 import ./optimize/sweep { Region }
-import ./seawater
-import ./train { Arrangement, Run, Sketch, SketchStage, Stage }
-
-// The engineer's bounds, apart from `max_membranes` and the energy ceiling, which are a part of
-// every verdict.
-pub spec fn keeps_to(bounds: Bounds, arrangement: Arrangement) -> Bool {
-  arrangement.stages.size <= bounds.max_stages
-    and arrangement.per_vessel <= bounds.max_per_vessel
-    and bounds.min_recovery_percent <= arrangement.recovery_percent <= bounds.max_recovery_percent
-    and every stage in arrangement.stages { stage.boost_bar <= bounds.max_boost_bar }
+import ./search/family {
+  Family, Valley, is_within, keeps_to, lay_out, recovery_at, usual_bar, values_of, vessels_at,
 }
-
-pub type Goal = least_energy | least_cost(Costs)
-
-// What the goal makes least, for each m³ of product.
-fn Goal.measure(self, plant: Plant, sketch: Sketch, runs: [Run]) -> F64 {
-  match self {
-    :least_energy => energy.mean_kwh_m3(plant, runs)
-    :least_cost(costs) => Bill(plant, costs, sketch, runs).per_m3()
-  }
-}
-
-// The parts of that measure that come from an exchanger's booster: its energy in each run, and its
-// size. Each is negative where the booster isn't needed.
-fn Goal.extras(self, plant: Plant, runs: [Run]) -> List<F64> {
-  lacks_kw = runs.filter_map(run => energy.exchanger_lack_kw(plant, run))
-  most_kw = lacks_kw.max() else return []
-  kwh_m3 = lacks_kw.map(kw => kw / plant.product.flow_m3_h() / F64(runs.size))
-  match self {
-    :least_energy => kwh_m3
-    :least_cost(costs) => kwh_m3.map(kwh => kwh * costs.electricity_per_kwh)
-      + [most_kw * cost.pump_kw_per_m3(plant, costs)]
-  }
-}
-
-pub fn Goal.rate(self, plant: Plant, arrangement: Arrangement) -> F64 {
-  match self {
-    :least_energy => energy.rate(plant, arrangement)
-    :least_cost(costs) => cost.bill(plant, costs, arrangement).per_m3()
-  }
-}
-
-// A family of arrangements. Each member is a point, with these coordinates: the recovery in tenths
-// of a percent, each stage's vessels, and each later stage's boost in tenths of a bar.
-data Family { stages: StageCount, per_vessel: PerVessel }
-
-fn Family.axes(self, plant: Plant) -> List<Axis> {
-  claim @spans(plant.search, result)
-
-  bounds = plant.search
-
-  // No stage is fed less than the final brine, or has more brine than the plant has feed.
-  product = plant.product.flow_m3_h()
-  least_brine = product * 1000.0 / F64(bounds.max_recovery_percent.units) - product
-  most_feed = product * 1000.0 / F64(bounds.min_recovery_percent.units)
-  fewest = least_brine / plant.limits.max_feed_m3_h
-  most = most_feed / plant.limits.min_brine_m3_h
-
-  recovery = Axis {
-    low: bounds.min_recovery_percent.units,
-    high: bounds.max_recovery_percent.units,
-  }
-
-  vessels = Axis { low: at_least_one(fewest), high: at_least_one(most) }
-
-  // A boost matters as a share of the pressure that it's added to.
-  boost = Axis { low: 0, high: bounds.max_boost_bar.units, offset: usual_bar(plant) * 10.0 }
-  List.filled(1, recovery) + List.filled(@stages, vessels) + List.filled(@stages - 1, boost)
-}
-
-// A rough guess at the feed pressure.
-fn usual_bar(plant: Plant) -> F64 {
-  3.0 + 2.0 * seawater.osmotic_bar(plant.feed.salinity_mg_l, seawater.standard_c)
-}
-
-// Whether these axes have the engineer's bounds on the recovery and on each boost.
-spec fn Family.spans(self, bounds: Bounds, axes: [Axis]) -> Bool {
-  axes.size == 2 * @stages
-    and axes[0].low == bounds.min_recovery_percent.units
-    and axes[0].high == bounds.max_recovery_percent.units
-    and every i in @stages + 1..axes.size {
-      axes[i].low == 0 and axes[i].high == bounds.max_boost_bar.units
-    }
-}
-
-fn at_least_one(vessels: F64) -> Int {
-  max(vessels.floor().to_int() else panic("the input's ranges keep this small"), 1)
-}
-
-fn Family.sketch(self, point: [F64]) -> Sketch {
-  stages = List.filled_by(@stages, s => SketchStage {
-    vessels: point[1 + s],
-    boost_bar: if s == 0 { 0.0 } else { point[@stages + s] / 10.0 },
-  })
-
-  Sketch { stages, per_vessel: @per_vessel, recovery: point[0] / 1000.0 }
-}
-
-fn Family.arrangement(self, point: [Int]) -> Arrangement {
-  stages = List.filled_by(@stages, s => Stage {
-    vessels: point[1 + s],
-    boost_bar: Tenths.units(if s == 0 { 0 } else { point[@stages + s] }),
-  })
-
-  Arrangement { stages, per_vessel: @per_vessel, recovery_percent: Tenths.units(point[0]) }
-}
+import ./search/goal { Goal }
+import ./train { Arrangement, Run, Sketch, Stage }
 
 // How far a reading is past its limit, as a fraction. It's negative inside the limit.
 fn limit_excess(plant: Plant, limit: Limit, reading: F64) -> F64 {
@@ -237,16 +136,6 @@ fn probe_miss(plant: Plant, sketch: Sketch) -> Probe {
   Probe { cost: 10.0 + excess(plant, sketch, runs), excess: overboost_bar(plant, runs) }
 }
 
-// The best fractions in one valley of a family's energy or cost, and the axes that it lies within.
-data Valley { family: Family, axes: List<Axis>, floor: Floor }
-
-// Whether every whole point of the valley has this many stages, and keeps to the engineer's bounds.
-spec fn Valley.is_within(self, plant: Plant, stages: StageCount) -> Bool {
-  @family.stages == stages
-    and @family.per_vessel <= plant.search.max_per_vessel
-    and grid.narrows(@axes, @family.axes(plant))
-}
-
 // One valley for each length of vessel, with the deepest first.
 fn first_valleys(plant: Plant, stages: StageCount, goal: Goal) -> List<Valley> {
   claim every valley in result { valley.is_within(plant, stages) }
@@ -255,19 +144,11 @@ fn first_valleys(plant: Plant, stages: StageCount, goal: Goal) -> List<Valley> {
     family = Family { stages, per_vessel: i + 1 }
     axes = family.axes(plant)
     lattice
-      .relax(axes, F64.infinity(), point => probe(plant, family.sketch(point), goal))
+      .relax(axes, F64.infinity(), values => probe(plant, family.sketch(values), goal))
       .map(floor => Valley { family, axes, floor })
   })
 
   by_length.filter_map(valley => valley).sorted_by(valley => valley.floor.cost)
-}
-
-// Whether any arrangement that was found has this many stages, and keeps to the engineer's bounds.
-spec fn is_within(found: Arrangement?, plant: Plant, stages: StageCount) -> Bool {
-  if found is some(best) {
-    best.stages.size == stages
-      and if stages <= plant.search.max_stages { keeps_to(plant.search, best) }
-  }
 }
 
 // An arrangement of this many stages that passes, and is usually the best. The valley that does
@@ -281,7 +162,7 @@ fn first_try(plant: Plant, stages: StageCount, goal: Goal) -> Arrangement? {
       axes,
       floor,
       ceiling,
-      point => probe(plant, family.sketch(point), goal),
+      values => probe(plant, family.sketch(values), goal),
     ) else continue
     best = family.arrangement(found.values)
     ceiling = found.cost
@@ -301,12 +182,13 @@ fn sample(plant: Plant, sketch: Sketch, goal: Goal) -> Sample {
 
 // The least boost buys a whole booster, and no slope leads across that jump in cost. So for cost,
 // each choice of boosters has axes of its own.
-fn Family.by_boosters(self, plant: Plant, goal: Goal) -> List<List<Axis>> {
-  claim every choice in result { grid.narrows(choice, @axes(plant)) }
+fn by_boosters(plant: Plant, goal: Goal, family: Family) -> List<List<Axis>> {
+  claim every choice in result { grid.narrows(choice, family.axes(plant)) }
 
-  axes = @axes(plant)
+  axes = family.axes(plant)
   var choices: List<List<Axis>> = [axes]
-  for i in @stages + 1..axes.size {
+  for s in 1..family.stages {
+    i = family.boost_at(s)
     if goal is :least_energy or axes[i].high == 0 { continue }
     choices = choices.map(choice => grid.narrowed(choice, i, 0, 0))
       + choices.map(choice => grid.narrowed(choice, i, 1, axes[i].high))
@@ -316,7 +198,9 @@ fn Family.by_boosters(self, plant: Plant, goal: Goal) -> List<List<Axis>> {
 }
 
 // The vessels are what's counted.
-fn Family.region(self, axes: [Axis]) -> Region { Region { axes, counted: (1, 1 + @stages) } }
+fn region(family: Family, axes: [Axis]) -> Region {
+  Region { axes, counted: (vessels_at(0), vessels_at(family.stages)) }
+}
 
 // Near its osmotic pressure, a stage gains little from its first few bar. So it can have one valley
 // where it coasts, and another where it's boosted this much, in tenths of a bar.
@@ -324,20 +208,20 @@ fn hard_boost(plant: Plant) -> F64 { (plant.site.piping_bar + usual_bar(plant) /
 
 // Plants of a likely shape, at a usual recovery and a low one, that coast and that are boosted
 // hard. Each stage makes an equal share, with its flows midway between their limits.
-fn Family.starts(self, plant: Plant) -> List<List<F64>> {
+fn first_starts(plant: Plant, family: Family) -> List<List<F64>> {
   product = plant.product.flow_m3_h()
   middle_m3_h = (plant.limits.max_feed_m3_h * plant.limits.min_brine_m3_h).sqrt()
-  usual = min(1.0 - F64(0.9).powi(@stages * @per_vessel), 0.5) * 1000.0
-  recoveries = @axes(plant)[0]
+  usual = min(1.0 - F64(0.9).powi(family.stages * family.per_vessel), 0.5) * 1000.0
+  recoveries = family.axes(plant)[recovery_at]
   var starts = List<List<F64>>()
   for share in [1.0, 1.0 / 3.0] {
     recovery = max(min(usual, F64(recoveries.high)) * share, F64(recoveries.low))
-    vessels = List.filled_by(@stages, s => {
-      product * (1000.0 / recovery - (F64(s) + 0.5) / F64(@stages)) / middle_m3_h
+    vessels = List.filled_by(family.stages, s => {
+      product * (1000.0 / recovery - (F64(s) + 0.5) / F64(family.stages)) / middle_m3_h
     })
 
     for boost in [0.0, hard_boost(plant)] {
-      starts.push_unique([recovery] + vessels + List.filled(@stages - 1, boost))
+      starts.push_unique(lay_out(recovery, vessels, List.filled(family.stages - 1, boost)))
     }
   }
 
@@ -345,11 +229,12 @@ fn Family.starts(self, plant: Plant) -> List<List<F64>> {
 }
 
 // The point with each later stage in turn left to coast, or boosted harder.
-fn Family.other_starts(self, plant: Plant, point: [F64]) -> List<List<F64>> {
+fn other_starts(plant: Plant, family: Family, values: [F64]) -> List<List<F64>> {
   var starts = List<List<F64>>()
-  for i in @stages + 1..point.size {
-    for boost in [0.0, point[i] + hard_boost(plant)] {
-      var start = copy point
+  for s in 1..family.stages {
+    i = family.boost_at(s)
+    for boost in [0.0, values[i] + hard_boost(plant)] {
+      var start = copy values
       start[i] = boost
       starts.push(start)
     }
@@ -358,38 +243,32 @@ fn Family.other_starts(self, plant: Plant, point: [F64]) -> List<List<F64>> {
   starts
 }
 
-fn point_of(arrangement: Arrangement) -> List<F64> {
-  [F64(arrangement.recovery_percent.units)]
-    + arrangement.stages.map(stage => F64(stage.vessels))
-    + arrangement.stages[1..].map(stage => F64(stage.boost_bar.units))
-}
-
 // The valleys that might have something to beat `to_beat`. One start is at `known`, if it's of this
 // family.
-fn Family.valleys(
-  self,
+fn valleys_of(
   plant: Plant,
   goal: Goal,
+  family: Family,
   known: Arrangement?,
   to_beat: F64,
 ) -> List<Valley> {
   claim every valley in result {
-    valley.family == self and grid.narrows(valley.axes, @axes(plant))
+    valley.family == family and grid.narrows(valley.axes, family.axes(plant))
   }
 
-  var starts = @starts(plant)
-  if known is some(it) and it.per_vessel == @per_vessel { starts.push(point_of(it)) }
+  var starts = first_starts(plant, family)
+  if known is some(it) and it.per_vessel == family.per_vessel { starts.push(values_of(it)) }
 
-  choices = @by_boosters(plant, goal)
+  choices = by_boosters(plant, goal, family)
   by_choice = parallel.filled_by(choices.size, i => {
-    @region(choices[i])
+    region(family, choices[i])
       .floors(
         starts,
         to_beat,
-        point => @other_starts(plant, point),
-        point => sample(plant, @sketch(point), goal),
+        values => other_starts(plant, family, values),
+        values => sample(plant, family.sketch(values), goal),
       )
-      .map(floor => Valley { family: self, axes: choices[i], floor })
+      .map(floor => Valley { family, axes: choices[i], floor })
   })
 
   by_choice.flat_map(valleys => valleys)
@@ -402,7 +281,7 @@ fn improve(plant: Plant, stages: StageCount, goal: Goal, known: Arrangement?) ->
 
   var best = copy known, ceiling = known.map(it => goal.rate(plant, it)) else F64.infinity()
   by_length = parallel.filled_by(plant.search.max_per_vessel, i => {
-    Family { stages, per_vessel: i + 1 }.valleys(plant, goal, known, ceiling)
+    valleys_of(plant, goal, Family { stages, per_vessel: i + 1 }, known, ceiling)
   })
 
   valleys = by_length.flat_map(found => found).sorted_by(valley => valley.floor.cost)
@@ -410,11 +289,11 @@ fn improve(plant: Plant, stages: StageCount, goal: Goal, known: Arrangement?) ->
   for Valley { family, axes, floor } in valleys {
     invariant is_within(best, plant, stages)
 
-    found = family.region(axes).minimize(
+    found = region(family, axes).minimize(
       floor,
       ceiling,
-      point => family.other_starts(plant, point),
-      point => sample(plant, family.sketch(point), goal),
+      values => other_starts(plant, family, values),
+      values => sample(plant, family.sketch(values), goal),
     ) else continue
     best = family.arrangement(found.values)
     ceiling = found.cost
@@ -462,15 +341,17 @@ pub fn best_by_stages(plant: Plant, goal: Goal = :least_energy) -> List<Arrangem
 }
 
 // The family's nearest miss, with a score that rises with its breach.
-fn Family.nearest_miss(self, plant: Plant) -> (Arrangement, F64)? {
+fn nearest_in(plant: Plant, family: Family) -> (Arrangement, F64)? {
   claim if result is some((miss, _)) {
-    if @stages <= plant.search.max_stages and @per_vessel <= plant.search.max_per_vessel {
+    if family.stages <= plant.search.max_stages
+        and family.per_vessel <= plant.search.max_per_vessel {
       keeps_to(plant.search, miss)
     }
   }
 
-  best = try lattice.round_off(@axes(plant), point => probe_miss(plant, @sketch(point)))
-  (@arrangement(best.values), best.cost)
+  best =
+    try lattice.round_off(family.axes(plant), values => probe_miss(plant, family.sketch(values)))
+  (family.arrangement(best.values), best.cost)
 }
 
 // For when nothing passes: an arrangement whose worst breach is about as small as it can be. The
@@ -480,7 +361,7 @@ fn nearest_miss(plant: Plant) -> Arrangement? {
 
   lengths = plant.search.max_per_vessel
   misses = parallel.filled_by(plant.search.max_stages * lengths, i => {
-    Family { stages: i / lengths + 1, per_vessel: i % lengths + 1 }.nearest_miss(plant)
+    nearest_in(plant, Family { stages: i / lengths + 1, per_vessel: i % lengths + 1 })
   })
 
   misses.filter_map(miss => miss).min_by(miss => miss.1).map(miss => miss.0)

@@ -417,7 +417,7 @@ test "fixing the recovery never finds less energy than leaving it free" {
   family = Family { stages: rng.between(2, 3), per_vessel: rng.between(1, 2) }
   free = floor_of(plant, family) else return
 
-  recovery: Recovery = Tenths.units(free.values[0].round().to_int_clamped(100, 900))
+  recovery: Recovery = Tenths.units(free.values[recovery_at].round().to_int_clamped(100, 900))
   plant.search.min_recovery_percent = recovery
   plant.search.max_recovery_percent = recovery
   if floor_of(plant, family) is some(fixed) { expect free.cost <= fixed.cost * 1.001 }
@@ -583,18 +583,17 @@ test "from either valley, the deeper one is found" {
   plant.site.intake_bar = intake_bar
   family = Family { stages: 2, per_vessel: 8 }
   [coasting, boosted] = [(0, 10), (60, 600)].map(((low, high)) => {
-    var axes = family.axes(plant)
-    axes[3] = Axis { ..axes[3], low, high }
+    axes = grid.narrowed(family.axes(plant), family.boost_at(1), low, high)
     lattice.relax(axes, F64.infinity(), at => probe(plant, family.sketch(at)))
       else panic("expected an answer")
   }) else panic("there are two")
 
   (better, worse) = if is_coasting_better { (coasting, boosted) } else { (boosted, coasting) }
   expect better.cost < worse.cost
-  floors = family.region(family.axes(plant)).floors(
+  floors = region(family, family.axes(plant)).floors(
     [each(better.values, worse.values)],
     F64.infinity(),
-    at => family.other_starts(plant, at),
+    at => other_starts(plant, family, at),
     at => sample(plant, family.sketch(at), :least_energy),
   )
 
@@ -800,19 +799,6 @@ test "whatever passes is matched on small brackish plants, with no budget" {
 
   expect best_with(plant, 2) is some(best)
     and energy.rate(plant, best) <= energy.rate(plant, known) * 1.001
-}
-
-// A descent takes the slopes of what's left, so an extra of the wrong size would leave a kink in
-// it.
-test "without its extras, a measure is what it would be if the exchanger needed no booster" {
-  var rng = random.new(u64(each(0..10)))
-  goal = each(Goal.least_energy, Goal.least_cost(samples.any_costs(edit rng, 10.0)))
-  sketch = arrange(60, [(40, Tenths.units(rng.below(80)))], 4, 42.0).sketch()
-  var runs = train.operate_all(town(), sketch)
-  smooth =
-    goal.measure(town(), sketch, runs) - goal.extras(town(), runs).sum(extra => max(extra, 0.0))
-  for edit run in runs { run.brine.bar = 1000.0 }
-  expect samples.is_close(smooth, goal.measure(town(), sketch, runs), 1e-9)
 }
 
 test "a near miss that turns out to pass leads to the best arrangement, and any other is only shown" {
