@@ -1,7 +1,8 @@
 import random { Rng }
 import ./hard_plants
-import ./margins
 import ./samples { Solved, arrange, between, likely_plant, town }
+import ./search/built_plants
+import ./search/try_all { Settings }
 
 // A village that needs only a few vessels, with the numbers that shape the answer drawn at random.
 fn village(seed: u64) -> Plant {
@@ -18,31 +19,17 @@ fn village(seed: u64) -> Plant {
   plant
 }
 
-// Tries each of these recoveries and boosts on every layout of up to 6 vessels in a stage.
-fn least_by_trying_all(plant: Plant, recoveries: [Recovery], boosts: [Boost]) -> F64? {
-  var least: F64? = none
-  for recovery in recoveries {
-    for per_vessel in 1..=plant.search.max_per_vessel {
-      for first in 1..=6 {
-        var tries: List<Arrangement> = [arrange(first, [], per_vessel, recovery)]
-        for second in 1..=6 {
-          for boost in boosts {
-            tries.push(arrange(first, [(second, boost)], per_vessel, recovery))
-          }
-        }
-
-        for arrangement in tries.filter(each_try => limits.accepts(plant, each_try)) {
-          least = min(least else F64.infinity(), energy.rate(plant, arrangement))
-        }
-      }
-    }
-  }
-
-  least
+// The energy of what's recommended. It's infinite if nothing is.
+fn least_by_search(plant: Plant) -> F64 {
+  best_by_stages(plant).first().map(best => energy.rate(plant, best)) else F64.infinity()
 }
 
-fn least_by_search(plant: Plant) -> F64? {
-  best_by_stages(plant).first().map(best => energy.rate(plant, best))
+// The least energy with these settings, in one stage or two.
+fn least_by_trying(plant: Plant, settings: Settings) -> F64 {
+  min(
+    try_all.least(plant, :least_energy, 1, settings),
+    try_all.least(plant, :least_energy, 2, settings),
+  )
 }
 
 test "the search agrees with trying every arrangement" {
@@ -52,37 +39,8 @@ test "the search agrees with trying every arrangement" {
   plant.search.max_recovery_percent = 35.1
   plant.search.max_boost_bar = 0.1
 
-  found = least_by_search(plant)
-  if least_by_trying_all(plant, [35.0, 35.1], [0.0, 0.1]) is some(least) {
-    expect found is some(kwh_m3) and least <= kwh_m3 <= least * 1.001
-  } else {
-    expect found is none
-  }
-}
-
-// The least energy or cost of all the arrangements that add `more` stages to `start`, within the
-// plant's bounds on boosts. No stage can have more vessels than the whole feed could give their
-// least brine.
-fn least_after(plant: Plant, goal: Goal, start: Arrangement, more: Int) -> F64 {
-  if more == 0 {
-    return if limits.accepts(plant, start) { goal.rate(plant, start) } else { F64.infinity() }
-  }
-
-  var least = F64.infinity()
-  for vessels in 1..=most_vessels(plant, start.recovery_percent) {
-    for tenths in 0..=plant.search.max_boost_bar.units {
-      var longer = copy start
-      longer.stages.push(Stage { vessels, boost_bar: Tenths.units(tenths) })
-      least = min(least, least_after(plant, goal, longer, more - 1))
-    }
-  }
-
-  least
-}
-
-fn most_vessels(plant: Plant, recovery: Recovery) -> Int {
-  feed_m3_h = plant.product.flow_m3_h() * 1000.0 / F64(recovery.units)
-  (feed_m3_h / plant.limits.min_brine_m3_h).floor().to_int_clamped(0, 1000)
+  least = least_by_trying(plant, try_all.every_setting(plant.search))
+  expect least <= least_by_search(plant) <= least * 1.001
 }
 
 // Compares the search with trying every arrangement of this many stages that the bounds allow.
@@ -93,18 +51,9 @@ fn compare_with_all(
   stages: StageCount,
   goal: Goal = :least_energy,
 ) -> Bool {
-  var plant = village(u64(seed)), least = F64.infinity()
+  var plant = village(u64(seed))
   plant.search = Bounds { ..bounds, max_membranes: plant.search.max_membranes }
-  for tenths in bounds.min_recovery_percent.units..=bounds.max_recovery_percent.units {
-    recovery: Recovery = Tenths.units(tenths)
-    for per_vessel in 1..=bounds.max_per_vessel {
-      for first in 1..=most_vessels(plant, recovery) {
-        least =
-          min(least, least_after(plant, goal, arrange(first, [], per_vessel, recovery), stages - 1))
-      }
-    }
-  }
-
+  least = try_all.least(plant, goal, stages, try_all.every_setting(bounds))
   found = best_with(plant, stages, goal).map(best => goal.rate(plant, best)) else F64.infinity()
   expect least <= found <= least * 1.001
   least.is_finite()
@@ -142,9 +91,8 @@ test "three stages are the best of every pair of small boosts, in a band of reco
 test "over wide bounds, the search does as well as any point of a grid" {
   set_time_limit(120s)
   plant = village(u64(each(20..26)))
-  if least_by_trying_all(plant, [20.0, 28.0, 36.0, 44.0, 52.0], [0.0, 4.0, 12.0]) is some(least) {
-    expect least_by_search(plant) is some(kwh_m3) and kwh_m3 <= least * 1.001
-  }
+  coarse = Settings { recoveries: [20.0, 28.0, 36.0, 44.0, 52.0], boosts: [0.0, 4.0, 12.0] }
+  expect least_by_search(plant) <= least_by_trying(plant, coarse) * 1.001
 }
 
 test "the answers keep to the bounds, one for each number of stages, with the least energy first" {
@@ -297,53 +245,6 @@ test "a lightly loaded plant gets its longest vessels if they save energy" {
     and energy.rate(plant, best) <= energy.rate(plant, known) * 1.001
 }
 
-// Two or three stages of any size from a hamlet's to a town's, from lightly to heavily loaded.
-fn any_loading(edit rng: Rng, edit plant: Plant) -> Arrangement {
-  recovery: Recovery = Tenths.units(rng.between(300, 600))
-  var vessels = between(edit rng, 1.0, 100.0)
-  feed_m3_h = vessels.ceil() * between(edit rng, 0.3, 12.0)
-  plant.product.flow_m3_day = feed_m3_h * 24.0 * F64(recovery.units) / 1000.0
-
-  var stages = List<Stage>()
-  for s in 0..rng.between(2, 3) {
-    stages.push(Stage {
-      vessels: vessels.ceil().to_int_clamped(1, 100),
-      boost_bar: Tenths.units(if s == 0 { 0 } else { rng.below(20) }),
-    })
-
-    vessels *= between(edit rng, 0.5, 0.9)
-  }
-
-  Arrangement { stages, per_vessel: rng.between(3, 8), recovery_percent: recovery }
-}
-
-// Moves the target and each limit clear of what the arrangement needs, each by a factor from
-// `room`.
-fn fit_limits(edit plant: Plant, known: Arrangement, room: fn() -> F64) {
-  runs = train.operate_all(plant, known.sketch())
-  plant.product.max_salinity_mg_l = margins.saltiest(runs).product.mg_l * room()
-  plant.limits = input.Limits {
-    max_feed_m3_h: Limit.feed_flow.worst(runs).reading * room(),
-    min_brine_m3_h: Limit.brine_flow.worst(runs).reading / room(),
-    max_permeate_m3_h: Limit.permeate_flow.worst(runs).reading * room(),
-    max_recovery_percent: min(Limit.recovery.worst(runs).reading * room(), 100.0),
-    max_pressure_bar: min(Limit.feed_pressure.worst(runs).reading * room(), 120.0),
-    max_pressure_drop_bar: max(Limit.pressure_drop.worst(runs).reading * room(), 0.001),
-  }
-}
-
-// A plant that's built around an arrangement, which is therefore known to pass.
-fn plant_with_answer(seed: u64) -> (Plant, Arrangement) {
-  var rng = random.new(seed)
-  loop {
-    var plant = likely_plant(edit rng)
-    plant.search = Bounds {}
-    known = any_loading(edit rng, edit plant)
-    fit_limits(edit plant, known, () => between(edit rng, 1.01, 1.5))
-    if limits.accepts(plant, known) { return (plant, known) }
-  }
-}
-
 // The best fractions for this family, within the plant's bounds.
 fn floor_of(plant: Plant, family: Family) -> Floor? {
   lattice.relax(family.axes(plant), F64.infinity(), at => probe(plant, family.sketch(at)))
@@ -352,7 +253,8 @@ fn floor_of(plant: Plant, family: Family) -> Floor? {
 // The search drops a length of vessel on the strength of its best fractions alone.
 test "no length of vessel is given up while an arrangement of it passes" {
   set_time_limit(120s)
-  (plant, known) = plant_with_answer(u64(each(0..20)))
+  var rng = random.new(u64(each(0..20)))
+  Solved { plant, known } = built_plants.draw(edit rng, :roomy)
   family = Family { stages: known.stages.size, per_vessel: known.per_vessel }
   expect floor_of(plant, family) is some(found) and found.cost <= energy.rate(plant, known) * 1.001
 }
@@ -474,54 +376,13 @@ test "with a poor high-pressure pump, the answer is the best in which every stag
   plant = samples.town_with_poor_pump()
   sound = arrange(39, [(44, 29.8), (34, 22.4)], 5, 61.4)
   expect limits.accepts(plant, sound)
-  expect least_by_search(plant) is some(kwh_m3)
-    and samples.is_close(kwh_m3, energy.rate(plant, sound), 0.001)
-}
-
-// The least reading of any limit on whole stages.
-fn spare_bar(plant: Plant, arrangement: Arrangement) -> F64 {
-  runs = train.operate_all(plant, arrangement.sketch())
-  StageLimit.all.map(limit => limit.lowest(plant, runs).reading).min() else panic("there are two")
-}
-
-// The same, but with pumps that favor a boost, water from fresh to salt and pipes that lose much.
-// One boost is raised until a stage is nearly idle or a pipe nearly under a vacuum.
-fn plant_with_answer_on_the_edge(seed: u64) -> (Plant, Arrangement) {
-  var rng = random.new(seed)
-  loop {
-    var plant = likely_plant(edit rng)
-    plant.feed.salinity_mg_l = between(edit rng, 100.0, 45_000.0)
-    plant.pumps.high_pressure_percent = between(edit rng, 40.0, 80.0)
-    plant.site.piping_bar = between(edit rng, 0.1, 15.0)
-    plant.search = Bounds { max_boost_bar: 120.0 }
-
-    var known = any_loading(edit rng, edit plant)
-    for edit stage in known.stages[1..] {
-      stage.boost_bar += Tenths.units((plant.site.piping_bar * 10.0).to_int_clamped(0, 150))
-    }
-
-    s = rng.between(1, known.stages.size - 1)
-    for tenths in [320, 160, 80, 40, 20, 10, 5, 2, 1] {
-      var boosted = copy known
-      boosted.stages[s].boost_bar += Tenths.units(tenths)
-      fit_target(edit plant, boosted)
-      if spare_bar(plant, boosted) >= 0.0 { known = boosted }
-    }
-
-    if not 0.0 <= spare_bar(plant, known) < 0.5 { continue }
-    fit_limits(edit plant, known, () => between(edit rng, 1.01, 1.5))
-    if limits.accepts(plant, known) { return (plant, known) }
-  }
-}
-
-fn fit_target(edit plant: Plant, known: Arrangement) {
-  plant.product.max_salinity_mg_l =
-    margins.saltiest(train.operate_all(plant, known.sketch())).product.mg_l
+  expect samples.is_close(least_by_search(plant), energy.rate(plant, sound), 0.001)
 }
 
 test "nor is it given up when that arrangement only just keeps its stages' limits" {
   set_time_limit(120s)
-  (plant, known) = plant_with_answer_on_the_edge(u64(each(0..20)))
+  var rng = random.new(u64(each(0..20)))
+  Solved { plant, known } = built_plants.draw(edit rng, :on_the_edge)
   family = Family { stages: known.stages.size, per_vessel: known.per_vessel }
   expect floor_of(plant, family) is some(found) and found.cost <= energy.rate(plant, known) * 1.001
 }
@@ -553,7 +414,7 @@ test "a stage isn't left to coast if boosting it hard saves energy" {
   plant = plant_with_two_valleys()
   known = arrange(100, [(61, 8.4)], 8, 71.0)
   expect limits.accepts(plant, known)
-  expect least_by_search(plant) is some(kwh_m3) and kwh_m3 <= energy.rate(plant, known) * 1.001
+  expect least_by_search(plant) <= energy.rate(plant, known) * 1.001
 }
 
 // Whatever passes at one recovery passes within the engineer's bounds too. The valleys lie at
@@ -727,51 +588,11 @@ test "a small brackish plant gets its least energy, however few arrangements pas
   expect is_matched(plant, :least_energy, known)
 }
 
-// A plant that's built around an arrangement of one to three stages of short vessels. Its budget is
-// exact, and each limit is either roomy or has no more than `spare` to spare.
-fn plant_with_little_room(edit rng: Rng, spare: F64) -> (Plant, Arrangement) {
-  loop {
-    var plant = likely_plant(edit rng)
-    per_vessel = rng.between(1, 3)
-    var vessels = between(edit rng, 1.0, 300.0), stages = List<Stage>()
-    for s in 0..rng.between(1, 3) {
-      stages.push(Stage {
-        vessels: vessels.ceil().to_int_clamped(1, 300),
-        boost_bar: Tenths.units(if s == 0 or rng.chance(0.3) { 0 } else { rng.below(100) }),
-      })
-
-      vessels *= between(edit rng, 0.6, 1.0)
-    }
-
-    recovery = 1.0 - between(edit rng, 0.86, 0.95).powi(stages.size * per_vessel)
-    known = Arrangement {
-      stages,
-      per_vessel,
-      recovery_percent: Tenths.units((recovery * 1000.0).to_int_clamped(10, 990)),
-    }
-
-    feed_m3_h = F64(known.stages[0].vessels) * between(edit rng, 4.0, 15.0)
-    plant.product.flow_m3_day = feed_m3_h * 24.0 * recovery
-    plant.search = Bounds {
-      max_per_vessel: 3,
-      min_recovery_percent: 5.0,
-      max_membranes: known.membranes(),
-    }
-
-    fit_limits(
-      edit plant,
-      known,
-      () => 1.0 + rng.float() * if rng.chance(0.7) { spare } else { 1.0 },
-    )
-    if limits.accepts(plant, known) { return (plant, known) }
-  }
-}
-
 test "whatever passes is matched, however little room the budget and the limits leave" {
   set_time_limit(120s)
   (spare, first_seed) = each((0.0, 0), (0.001, 100), (0.02, 200))
   var rng = random.new(u64(first_seed + each(0..30)))
-  (plant, known) = plant_with_little_room(edit rng, spare)
+  Solved { plant, known } = built_plants.draw(edit rng, :tight(spare))
   goal: Goal = if rng.chance(0.5) {
     :least_energy
   } else {
@@ -792,7 +613,7 @@ test "whatever passes is matched on small brackish plants, with no budget" {
     plant.feed.salinity_mg_l = hamlet.feed.salinity_mg_l * between(edit rng, 0.9, 1.1)
     plant.product.flow_m3_day = hamlet.product.flow_m3_day * between(edit rng, 0.95, 1.05)
     plant.site.piping_bar = hamlet.site.piping_bar * between(edit rng, 0.8, 1.2)
-    fit_target(edit plant, known)
+    built_plants.fit_target(edit plant, known)
     plant.product.max_salinity_mg_l *= 1.0001
     if limits.accepts(plant, known) { break }
   }
@@ -852,7 +673,7 @@ test "a hamlet's lone arrangement is found, with every limit exactly on it" {
   plant.membrane.pressure_drop_bar = membrane.3
   plant.site.piping_bar = piping_bar
   plant.search = Bounds { max_per_vessel: known.per_vessel, max_membranes: known.membranes() }
-  fit_limits(edit plant, known, () => 1.0)
+  built_plants.fit_limits(edit plant, known, () => 1.0)
   expect limits.accepts(plant, known)
 
   // With the ceiling on it too, no other length of vessel can stand in for it unless it's as good.
