@@ -1,7 +1,7 @@
-// Plants on which `design` once missed the best arrangement. Each is the priced town, with the
-// changes that it lists.
-import ./input { Costs, Feed }
-import ./samples { Solved, arrange, priced_town, town_costs }
+// Plants on which `design` once missed the best arrangement. Each is the town, with the changes
+// that it lists.
+import ./input { Bounds, Costs, Feed, Plant }
+import ./samples { Solved, arrange, priced_town, town, town_costs }
 
 // The tight plants have a budget that's barely enough.
 
@@ -128,4 +128,26 @@ pub fn boosted_hamlet() -> Solved {
 
 pub fn brackish_hamlets() -> List<Solved> {
   [coasting_hamlet(), unboosted_hamlet(), boosted_hamlet()]
+}
+
+// Brackish water with a loose target, and pipes that lose much of the pressure. A last stage that's
+// left to coast on next to no boost makes one valley, and one that's boosted hard makes another.
+pub fn two_valleys() -> Plant {
+  var plant = town()
+  plant.feed = Feed { salinity_mg_l: 5050.0, coldest_c: 18.2, warmest_c: 20.6 }
+  plant.product = input.Product { flow_m3_day: 5137.0, max_salinity_mg_l: 4053.0 }
+  plant.membrane.water_permeability_lmh_bar = 2.54
+  plant.membrane.salt_permeability_lmh = 0.0828
+  plant.membrane.mass_transfer_lmh = 119.3
+  plant.membrane.pressure_drop_bar = 0.371
+  plant.limits.min_brine_m3_h = 1.43
+  plant.limits.max_permeate_m3_h = 1.335
+  plant.limits.max_recovery_percent = 15.5
+  plant.limits.max_pressure_bar = 56.1
+  plant.pumps.high_pressure_percent = 70.7
+  plant.pumps.booster_percent = 68.8
+  plant.pumps.pressure_exchanger_percent = none
+  plant.site = input.Site { intake_bar: 2.6, piping_bar: 4.8, permeate_bar: 0.87 }
+  plant.search = Bounds { max_stages: 2, max_boost_bar: 60.0 }
+  plant
 }

@@ -1,7 +1,9 @@
-import random { Rng }
+import random
 import ./hard_plants
-import ./samples { Solved, arrange, between, likely_plant, town }
+import ./input { Bounds, Costs, Tenths }
+import ./samples { Solved, arrange, between, town }
 import ./search/built_plants
+import ./search/family { Family }
 import ./search/try_all { Settings }
 
 // A village that needs only a few vessels, with the numbers that shape the answer drawn at random.
@@ -120,7 +122,7 @@ test "an answer goes right down to the least recovery, and so does a near miss" 
   expect best_by_stages(plant).map(best => best.recovery_percent.units) == [453]
 
   plant.limits.max_pressure_bar = 30.0
-  expect nearest_miss(plant) is some(miss) and miss.recovery_percent == 45.3
+  expect near_miss.find(plant) is some(miss) and miss.recovery_percent == 45.3
 }
 
 test "a budget that leaves room for just one layout is met exactly" {
@@ -135,17 +137,6 @@ test "an answer goes right up to a membrane's limit on recovery" {
   plant.product.flow_m3_day = 18.0
   plant.search = input.Bounds { max_stages: 1, max_per_vessel: 1 }
   expect best_by_stages(plant).map(best => best.recovery_percent.units) == [150]
-}
-
-test "the nearest miss shows how far a target is out of reach" {
-  var plant = town()
-  plant.product = input.Product { flow_m3_day: 500.0, max_salinity_mg_l: 120.0 }
-  plant.search.max_stages = 1
-  expect best_by_stages(plant).is_empty()
-
-  miss = nearest_miss(plant) else panic("expected a miss")
-  breach = excess(plant, miss.sketch(), train.operate_all(plant, miss.sketch()))
-  expect not limits.accepts(plant, miss) and 0.0 < breach < 0.2
 }
 
 // The search once missed this by 1.3%. It began at a boost far above the pressure needed.
@@ -166,55 +157,6 @@ test "brackish water, where most boosts leave a stage idle" {
   expect limits.accepts(plant, known)
   expect best_with(plant, 3) is some(best)
     and energy.rate(plant, best) <= energy.rate(plant, known) * 1.001
-}
-
-// With the widest bounds, the search once found nothing for some lengths of vessel.
-test "the widest bounds don't hide what narrow ones find" {
-  set_time_limit(120s)
-  var plant = town()
-  plant.feed.salinity_mg_l = each(1900.0, 5200.0)
-  plant.product.flow_m3_day = 200_000.0
-  plant.membrane.water_permeability_lmh_bar = 3.0
-  family = Family { stages: 3, per_vessel: each(5, 7, 8) }
-  narrow = lattice.relax(family.axes(plant), F64.infinity(), at => probe(plant, family.sketch(at)))
-    else panic("expected an answer")
-
-  plant.search = input.Bounds {
-    min_recovery_percent: 1.0,
-    max_recovery_percent: 99.0,
-    max_boost_bar: 120.0,
-  }
-
-  wide = lattice.relax(family.axes(plant), F64.infinity(), at => probe(plant, family.sketch(at)))
-  expect wide is some(found) and found.cost <= narrow.cost * 1.001
-}
-
-// The best fractions here have just the least brine, and the search once stalled on that edge.
-test "an answer at the edge of the brine limit is still refined" {
-  set_time_limit(120s)
-  var plant = town()
-  plant.feed.salinity_mg_l = 5533.0
-  plant.feed.coldest_c = 5.987
-  plant.feed.warmest_c = 21.73
-  plant.product.flow_m3_day = 95310.0
-  plant.product.max_salinity_mg_l = 304.3
-  plant.membrane.water_permeability_lmh_bar = 0.8052
-  plant.membrane.salt_permeability_lmh = 0.06183
-  plant.membrane.pressure_drop_bar = 0.1136
-  plant.limits.min_brine_m3_h = 6.635
-  plant.limits.max_permeate_m3_h = 0.9076
-  plant.limits.max_recovery_percent = 22.77
-  plant.limits.max_pressure_bar = 62.2
-  plant.site.intake_bar = 2.762
-
-  family = Family { stages: 3, per_vessel: 8 }
-  axes = family.axes(plant)
-  floor = lattice.relax(axes, F64.infinity(), at => probe(plant, family.sketch(at)))
-    else panic("expected an answer")
-
-  // In so large a plant, whole numbers should cost next to nothing.
-  whole = lattice.minimize(axes, floor, F64.infinity(), at => probe(plant, family.sketch(at)))
-  expect whole is some(best) and best.cost <= floor.cost * 1.002
 }
 
 // With these long vessels, too many of them leave the first stage idle whatever the boost.
@@ -243,20 +185,6 @@ test "a lightly loaded plant gets its longest vessels if they save energy" {
   expect limits.accepts(plant, known)
   expect best_with(plant, 2) is some(best)
     and energy.rate(plant, best) <= energy.rate(plant, known) * 1.001
-}
-
-// The best fractions for this family, within the plant's bounds.
-fn floor_of(plant: Plant, family: Family) -> Floor? {
-  lattice.relax(family.axes(plant), F64.infinity(), at => probe(plant, family.sketch(at)))
-}
-
-// The search drops a length of vessel on the strength of its best fractions alone.
-test "no length of vessel is given up while an arrangement of it passes" {
-  set_time_limit(120s)
-  var rng = random.new(u64(each(0..20)))
-  Solved { plant, known } = built_plants.draw(edit rng, :roomy)
-  family = Family { stages: known.stages.size, per_vessel: known.per_vessel }
-  expect floor_of(plant, family) is some(found) and found.cost <= energy.rate(plant, known) * 1.001
 }
 
 // Nearly every membrane has to make its most, which leaves a thin, bent sliver of arrangements.
@@ -292,37 +220,10 @@ test "a budget that's barely enough is still shared well between the stages" {
   plant.search = Bounds { max_membranes: 12_214 }
 
   var known = arrange(8638, [], 1, 41.1)
-  known.stages.push(Stage { vessels: 3576, boost_bar: 6.1 })
+  known.stages.push(train.Stage { vessels: 3576, boost_bar: 6.1 })
   expect limits.accepts(plant, known)
   expect best_with(plant, 2) is some(best)
     and energy.rate(plant, best) <= energy.rate(plant, known) * 1.001
-}
-
-// A plant whose budget has its average membrane make 80% to 99% of the most that one may.
-fn plant_on_a_budget(edit rng: Rng) -> Plant {
-  var plant = likely_plant(edit rng)
-  plant.product.flow_m3_day = between(edit rng, 5000.0, 300_000.0)
-  plant.limits.min_brine_m3_h = between(edit rng, 1.0, 4.0)
-  plant.limits.max_permeate_m3_h = between(edit rng, 0.6, 1.2)
-  plant.limits.max_recovery_percent = between(edit rng, 15.0, 30.0)
-  mean_m3_h = plant.limits.max_permeate_m3_h * between(edit rng, 0.8, 0.99)
-  budget = (plant.product.flow_m3_h() / mean_m3_h).to_int_clamped(1, 1_000_000)
-  plant.search = Bounds { max_membranes: budget }
-  plant
-}
-
-// The search prunes by the best fractions, so nothing within them may do better.
-test "fixing the recovery never finds less energy than leaving it free" {
-  set_time_limit(120s)
-  var rng = random.new(u64(each(0..30)))
-  var plant = plant_on_a_budget(edit rng)
-  family = Family { stages: rng.between(2, 3), per_vessel: rng.between(1, 2) }
-  free = floor_of(plant, family) else return
-
-  recovery: Recovery = Tenths.units(free.values[recovery_at].round().to_int_clamped(100, 900))
-  plant.search.min_recovery_percent = recovery
-  plant.search.max_recovery_percent = recovery
-  if floor_of(plant, family) is some(fixed) { expect free.cost <= fixed.cost * 1.001 }
 }
 
 // Nothing stops this plant from growing, so it has hundreds of millions of vessels.
@@ -379,39 +280,9 @@ test "with a poor high-pressure pump, the answer is the best in which every stag
   expect samples.is_close(least_by_search(plant), energy.rate(plant, sound), 0.001)
 }
 
-test "nor is it given up when that arrangement only just keeps its stages' limits" {
-  set_time_limit(120s)
-  var rng = random.new(u64(each(0..20)))
-  Solved { plant, known } = built_plants.draw(edit rng, :on_the_edge)
-  family = Family { stages: known.stages.size, per_vessel: known.per_vessel }
-  expect floor_of(plant, family) is some(found) and found.cost <= energy.rate(plant, known) * 1.001
-}
-
-// Brackish water with a loose target, and pipes that lose much of the pressure. A last stage that's
-// left to coast on next to no boost makes one valley, and one that's boosted hard makes another.
-fn plant_with_two_valleys() -> Plant {
-  var plant = town()
-  plant.feed = input.Feed { salinity_mg_l: 5050.0, coldest_c: 18.2, warmest_c: 20.6 }
-  plant.product = input.Product { flow_m3_day: 5137.0, max_salinity_mg_l: 4053.0 }
-  plant.membrane.water_permeability_lmh_bar = 2.54
-  plant.membrane.salt_permeability_lmh = 0.0828
-  plant.membrane.mass_transfer_lmh = 119.3
-  plant.membrane.pressure_drop_bar = 0.371
-  plant.limits.min_brine_m3_h = 1.43
-  plant.limits.max_permeate_m3_h = 1.335
-  plant.limits.max_recovery_percent = 15.5
-  plant.limits.max_pressure_bar = 56.1
-  plant.pumps.high_pressure_percent = 70.7
-  plant.pumps.booster_percent = 68.8
-  plant.pumps.pressure_exchanger_percent = none
-  plant.site = input.Site { intake_bar: 2.6, piping_bar: 4.8, permeate_bar: 0.87 }
-  plant.search = Bounds { max_stages: 2, max_boost_bar: 60.0 }
-  plant
-}
-
 test "a stage isn't left to coast if boosting it hard saves energy" {
   set_time_limit(120s)
-  plant = plant_with_two_valleys()
+  plant = hard_plants.two_valleys()
   known = arrange(100, [(61, 8.4)], 8, 71.0)
   expect limits.accepts(plant, known)
   expect least_by_search(plant) <= energy.rate(plant, known) * 1.001
@@ -421,7 +292,7 @@ test "a stage isn't left to coast if boosting it hard saves energy" {
 // different recoveries, so each of them is the only one at some of these.
 test "no fixed recovery beats the answer, whichever valley is the deeper" {
   set_time_limit(120s)
-  var rng = random.new(u64(each(0..24))), plant = plant_with_two_valleys()
+  var rng = random.new(u64(each(0..24))), plant = hard_plants.two_valleys()
   plant.feed.salinity_mg_l = between(edit rng, 4500.0, 5500.0)
   plant.product.flow_m3_day = 100_000.0  // Whole vessels then cost next to nothing.
   plant.site.piping_bar = between(edit rng, 4.0, 6.0)
@@ -431,34 +302,10 @@ test "no fixed recovery beats the answer, whichever valley is the deeper" {
   for tenths in 540..=740 by 40 {
     plant.search.max_recovery_percent = Tenths.units(tenths)
     plant.search.min_recovery_percent = Tenths.units(tenths)
-    if floor_of(plant, Family { stages: 2, per_vessel: 8 }) is some(fixed) {
+    if first_try.floor_of(plant, Family { stages: 2, per_vessel: 8 }) is some(fixed) {
       expect energy.rate(plant, best) <= fixed.cost * 1.002
     }
   }
-}
-
-// A cheap intake favors a low recovery, and so the valley in which the last stage coasts.
-test "from either valley, the deeper one is found" {
-  (intake_bar, is_coasting_better) = each((0.2, true), (2.6, false))
-  var plant = plant_with_two_valleys()
-  plant.site.intake_bar = intake_bar
-  family = Family { stages: 2, per_vessel: 8 }
-  [coasting, boosted] = [(0, 10), (60, 600)].map(((low, high)) => {
-    axes = grid.narrowed(family.axes(plant), family.boost_at(1), low, high)
-    lattice.relax(axes, F64.infinity(), at => probe(plant, family.sketch(at)))
-      else panic("expected an answer")
-  }) else panic("there are two")
-
-  (better, worse) = if is_coasting_better { (coasting, boosted) } else { (boosted, coasting) }
-  expect better.cost < worse.cost
-  floors = region(family, family.axes(plant)).floors(
-    [each(better.values, worse.values)],
-    F64.infinity(),
-    at => other_starts(plant, family, at),
-    at => sample(plant, family.sketch(at), :least_energy),
-  )
-
-  expect samples.is_close(floors[0].cost, better.cost, 0.001)
 }
 
 // The town's least for one, two and three stages is 2.083, 2.077 and 2.100 kWh/m³.
@@ -500,7 +347,7 @@ test "a booster is bought only if it saves more than it costs" {
 // once settled in a valley that was wholly above the ceiling, and found nothing.
 test "a ceiling that's exactly on the least energy still leaves an answer" {
   set_time_limit(120s)
-  var rng = random.new(u64(each(2, 3, 6, 10))), plant = plant_with_two_valleys()
+  var rng = random.new(u64(each(2, 3, 6, 10))), plant = hard_plants.two_valleys()
   plant.feed.salinity_mg_l = between(edit rng, 4500.0, 5500.0)
   plant.site.piping_bar = between(edit rng, 4.0, 6.0)
   plant.site.intake_bar = between(edit rng, 2.0, 3.0)
