@@ -9,6 +9,7 @@ import random { Rng }
 import /src/energy
 import /src/input { Costs, Plant, Tenths }
 import /src/limits { Limit, StageLimit }
+import /src/readings
 import /src/search
 import /src/search/goal { Goal }
 import /src/train { Arrangement, Stage }
@@ -135,12 +136,13 @@ fn score(plant: Plant, goal: Goal, arrangement: Arrangement) -> F64 {
   runs = train.operate_all(plant, arrangement.sketch())
   var total = failing
   for limit in Limit.all {
-    reading = limit.worst(runs).reading
+    reading = readings.worst_membrane(limit, runs).value
     if not limit.allows(plant, reading) { total += (reading / limit.bound(plant) - 1.0).abs() }
   }
 
   for limit in StageLimit.all {
-    total += max(-limit.lowest(plant, runs).reading, 0.0) / plant.limits.max_pressure_bar
+    total += max(-readings.worst_stage(limit, plant, runs).value, 0.0)
+      / plant.limits.max_pressure_bar
   }
 
   total += runs.sum(run => max(run.product.mg_l / plant.product.max_salinity_mg_l - 1.0, 0.0))

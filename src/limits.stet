@@ -1,4 +1,4 @@
-// Decides whether an arrangement passes, and measures how near it comes to each limit.
+// Decides whether an arrangement passes.
 import ./energy
 import ./input { Celsius, Plant }
 import ./membrane { Condition, Element, Passage, Period, Stream }
@@ -268,141 +268,4 @@ pub proof fn prices_never_change_the_verdict(
   require identical(Plant { ..priced, costs: none }, plant)
 
   claim accepts(priced, arrangement, period) == accepts(plant, arrangement, period)
-}
-
-// The membrane that comes nearest to a limit, or goes furthest past it. Both places count from 1.
-pub data Worst { reading: F64, condition: Condition, stage: Int, position: Int }
-
-// Whether every membrane in these runs keeps the limit.
-pub spec fn Limit.is_kept(self, plant: Plant, runs: [Run]) -> Bool {
-  every run in runs {
-    every stage in run.stages {
-      every passage in stage.membranes { @allows(plant, @reading(passage)) }
-    }
-  }
-}
-
-pub fn Limit.worst(self, runs: [Run]) -> Worst {
-  // It's the reading of the membrane that it names, and no other is worse.
-  claim any run in runs { @is_read_in(run, result) }
-  claim every run in runs {
-    every stage in run.stages { @has_none_worse(stage.membranes, result) }
-  }
-
-  var found: Worst? = none
-  for r, run in runs {
-    invariant every done in runs[..r] {
-      every stage in done.stages { @has_none_worse(stage.membranes, found) }
-    }
-
-    for s, stage in run.stages {
-      // At each level, no membrane that's been looked at is worse than the one found.
-      invariant every done in run.stages[..s] { @has_none_worse(done.membranes, found) }
-
-      for p, passage in stage.membranes {
-        invariant @has_none_worse(stage.membranes[..p], found)
-
-        reading = @reading(passage)
-        if found is some(so_far) and not @is_worse(reading, so_far.reading) { continue }
-        found = Worst { reading, condition: run.condition, stage: s + 1, position: p + 1 }
-      }
-    }
-  }
-
-  found else panic("a plant has at least one membrane")
-}
-
-// The first membrane that's as bad as the worst, but for the solver's rounding. That alone would
-// otherwise choose between readings that are equal on paper, as the last membrane's brine is.
-pub fn Limit.first_tied_with(self, worst: Worst, plant: Plant, runs: [Run]) -> Worst {
-  claim @allows(plant, result.reading) == @allows(plant, worst.reading)
-
-  for run in runs {
-    for s, stage in run.stages {
-      for p, passage in stage.membranes {
-        reading = @reading(passage)
-        is_tied = reading.is_near(worst.reading, 1e-7 * worst.reading.abs())
-        if is_tied and @allows(plant, reading) == @allows(plant, worst.reading) {
-          return Worst { reading, condition: run.condition, stage: s + 1, position: p + 1 }
-        }
-      }
-    }
-  }
-
-  worst  // It isn't a number, so nothing is near it.
-}
-
-// A reading that isn't a number, such as the recovery of a membrane with no feed, is worst of all.
-fn Limit.is_worse(self, reading: F64, than: F64) -> Bool {
-  if reading.is_nan() { return not than.is_nan() }
-  if @is_minimum { reading < than } else { reading > than }
-}
-
-spec fn Limit.is_read_in(self, run: Run, worst: Worst) -> Bool {
-  run.condition == worst.condition
-    and 1 <= worst.stage <= run.stages.size
-    and 1 <= worst.position <= run.stages[worst.stage - 1].membranes.size
-    and identical(
-      worst.reading,
-      @reading(run.stages[worst.stage - 1].membranes[worst.position - 1]),
-    )
-}
-
-spec fn Limit.has_none_worse(self, membranes: [Passage], found: Worst?) -> Bool {
-  every passage in membranes {
-    found is some(worst) and not @is_worse(@reading(passage), worst.reading)
-  }
-}
-
-// The stage with the lowest reading, counting from 1.
-pub data Lowest { reading: F64, condition: Condition, stage: Int }
-
-// Whether every stage in these runs keeps the limit.
-pub spec fn StageLimit.is_kept(self, plant: Plant, runs: [Run]) -> Bool {
-  every run in runs {
-    every stage in run.stages { @reading(plant, run.condition, stage) >= 0.0 }
-  }
-}
-
-// A tie goes to the earlier run, and then to the earlier stage.
-pub fn StageLimit.lowest(self, plant: Plant, runs: [Run]) -> Lowest {
-  // It's the reading of the stage that it names, and no other is lower.
-  claim any run in runs { @is_read_in(plant, run, result) }
-  claim every run in runs { @has_none_lower(plant, run.condition, run.stages, result) }
-
-  var found: Lowest? = none
-  for r, run in runs {
-    invariant every done in runs[..r] { @has_none_lower(plant, done.condition, done.stages, found) }
-
-    for s, stage in run.stages {
-      reading = @reading(plant, run.condition, stage)
-      if found is some(so_far) and not is_lower(reading, so_far.reading) { continue }
-      found = Lowest { reading, condition: run.condition, stage: s + 1 }
-    }
-  }
-
-  found else panic("a plant has at least one stage")
-}
-
-// A reading that isn't a number is lowest of all.
-fn is_lower(reading: F64, than: F64) -> Bool {
-  if reading.is_nan() { not than.is_nan() } else { reading < than }
-}
-
-spec fn StageLimit.is_read_in(self, plant: Plant, run: Run, lowest: Lowest) -> Bool {
-  run.condition == lowest.condition
-    and 1 <= lowest.stage <= run.stages.size
-    and identical(lowest.reading, @reading(plant, run.condition, run.stages[lowest.stage - 1]))
-}
-
-spec fn StageLimit.has_none_lower(
-  self,
-  plant: Plant,
-  condition: Condition,
-  stages: [StageRun],
-  found: Lowest?,
-) -> Bool {
-  every stage in stages {
-    found is some(lowest) and not is_lower(@reading(plant, condition, stage), lowest.reading)
-  }
 }

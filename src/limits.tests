@@ -1,5 +1,6 @@
 import random
 import ./margins
+import ./readings { Reading }
 import ./samples { AnyArrangement, arrange, odd_plant, one_stage, town, two_stages }
 
 fn with_bound(take start: Plant, limit: Limit, bound: F64) -> Plant {
@@ -20,7 +21,7 @@ fn with_bound(take start: Plant, limit: Limit, bound: F64) -> Plant {
 test "the worst membrane alone decides each limit" {
   limit = each(Limit.all.filter(limit => limit is not :outlet_pressure))
   arrangement = each(one_stage(), two_stages())
-  reading = limit.worst(train.operate_all(town(), arrangement.sketch())).reading
+  reading = readings.worst_membrane(limit, train.operate_all(town(), arrangement.sketch())).value
   expect accepts(with_bound(town(), limit, reading), arrangement)
 
   a_hair_tighter = reading * if limit.is_minimum { 1.000001 } else { 0.999999 }
@@ -29,8 +30,8 @@ test "the worst membrane alone decides each limit" {
 
 test "a good average doesn't excuse the first membrane in warm water" {
   runs = train.operate_all(town(), one_stage().sketch())
-  worst = Limit.permeate_flow.worst(runs)
-  expect worst is Worst { condition: :new_warm, stage: 1, position: 1, .. }
+  worst = readings.worst_membrane(:permeate_flow, runs)
+  expect worst is Reading { condition: :new_warm, stage: 1, position: 1, .. }
 
   // The average membrane makes 0.5 m³/h.
   plant = with_bound(town(), :permeate_flow, 0.9)
@@ -40,10 +41,10 @@ test "a good average doesn't excuse the first membrane in warm water" {
 
 test "pressure that only aged membranes in cold water need is still too much" {
   runs = train.operate_all(town(), two_stages().sketch())
-  worst = Limit.feed_pressure.worst(runs)
-  expect worst is Worst { condition: :aged_cold, stage: 2, position: 1, .. }
+  worst = readings.worst_membrane(:feed_pressure, runs)
+  expect worst is Reading { condition: :aged_cold, stage: 2, position: 1, .. }
 
-  plant = with_bound(town(), :feed_pressure, worst.reading - 0.1)
+  plant = with_bound(town(), :feed_pressure, worst.value - 0.1)
   expect runs.filter(run => not accepts_run(plant, run)).map(run => run.condition) == [:aged_cold]
   expect not accepts(plant, two_stages())
 }
@@ -53,8 +54,9 @@ test "a boost that leaves the first stage under suction is rejected" {
   plant.limits.max_permeate_m3_h = 100.0
   plant.limits.max_recovery_percent = 100.0
   runs = train.operate_all(plant, arrange(60, [(60, 70.0)], 7, 42.0).sketch())
-  expect Limit.all.filter(limit => not limit.allows(plant, limit.worst(runs).reading))
-    == [:outlet_pressure]
+  expect Limit.all.filter(
+    limit => not limit.allows(plant, readings.worst_membrane(limit, runs).value)
+  ) == [:outlet_pressure]
   expect not accepts(plant, arrange(60, [(60, 70.0)], 7, 42.0))
 }
 
@@ -127,8 +129,10 @@ test "a flow that meets its limit on paper keeps it, and one a millionth past it
 
   var plant = with_bound(Plant { ..town(), limits: odd_plant(0).limits }, limit, on_paper)
   plant.product.flow_m3_day = F64(permeate * vessels * 24) / 10_000.0
-  reading =
-    limit.worst(train.operate_all(plant, arrange(vessels, [], 1, recovery).sketch())).reading
+  reading = readings.worst_membrane(
+    limit,
+    train.operate_all(plant, arrange(vessels, [], 1, recovery).sketch()),
+  ).value
   expect limit.allows(plant, reading)
 
   past = on_paper * if limit.is_minimum { 0.999999 } else { 1.000001 }
@@ -209,7 +213,10 @@ fn broken_on(celsius: input.Celsius, plant: Plant, arrangement: Arrangement) -> 
 test "the worst membrane in a day's water decides each limit" {
   limit = each(Limit.all.filter(limit => limit is not :outlet_pressure))
   celsius: input.Celsius = each(-2.0, 19.25)
-  reading = limit.worst(train.operate_all(town(), two_stages().sketch(), :day(celsius))).reading
+  reading = readings.worst_membrane(
+    limit,
+    train.operate_all(town(), two_stages().sketch(), :day(celsius)),
+  ).value
   expect holds_in(with_bound(town(), limit, reading), two_stages(), :day(celsius))
 
   tighter = with_bound(town(), limit, reading * if limit.is_minimum { 1.000001 } else { 0.999999 })

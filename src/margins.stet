@@ -5,40 +5,54 @@ import ./energy
 import ./input { Plant }
 import ./limits { Limit, StageLimit }
 import ./membrane { Period }
+import ./readings
 import ./train { Arrangement, Run }
 
 pub data Row { title: Text, limit: Text, worst: Text, is_met: Bool, place: Text = "" }
 
+// Whether every membrane in these runs keeps the limit.
+spec fn membranes_keep(limit: Limit, plant: Plant, runs: [Run]) -> Bool {
+  every run in runs {
+    every stage in run.stages {
+      every passage in stage.membranes { limit.allows(plant, limit.reading(passage)) }
+    }
+  }
+}
+
+// Whether every stage in these runs keeps the limit.
+spec fn stages_keep(limit: StageLimit, plant: Plant, runs: [Run]) -> Bool {
+  every run in runs {
+    every stage in run.stages { limit.reading(plant, run.condition, stage) >= 0.0 }
+  }
+}
+
 // Each limit, beside the worst that any one membrane does in any condition.
 fn limit_row(plant: Plant, limit: Limit, period: Period, runs: [Run]) -> Row {
-  claim result.is_met == limit.is_kept(plant, runs)
-  claim result.worst == limit.worst(runs).reading.to_fixed(3)
+  claim result.is_met == membranes_keep(limit, plant, runs)
+  claim result.worst == readings.worst_membrane(limit, runs).value.to_fixed(3)
 
-  worst = limit.worst(runs)
-
-  // Only a day's report has a rule for near ties. The year's names the very worst.
-  named = if period is :year { worst } else { limit.first_tied_with(worst, plant, runs) }
+  worst = readings.worst_membrane(limit, runs)
   Row {
     title: "{limit.title}, {limit.unit}",
     limit: "{if limit.is_minimum { "at least" } else { "at most" }} {limit.bound(plant)}",
-    worst: worst.reading.to_fixed(3),
-    is_met: limit.allows(plant, worst.reading),
-    place: "stage {named.stage}, membrane {named.position}, {named.condition.title()}",
+    worst: worst.value.to_fixed(3),
+    is_met: limit.allows(plant, worst.value),
+    place: readings.named_membrane(worst, limit, plant, period, runs).place(),
   }
 }
 
 // The same for a limit on whole stages.
 fn stage_row(plant: Plant, limit: StageLimit, runs: [Run]) -> Row {
-  claim result.is_met == limit.is_kept(plant, runs)
-  claim result.worst == limit.lowest(plant, runs).reading.to_fixed(3)
+  claim result.is_met == stages_keep(limit, plant, runs)
+  claim result.worst == readings.worst_stage(limit, plant, runs).value.to_fixed(3)
 
-  lowest = limit.lowest(plant, runs)
+  worst = readings.worst_stage(limit, plant, runs)
   Row {
     title: "{limit.title}, bar",
     limit: "at least 0",
-    worst: lowest.reading.to_fixed(3),
-    is_met: lowest.reading >= 0.0,
-    place: "stage {lowest.stage}, {lowest.condition.title()}",
+    worst: worst.value.to_fixed(3),
+    is_met: worst.value >= 0.0,
+    place: worst.place(),
   }
 }
 
@@ -115,17 +129,17 @@ pub fn rows(plant: Plant, arrangement: Arrangement, period: Period = :year) -> L
 
   proof sound_by_limit(plant, runs)
   prove (every row in by_limit { row.is_met })
-    == every limit in Limit.all { limit.is_kept(plant, runs) }
+    == every limit in Limit.all { membranes_keep(limit, plant, runs) }
   prove (every row in by_stage { row.is_met })
-    == every limit in StageLimit.all { limit.is_kept(plant, runs) }
+    == every limit in StageLimit.all { stages_keep(limit, plant, runs) }
   by_limit + by_stage + overall
 }
 
 // The verdict goes through the runs one by one, and the table through the limits.
 proof fn sound_by_limit(plant: Plant, runs: [Run]) {
   claim (every run in runs { limits.run_is_sound(plant, run) })
-    == ((every limit in Limit.all { limit.is_kept(plant, runs) })
-      and (every limit in StageLimit.all { limit.is_kept(plant, runs) })
+    == ((every limit in Limit.all { membranes_keep(limit, plant, runs) })
+      and (every limit in StageLimit.all { stages_keep(limit, plant, runs) })
       and (every run in runs { limits.makes_required(plant, run) })
       and every run in runs { limits.is_drinkable(plant, run) })
 }

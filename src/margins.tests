@@ -120,3 +120,15 @@ test "a membrane that keeps a limit isn't tied with one that breaks it" {
   row = limit_row(town(), :feed_pressure, :day(19.0), runs)
   expect not row.is_met and row.place == "stage 1, membrane 1, aged"
 }
+
+test "the year names the very worst membrane, and the first of several only if they're equal" {
+  var runs = town_runs()
+  runs[0].stages[0].membranes[2].feed.m3_h = 14.0
+  (aged_m3_h, place) = each(
+    (14.0, "stage 1, membrane 3, new, coldest"),
+    (14.000_000_001, "stage 1, membrane 1, aged, warmest"),
+  )
+
+  runs[3].stages[0].membranes[0].feed.m3_h = aged_m3_h
+  expect limit_row(town(), :feed_flow, :year, runs).place == place
+}

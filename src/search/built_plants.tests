@@ -2,8 +2,9 @@
 // tests' seeds once caught a bug, and a change in the order of the draws would lose those plants.
 import random { Rng }
 import ../input { Bounds, Plant, Recovery, Tenths }
-import ../limits { Limit, StageLimit }
+import ../limits { StageLimit }
 import ../margins
+import ../readings
 import ../samples { Solved, between, likely_plant }
 import ../train { Arrangement, Stage }
 
@@ -78,7 +79,8 @@ fn boosted_to_the_edge(edit rng: Rng, edit plant: Plant) -> Arrangement? {
 // The least reading of any limit on whole stages.
 fn spare_bar(plant: Plant, arrangement: Arrangement) -> F64 {
   runs = train.operate_all(plant, arrangement.sketch())
-  StageLimit.all.map(limit => limit.lowest(plant, runs).reading).min() else panic("there are two")
+  StageLimit.all.map(limit => readings.worst_stage(limit, plant, runs).value).min()
+    else panic("there are two")
 }
 
 // One to three stages of short vessels, with a budget for just those.
@@ -124,11 +126,11 @@ pub fn fit_limits(edit plant: Plant, known: Arrangement, room: fn() -> F64) {
   runs = train.operate_all(plant, known.sketch())
   plant.product.max_salinity_mg_l = margins.saltiest(runs).product.mg_l * room()
   plant.limits = input.Limits {
-    max_feed_m3_h: Limit.feed_flow.worst(runs).reading * room(),
-    min_brine_m3_h: Limit.brine_flow.worst(runs).reading / room(),
-    max_permeate_m3_h: Limit.permeate_flow.worst(runs).reading * room(),
-    max_recovery_percent: min(Limit.recovery.worst(runs).reading * room(), 100.0),
-    max_pressure_bar: min(Limit.feed_pressure.worst(runs).reading * room(), 120.0),
-    max_pressure_drop_bar: max(Limit.pressure_drop.worst(runs).reading * room(), 0.001),
+    max_feed_m3_h: readings.worst_membrane(:feed_flow, runs).value * room(),
+    min_brine_m3_h: readings.worst_membrane(:brine_flow, runs).value / room(),
+    max_permeate_m3_h: readings.worst_membrane(:permeate_flow, runs).value * room(),
+    max_recovery_percent: min(readings.worst_membrane(:recovery, runs).value * room(), 100.0),
+    max_pressure_bar: min(readings.worst_membrane(:feed_pressure, runs).value * room(), 120.0),
+    max_pressure_drop_bar: max(readings.worst_membrane(:pressure_drop, runs).value * room(), 0.001),
   }
 }
