@@ -99,7 +99,8 @@ fn random_price(edit rng: Rng, usual: F64) -> F64 {
 
 // A ceiling a little above the least energy, so that it usually rules out the cheapest plant.
 fn add_ceiling(edit rng: Rng, edit plant: Plant) {
-  least = search.best_by_stages(plant).first().map(best => energy.rate(plant, best)) else return
+  least = search.best_by_stages(plant).first().map(best => energy.yearly_mean_kwh_m3(plant, best))
+    else return
   plant.search.max_energy_kwh_m3 = least * (1.0 + between(edit rng, 0.002, 0.2))
 }
 

@@ -25,7 +25,7 @@ test "next to no interest costs the same as none" {
   expect is_close(yearly_share(percent, years), 1.0 / years, 1e-11)
 }
 
-// The cost of water, worked out straight from the ticket's words.
+// The cost of water, worked out as README.md describes it, without the bill's list of items.
 fn plain_cost(plant: Plant, costs: Costs, arrangement: Arrangement) -> F64 {
   runs = train.operate_all(plant, arrangement.sketch())
   product = plant.product.flow_m3_day
@@ -57,7 +57,7 @@ fn plain_cost(plant: Plant, costs: Costs, arrangement: Arrangement) -> F64 {
   repaid = [(hardware, costs.plant_life_years), (membranes, costs.membrane_life_years)].sum(
     ((price, n)) => if i == 0.0 { price / n } else { price * i / (1.0 - (1.0 + i).pow(-n)) }
   )
-  daily = energy.rate(plant, arrangement) * product * costs.electricity_per_kwh
+  daily = energy.yearly_mean_kwh_m3(plant, arrangement) * product * costs.electricity_per_kwh
     + feed * costs.treatment_per_m3
   (repaid + daily * costs.running_days) / (product * costs.running_days)
 }

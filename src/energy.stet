@@ -69,6 +69,6 @@ pub fn mean_kwh_m3(plant: Plant, runs: [Run]) -> F64 {
 }
 
 // The mean kWh/m³ over all four conditions, which is what plain `design` makes least.
-pub fn rate(plant: Plant, arrangement: Arrangement) -> F64 {
+pub fn yearly_mean_kwh_m3(plant: Plant, arrangement: Arrangement) -> F64 {
   mean_kwh_m3(plant, train.operate_all(plant, arrangement.sketch()))
 }

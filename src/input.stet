@@ -145,13 +145,18 @@ fn with_name_shown(take error: json.Error, source: [u8]) -> json.Error {
   name = last_string(source[..(error.offset else return error)])
   is_word = not name.is_empty() and name.all(c => c.is_letter() or c.is_digit() or c == '_')
   quote = if is_word { "" } else { "\"" }
-  shown = "{reason.cut(':').0}: {quote}{name.utf8_lossy()}{quote}{not_allowed}{hint}"
+
+  // The reason begins as in "line 4: the name at column 3", and only its line is kept.
+  line = reason.cut(':').0
+  shown = "{line}: {quote}{name.utf8_lossy()}{quote}{not_allowed}{hint}"
   json.Error { ..error, reason: system.unquoted_line(shown) }
 }
 
 // What's between the quotes of the last string in this JSON.
 fn last_string(source: [u8]) -> [u8] {
   end = source.find_last('"') else panic("a value follows its name")
+
+  // Every quote inside a string follows a backslash, and the one that opens it never does.
   var start = end
   while source[start - 1] != '"' or source[start - 2] == '\\' { start -= 1 }
   source[start..end]

@@ -60,7 +60,9 @@ pub spec fn fits_budget(plant: Plant, arrangement: Arrangement) -> Bool {
 }
 
 pub spec fn fits_ceiling(plant: Plant, arrangement: Arrangement) -> Bool {
-  if plant.search.max_energy_kwh_m3 is some(most) { energy.rate(plant, arrangement) <= most }
+  if plant.search.max_energy_kwh_m3 is some(most) {
+    energy.yearly_mean_kwh_m3(plant, arrangement) <= most
+  }
 }
 
 // What each single membrane is held to. The last keeps the fresh side from pushing backward.
@@ -178,7 +180,7 @@ pub fn is_within_budget(plant: Plant, arrangement: Arrangement) -> Bool {
 
 fn is_within_ceiling(plant: Plant, arrangement: Arrangement) -> Bool {
   most = plant.search.max_energy_kwh_m3 else return true
-  energy.rate(plant, arrangement) <= most
+  energy.yearly_mean_kwh_m3(plant, arrangement) <= most
 }
 
 // Whether the arrangement keeps this period's limits, whatever it does at other times.

@@ -194,7 +194,7 @@ test "a vacuum in the pipe after the last stage is rejected" {
 
 test "an arrangement that's exactly on the energy ceiling passes, and one a hair above doesn't" {
   arrangement = each(one_stage(), two_stages())
-  kwh_m3 = energy.rate(town(), arrangement)
+  kwh_m3 = energy.yearly_mean_kwh_m3(town(), arrangement)
   (ceiling, passes) = each((kwh_m3, true), (kwh_m3.nextafter(0.0), false))
   var plant = town()
   plant.search.max_energy_kwh_m3 = ceiling
@@ -242,7 +242,7 @@ test "the budget holds on any day" {
 
 test "one day's energy isn't held to the ceiling, but the year's still is" {
   var plant = town()
-  kwh_m3 = energy.rate(plant, two_stages())
+  kwh_m3 = energy.yearly_mean_kwh_m3(plant, two_stages())
   plant.search.max_energy_kwh_m3 = kwh_m3
   runs = train.operate_all(plant, two_stages().sketch(), :day(5.0))
   expect runs.all(run => energy.kwh_m3(plant, run) > kwh_m3)

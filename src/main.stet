@@ -119,7 +119,6 @@ spec fn is_verdict_on(
 }
 
 fn check_one(plant: Plant, arrangement: Arrangement, detail: Bool, period: Period) -> Answer {
-  claim result.is_accepted == limits.accepts(plant, arrangement, period)
   claim is_verdict_on(result, plant, arrangement, detail, period, preface: "")
 
   is_accepted = limits.accepts(plant, arrangement, period)

@@ -67,7 +67,7 @@ pub fn compare(plant: Plant, arrangements: [Arrangement]) -> Text {
       if boosts.is_empty() { "none" } else { boosts.join(", ") },
       "{arrangement.recovery_percent}",
       "{arrangement.membranes()}",
-      energy.rate(plant, arrangement).to_fixed(3),
+      energy.yearly_mean_kwh_m3(plant, arrangement).to_fixed(3),
     ]
     if plant.costs is some(costs) {
       cells.push(cost.bill(plant, costs, arrangement).per_m3().to_fixed(4))

@@ -28,7 +28,8 @@ fn best_with(plant: Plant, stages: StageCount, goal: Goal = :least_energy) -> Ar
 pub spec fn is_ranking(plant: Plant, goal: Goal, ranked: [Arrangement]) -> Bool {
   every arrangement in ranked {
     limits.accepts(plant, arrangement) and keeps_to(plant.search, arrangement) and match goal {
-      :least_energy => not (energy.rate(plant, arrangement) < energy.rate(plant, ranked[0]))
+      :least_energy => not (energy.yearly_mean_kwh_m3(plant, arrangement)
+        < energy.yearly_mean_kwh_m3(plant, ranked[0]))
       :least_cost(costs) => not (cost.bill(plant, costs, arrangement).per_m3()
         < cost.bill(plant, costs, ranked[0]).per_m3())
     }

@@ -48,7 +48,8 @@ fn both_goals() -> List<Goal> { [:least_energy, :least_cost(samples.town_costs()
 
 // The energy of what's recommended. It's infinite if nothing is.
 fn least_by_search(plant: Plant) -> F64 {
-  best_by_stages(plant).first().map(best => energy.rate(plant, best)) else F64.infinity()
+  best_by_stages(plant).first().map(best => energy.yearly_mean_kwh_m3(plant, best))
+    else F64.infinity()
 }
 
 // The least energy with these settings, in one stage or two.
@@ -250,7 +251,7 @@ test "a hamlet's lone arrangement is found, with every limit exactly on it" {
 
   // With the ceiling on it too, no other length of vessel can stand in for it unless it's as good.
   var plant = copy fitted
-  plant.search.max_energy_kwh_m3 = energy.rate(plant, known)
+  plant.search.max_energy_kwh_m3 = energy.yearly_mean_kwh_m3(plant, known)
   expect best_with(plant, known.stages.size) is not none
 }
 
@@ -268,7 +269,7 @@ test "with a poor high-pressure pump, the answer is the best in which every stag
   plant = samples.town_with_poor_pump()
   sound = arrange(39, [(44, 29.8), (34, 22.4)], 5, 61.4)
   expect limits.accepts(plant, sound)
-  expect samples.is_close(least_by_search(plant), energy.rate(plant, sound), 0.001)
+  expect samples.is_close(least_by_search(plant), energy.yearly_mean_kwh_m3(plant, sound), 0.001)
 }
 
 test "a stage isn't left to coast if boosting it hard saves energy" {
@@ -292,7 +293,7 @@ test "no fixed recovery beats the answer, whichever valley is the deeper" {
     plant.search.max_recovery_percent = Tenths.units(tenths)
     plant.search.min_recovery_percent = Tenths.units(tenths)
     if first_try.floor_of(plant, Family { stages: 2, per_vessel: 8 }) is some(fixed) {
-      expect energy.rate(plant, best) <= fixed.cost * 1.002
+      expect energy.yearly_mean_kwh_m3(plant, best) <= fixed.cost * 1.002
     }
   }
 }
@@ -313,7 +314,7 @@ test "the answers keep to the bounds, one for each number of stages, with the le
 
   [best, other] = best_by_stages(plant) else panic("expected two answers")
   expect best.stages.size == 2 and other.stages.size == 1
-  expect energy.rate(plant, best) < energy.rate(plant, other)
+  expect energy.yearly_mean_kwh_m3(plant, best) < energy.yearly_mean_kwh_m3(plant, other)
   expect best.per_vessel <= 5 and best.recovery_percent == 42.5
   expect best.stages[0].boost_bar == 0.0 and best.stages[1].boost_bar <= 1.5
 }
@@ -360,7 +361,7 @@ test "a ceiling that's exactly on the least energy still leaves an answer" {
   if rng.chance(0.5) { plant = village(u64(rng.below(100))) }
   known = best_with(plant, 2) else return
 
-  plant.search.max_energy_kwh_m3 = energy.rate(plant, known)
+  plant.search.max_energy_kwh_m3 = energy.yearly_mean_kwh_m3(plant, known)
   for goal in both_goals() {
     expect is_matched_in_its_stages(Solved { plant, known }, goal)
   }
@@ -395,7 +396,7 @@ test "a plant with no real salt target or least brine is still designed in good 
 test "a plant where two lengths of vessel tie is still designed in good time" {
   set_time_limit(120s)
   plant = hard_plants.tied_lengths()
-  expect best_with(plant, 3) is some(best) and energy.rate(plant, best) < 4.24
+  expect best_with(plant, 3) is some(best) and energy.yearly_mean_kwh_m3(plant, best) < 4.24
 }
 
 // What becomes of a near miss.

@@ -87,6 +87,12 @@ spec fn is_stage_fed(
     })
 }
 
+// Whether the run has a result for every position in every stage.
+spec fn covers(run: Run, stage_count: Int, per_vessel: Int) -> Bool {
+  run.stages.size == stage_count
+    and every stage in run.stages { stage.membranes.size == per_vessel }
+}
+
 // Whether the run follows its feed through every position in every stage of the sketch.
 pub spec fn follows(run: Run, plant: Plant, sketch: Sketch, element: Element) -> Bool {
   covers(run, sketch.stages.size, sketch.per_vessel) and every s, stage in run.stages {
@@ -124,12 +130,6 @@ fn solve_vessel(element: Element, feed: Stream, per_vessel: PerVessel) -> List<P
   membranes
 }
 
-// Whether the run has a result for every position in every stage.
-pub spec fn covers(run: Run, stage_count: Int, per_vessel: Int) -> Bool {
-  run.stages.size == stage_count
-    and every stage in run.stages { stage.membranes.size == per_vessel }
-}
-
 fn run_with_feed(
   plant: Plant,
   sketch: Sketch,
@@ -137,7 +137,7 @@ fn run_with_feed(
   element: Element,
   feed: Stream,
 ) -> Run {
-  claim result.condition == condition and covers(result, sketch.stages.size, sketch.per_vessel)
+  claim result.condition == condition
   claim identical(result.feed, feed) and follows(result, plant, sketch, element)
   claim ends_in_brine(result, plant, sketch)
 
@@ -166,7 +166,7 @@ fn run_with_feed(
 // or even negative if the boosts alone make too much, and the output may jump past the requirement.
 // It's for the limits to reject those.
 pub fn operate(plant: Plant, sketch: Sketch, condition: Condition) -> Run {
-  claim result.condition == condition and covers(result, sketch.stages.size, sketch.per_vessel)
+  claim result.condition == condition
   claim follows(result, plant, sketch, Element(plant, condition))
   claim ends_in_brine(result, plant, sketch)
 

@@ -23,7 +23,8 @@ fn plant_on_a_budget(edit rng: Rng) -> Plant {
 fn has_floor_under(solved: Solved) -> Bool {
   Solved { plant, known } = solved
   family = Family { stages: known.stages.size, per_vessel: known.per_vessel }
-  floor_of(plant, family) is some(floor) and floor.cost <= energy.rate(plant, known) * 1.001
+  floor_of(plant, family) is some(floor)
+    and floor.cost <= energy.yearly_mean_kwh_m3(plant, known) * 1.001
 }
 
 test "no length of vessel is given up while an arrangement of it passes" {

@@ -17,7 +17,7 @@ pub fn Goal.measure(self, plant: Plant, sketch: Sketch, runs: [Run]) -> F64 {
 // The same for an arrangement that hasn't been solved yet.
 pub fn Goal.rate(self, plant: Plant, arrangement: Arrangement) -> F64 {
   match self {
-    :least_energy => energy.rate(plant, arrangement)
+    :least_energy => energy.yearly_mean_kwh_m3(plant, arrangement)
     :least_cost(costs) => cost.bill(plant, costs, arrangement).per_m3()
   }
 }
