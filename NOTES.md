@@ -22,10 +22,8 @@
    arrangement is rejected. So is any arrangement that plain `check` rejects, however mild the day.
 
 ## Other rules
-- Energy is the plain mean of four conditions: new and aged membranes, each in the coldest and the
-  warmest water.
 - Only the feed pressure follows the seasons, and in each condition it's whatever makes the water
-  required. Output, recovery and the boosts between stages stay the same in all four.
+  required. Output, recovery and the boosts between stages stay the same all year.
 - The drinking water target is a ceiling on total dissolved salt, met in one pass.
 - A membrane that's exactly on a limit keeps it. To allow for rounding, its flows and its recovery
   are judged to one part in ten million.
